@@ -1,0 +1,38 @@
+// The yard's measurements. x runs across it from the left board, and y runs away from the thrower.
+import vectors { vec2 }
+
+// A place or a velocity on the ground, in meters.
+pub type Point = vectors.Vec2<F64>
+
+pub const width = 4.0
+pub const length = 8.0
+
+// Both sides throw from here.
+pub const circle: Point = vec2(2.0, 0.5)
+
+// These are about twice life size, so that they can be seen from the far end.
+pub const ball_radius = 0.075
+pub const jack_radius = 0.036
+
+type Millimeters = Int where 0 <= it <= 8000
+
+// Where something has come to rest. It's in whole numbers, so that measuring is exact.
+pub data Spot { x: Millimeters, y: Millimeters }
+
+pub fn Spot.nearest(point: Point) -> Spot {
+  Spot { x: to_millimeters(point.x), y: to_millimeters(point.y) }
+}
+
+fn to_millimeters(meters: F64) -> Millimeters {
+  (meters * 1000.0).round().to_int(low: 0, high: 8000) else panic("the boards keep everything in")
+}
+
+pub fn Spot.point(self) -> Point { vec2(F64(@x), F64(@y)) / 1000.0 }
+
+// Squares are in the same order as the distances themselves, and need no rounding.
+pub fn Spot.squared_distance(self, other: Spot) -> Int {
+  (@x - other.x) * (@x - other.x) + (@y - other.y) * (@y - other.y)
+}
+
+expect Spot { x: 10, y: 50 }.squared_distance(Spot { x: 13, y: 46 }) == 25
+expect Spot.nearest(vec2(1.2346, 7.0)) == Spot { x: 1235, y: 7000 }
