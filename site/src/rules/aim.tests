@@ -1,0 +1,37 @@
+import vectors { vec2 }
+import ./body { Body }
+
+const target: Point = vec2(2.6, 6.1)
+
+test "on fresh ground a ball stops where it's aimed" (loft: Loft, backspin: Percent) {
+  launch = Aim { ..Aim(:toss, target), loft, backspin }.launch()
+  expect (flight.outcome([], launch, _ => Footing {})[0].place - target).length() < 0.04
+}
+
+test "a shot lands where it's aimed, and clears a ball that lies there" {
+  launch = Aim(:shoot, target).launch()
+  expect (rehearse(launch).landing - target).length() < 0.03
+  after = flight.outcome([Body { place: target }], launch, _ => Footing {})
+  expect (after[0].place - target).length() > 1.0
+}
+
+test "an aim is measured from the circle, and kept within reach" {
+  to_the_left = Aim(:roll, vec2(0.6, 5.3))
+  expect (to_the_left.direction, to_the_left.distance) == (-16.3, 5.0)
+  behind = Aim(:roll, vec2(3.0, 0.0))
+  expect (behind.direction, behind.distance) == (20.0, 2.5)
+}
+
+test "a ball that's aimed beyond a board just reaches it" {
+  launch = Aim(:roll, target).at(20.0, 7.4).launch()
+  expect flight.outcome([], launch, _ => Footing {})[0].place.x.is_near(3.925, 0.01)
+}
+
+test "a lob strays more than a roll, but never by much" (seed: u32) {
+  var one = random.new(seed), same = random.new(seed)
+  straight = Launch { direction: 0.0, speed: 6.0, loft: 12, backspin: 0 }
+  roll = wobbled(straight, 1.0, edit one)
+  lob = wobbled(Launch { ..straight, loft: 70 }, 1.0, edit same)
+  expect roll.direction.abs() < lob.direction.abs() < 3.5
+  expect lob.speed.is_near(6.0, 0.27)
+}

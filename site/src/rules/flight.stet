@@ -1,0 +1,86 @@
+// A whole throw, from the hand until everything lies still. The balls feel the ground as it was
+// when the throw began, so none of them trips over its own groove.
+import vectors { vec2 }
+import ./body { Body, Traces }
+import ./ground { Footing, Ground }
+import ./yard { Point }
+
+const hand_height = 0.45
+
+// A throw takes a few seconds. This only makes certain that it ends.
+const most_steps = 15 * body.steps_a_second
+
+// Degrees to the right of straight ahead.
+pub type Direction = F64 where -30.0 <= it <= 30.0
+
+// Meters a second.
+pub type Speed = F64 where 0.0 <= it <= 14.0
+
+// Degrees above the level.
+pub type Loft = Int where 5 <= it <= 70
+pub type Percent = Int where 0 <= it <= 100
+
+// How a ball leaves the hand.
+pub data Launch { direction: Direction, speed: Speed, loft: Loft, backspin: Percent }
+
+pub fn heading(direction: F64) -> Point {
+  vec2(direction.to_radians().sin(), direction.to_radians().cos())
+}
+
+// The same throw, turned by some degrees and with its speed multiplied.
+pub fn Launch.varied(self, turn: F64, strength: F64) -> Launch {
+  direction = (@direction + turn).clamp(-30.0, 30.0)
+  Launch { ..self, direction, speed: (@speed * strength).clamp(0.0, 14.0) }
+}
+
+pub fn Launch.ball(self) -> Body {
+  loft = F64(@loft).to_radians()
+  Body {
+    place: yard.circle,
+    height: hand_height,
+    climb: @speed * loft.sin(),
+    velocity: heading(@direction) * (@speed * loft.cos()),
+    spin: heading(@direction) * (-0.07 * F64(@backspin)),
+    is_moving: true,
+  }
+}
+
+fn step(edit bodies: List<Body>, footing_at: fn(Point) -> Footing) -> Traces {
+  var traces = Traces {}
+  for i in 0..bodies.size {
+    if not bodies[i].is_moving { continue }
+    bodies[i].advance(footing_at(bodies[i].place), edit traces)
+    for j in 0..bodies.size {
+      if j != i {
+        bodies.edit_two(i, j, (edit a, edit b) => body.collide(edit a, edit b, edit traces))
+      }
+    }
+  }
+
+  traces
+}
+
+// Where everything would end up. The thrown ball comes last, after those that were `lying` there.
+pub fn outcome(lying: [Body], launch: Launch, footing_at: fn(Point) -> Footing) -> List<Body> {
+  var bodies = lying + [launch.ball()]
+  for _ in 0..most_steps {
+    _ = step(edit bodies, footing_at)
+    if not bodies.any(it => it.is_moving) { break }
+  }
+
+  bodies
+}
+
+pub data Frame { bodies: List<Body>, traces: Traces }
+
+// Every step of the throw, to be played back.
+pub fn film(lying: [Body], launch: Launch, ground: Ground) -> List<Frame> {
+  var bodies = lying + [launch.ball()], frames = List<Frame>()
+  for _ in 0..most_steps {
+    traces = step(edit bodies, place => ground.footing(place))
+    frames.push(Frame { bodies, traces })
+    if not bodies.any(it => it.is_moving) { break }
+  }
+
+  frames
+}
