@@ -118,6 +118,12 @@ pub fn Ground.press(edit self, dent: Dent) {
   }
 }
 
+pub fn Ground.press_all(edit self, dents: [Dent]) {
+  claim @keeps_dents_of(old self)
+
+  for dent in dents { @press(dent) }
+}
+
 // Adds a share of `meters` to an amount, which shrinks to nothing as the amount nears `limit`.
 fn grown(micrometers: u16, meters: F64, limit: F64) -> u16 {
   claim result >= micrometers

@@ -1,0 +1,124 @@
+// A whole match. It has one ground, which both sides throw on from the first round to the last.
+// Only `throw`, `advance` and `next_round` change a Game, and each claims to keep the dents.
+import random
+import ./body { Body, Traces }
+import ./flight { Frame, Launch }
+import ./ground { Ground }
+import ./round { Round, Side }
+import ./yard { Spot }
+
+// The points that win the match.
+pub type Goal = Int where 1 <= it <= 13
+
+pub type Phase = aiming(Side) | flying(Side) | round_over | won(Side)
+
+pub type Game {
+  pub readonly seed: u32,
+  pub readonly goal: Goal,
+  pub readonly ground: Ground,
+  pub readonly round: Round,
+  pub readonly scored_rounds: List<Round> = [],
+  // What's left of the throw that's under way, with its next frame last.
+  frames: List<Frame> = [],
+}
+  // Play stops once a side has reached the goal, so there's never a second winner.
+  claim @round.turn() is none or every side: Side { total(@scored_rounds, side) < @goal }
+  claim any side: Side { total(@scored_rounds, side) < @goal }
+
+fn total(rounds: [Round], side: Side) -> Int { rounds.sum(it => it.points(side)) }
+
+pub fn Game.new(seed: u32, goal: Goal) -> Game {
+  Game { seed, goal, ground: Ground(seed), round: Round(:player, jack_spot(seed, 1)) }
+}
+
+// The jack stays near the middle, so that each round is played over the marks of the last.
+fn jack_spot(seed: u32, round_number: Int) -> Spot {
+  var rng = random.stream(seed, round_number)
+  Spot { x: rng.between(1150, 2850), y: rng.between(4900, 6600) }
+}
+
+pub fn Game.score(self, side: Side) -> Int { total(@scored_rounds, side) }
+
+pub fn Game.round_number(self) -> Int {
+  if @round.turn() is none { @scored_rounds.size } else { @scored_rounds.size + 1 }
+}
+
+pub fn Game.phase(self) -> Phase {
+  claim every side: Side { (result == :won(side)) == (@score(side) >= @goal) }
+  claim if result is :aiming(side) { @round.turn() == side }
+  claim if result is :flying(side) { @round.turn() == side }
+
+  match @round.turn() {
+    some(side) => if @frames.is_empty() { :aiming(side) } else { :flying(side) }
+    none if @score(:player) >= @goal => :won(:player)
+    none if @score(:neighbor) >= @goal => :won(:neighbor)
+    none => :round_over
+  }
+}
+
+// The jack, and then the balls in the order that they were thrown.
+pub fn lying(round: Round) -> List<Body> {
+  [Body.jack(round.jack.point())] + round.balls.map(ball => Body { place: ball.spot.point() })
+}
+
+// The same at this moment, with any ball that's on its way.
+pub fn Game.bodies(self) -> List<Body> { @frames.last()?.bodies else lying(@round) }
+
+// Records a throw that left the jack and the balls like this.
+pub fn record(edit round: Round, bodies: [Body]) {
+  spots = bodies.map(it => Spot.nearest(it.place))
+  round.record_throw(spots[0], spots[1..spots.size - 1], spots[spots.size - 1])
+}
+
+// Starts a throw. One that's out of turn, or made while a ball is moving, is refused.
+pub fn Game.throw(edit self, side: Side, launch: Launch) -> Bool {
+  claim result == (old @phase() == :aiming(side))
+  claim if not result { identical(self, old self) }
+  claim identical(@ground, old @ground) and identical(@round, old @round)
+  claim identical(@scored_rounds, old @scored_rounds)
+
+  if @phase() != :aiming(side) { return false }
+  @frames = flight.film(lying(@round), launch, @ground).reversed()
+  true
+}
+
+// Plays one frame of the throw, and scores the round if that ends it.
+pub fn Game.advance(edit self) -> Traces {
+  claim @ground.keeps_dents_of(old @ground)
+  claim every side: Side {
+    ends_round = old @round.turn() is not none and @round.turn() is none
+    @score(side) == old @score(side) + (if ends_round { @round.points(side) } else { 0 })
+  }
+
+  if @round.turn() is none { return Traces {} }
+  frame = @frames.pop() else return Traces {}
+  @ground.press_all(frame.traces.dents)
+  if @frames.is_empty() {
+    record(edit @round, frame.bodies)
+    if @round.turn() is none { @scored_rounds.push(@round) }
+  }
+
+  frame.traces
+}
+
+// Picks up the balls and tosses the jack again. The side that scored opens.
+pub fn Game.next_round(edit self) {
+  claim identical(@ground, old @ground) and identical(@scored_rounds, old @scored_rounds)
+  claim if old @phase() == :round_over {
+    @round.balls.is_empty()
+  } else {
+    identical(self, old self)
+  }
+
+  claim every side: Side {
+    if old @phase() == :round_over and old @round.points(side) > 0 { @round.turn() == side }
+  }
+
+  if @phase() != :round_over { return }
+  @round = Round(@round.leader() else @round.opener, jack_spot(@seed, @scored_rounds.size + 1))
+}
+
+// Plays the rest of the throw at once.
+pub fn finish_throw(edit game: Game) {
+  while game.phase() is :flying(_) { _ = game.advance() }
+}
