@@ -99,7 +99,7 @@ pub fn rehearse(launch: Launch) -> Rehearsal {
 // No hand is perfectly steady, and a higher throw is harder to judge. The player's `shake` is 1.
 pub fn wobbled(launch: Launch, shake: F64, edit rng: Rng) -> Launch {
   spread = shake * (0.45 + F64(launch.loft) / 45.0)
-  turn = rng.normal().clamp(-2.0, 2.0) * 0.85 * spread
-  error = rng.normal().clamp(-2.0, 2.0) * 0.011 * spread
+  turn = rng.normal().clamp(-2.0, 2.0) * 0.6 * spread
+  error = rng.normal().clamp(-2.0, 2.0) * 0.007 * spread
   launch.varied(turn, 1.0 + error)
 }

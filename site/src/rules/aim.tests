@@ -32,6 +32,6 @@ test "a lob strays more than a roll, but never by much" (seed: u32) {
   straight = Launch { direction: 0.0, speed: 6.0, loft: 12, backspin: 0 }
   roll = wobbled(straight, 1.0, edit one)
   lob = wobbled(Launch { ..straight, loft: 70 }, 1.0, edit same)
-  expect roll.direction.abs() < lob.direction.abs() < 3.5
-  expect lob.speed.is_near(6.0, 0.27)
+  expect roll.direction.abs() < lob.direction.abs() < 2.5
+  expect lob.speed.is_near(6.0, 0.17)
 }

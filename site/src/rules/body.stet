@@ -22,7 +22,7 @@ const spin_response = 2.0
 
 // The share of its speed that a ball keeps when it bounces off each of these.
 const earth_bounce = 0.12
-const board_bounce = 0.25
+const wood_bounce = 0.25
 const steel_bounce = 0.8
 
 // A groove is a row of shallow dents this far apart.
@@ -155,7 +155,7 @@ fn Body.stay_inside_boards(edit self, edit traces: Traces) {
   speed = -@velocity.dot(inward)
   if speed <= 0.0 { return }
 
-  @velocity += inward * (speed * (1.0 + board_bounce))
+  @velocity += inward * (speed * (1.0 + wood_bounce))
   @spin = @velocity
   traces.knocks.push(Knock { material: :wood, place: @place, speed: speed * @weight })
 }
@@ -169,11 +169,11 @@ pub fn collide(edit a: Body, edit b: Body, edit traces: Traces) {
   // A ball that comes down dead on top of another has to fall off to one side.
   normal = (between + vectors.vec3(0.00001, 0.0, 0.0)).normalize_or_zero()
   closing = max(Vec3.of(a.velocity - b.velocity, a.climb - b.climb).dot(normal), 0.0)
-  kick = closing * (1.0 + steel_bounce)
+  material: Material = if a.weight == b.weight { :steel } else { :wood }
+  kick = closing * (1.0 + if material == :steel { steel_bounce } else { wood_bounce })
   a_share = b.weight / (a.weight + b.weight)
   a.shove(normal * -a_share, overlap, kick, edit traces)
   b.shove(normal * (1.0 - a_share), overlap, kick, edit traces)
-  material: Material = if a.weight == b.weight { :steel } else { :wood }
   if closing > 0.05 {
     traces.knocks.push(Knock { material, place: a.place, speed: closing })
   }

@@ -34,5 +34,10 @@ pub fn Spot.squared_distance(self, other: Spot) -> Int {
   (@x - other.x) * (@x - other.x) + (@y - other.y) * (@y - other.y)
 }
 
+pub fn Spot.millimeters_to(self, other: Spot) -> Int {
+  F64(@squared_distance(other)).sqrt().round().to_int_clamped()
+}
+
+expect Spot { x: 0, y: 500 }.millimeters_to(Spot { x: 300, y: 100 }) == 500
 expect Spot { x: 10, y: 50 }.squared_distance(Spot { x: 13, y: 46 }) == 25
 expect Spot.nearest(vec2(1.2346, 7.0)) == Spot { x: 1235, y: 7000 }
