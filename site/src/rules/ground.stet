@@ -24,6 +24,20 @@ pub data Dent { center: Point, radius: F64, depth: F64, limit: F64 }
 // The cells from `left` and `top`, up to but not including `right` and `bottom`.
 pub data Patch { left: Int, top: Int, right: Int, bottom: Int }
 
+pub const whole_yard = Patch { left: 0, top: 0, right: columns, bottom: rows }
+
+pub fn Patch.width(self) -> Int { @right - @left }
+pub fn Patch.height(self) -> Int { @bottom - @top }
+
+pub fn Patch.widened(self, cells: Int) -> Patch {
+  Patch {
+    left: max(@left - cells, 0),
+    top: max(@top - cells, 0),
+    right: min(@right + cells, columns),
+    bottom: min(@bottom + cells, rows),
+  }
+}
+
 pub fn Dent.patch(self) -> Patch {
   reach = @radius * lip_reach + cell_size
   Patch {

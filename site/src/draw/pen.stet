@@ -1,0 +1,69 @@
+// The few shapes that everything is drawn with.
+import browser
+import math { tau }
+import ../rules/yard { Point }
+import ./camera { Camera, Pixel }
+
+pub type Pen = CanvasRenderingContext2D
+
+pub fn pen_of(canvas: HTMLCanvasElement) -> Pen {
+  canvas.get_context("2d") else panic("every canvas here is 2D")
+}
+
+// A canvas that isn't on the page, for something that's painted once and copied often.
+pub fn sheet(width: Int, height: Int) -> Pen {
+  canvas = document.create_element("canvas")
+  canvas.width = width
+  canvas.height = height
+  pen_of(canvas)
+}
+
+pub fn oval(pen: Pen, center: Pixel, across: F64, down: F64, color: Str, tilt: F64 = 0.0) {
+  pen.fill_style = color
+  pen.begin_path()
+  pen.ellipse(center.x, center.y, across, down, tilt, 0, tau)
+  pen.fill()
+}
+
+fn trace_path(pen: Pen, points: [Pixel]) {
+  pen.begin_path()
+  for point in points { pen.line_to(point.x, point.y) }
+}
+
+pub fn polygon(pen: Pen, corners: [Pixel], color: Str) {
+  pen.fill_style = color
+  trace_path(pen, corners)
+  pen.fill()
+}
+
+pub fn line(pen: Pen, points: [Pixel], width: F64, color: Str) {
+  trace_path(pen, points)
+  stroke(pen, width, color)
+}
+
+// A circle that lies on the ground. Its radius is in meters.
+pub fn ring(pen: Pen, camera: Camera, place: Point, radius: F64, width: F64, color: Str) {
+  center = camera.project(place)
+  across = radius * camera.scale_at(place.y)
+  pen.begin_path()
+  pen.ellipse(center.x, center.y, across, across * camera.flattening_at(place.y), 0, 0, tau)
+  stroke(pen, width, color)
+}
+
+pub fn stroke(pen: Pen, width: F64, color: Str) {
+  pen.stroke_style = color
+  pen.line_width = width
+  pen.line_cap = :round
+  pen.line_join = :round
+  pen.stroke()
+}
+
+// A fill that runs evenly through the colors, from `top` down to `bottom`.
+pub fn fade(pen: Pen, top: F64, bottom: F64, colors: [Str]) -> CanvasGradient {
+  gradient = pen.create_linear_gradient(0, top, 0, bottom)
+  for i, color in colors {
+    gradient.add_color_stop(F64(i) / F64(colors.size - 1), color)
+  }
+
+  gradient
+}

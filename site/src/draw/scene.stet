@@ -1,0 +1,31 @@
+// Puts the whole picture together, from the back to the front.
+import browser
+import ./camera { Camera, Pixel }
+import ./earth { Earth }
+import ./pen { Pen, pen_of }
+
+// All that can differ between frames, apart from the ground.
+pub data Scene { size: Pixel, pixel_ratio: F64, camera: Camera }
+
+pub type Painter { pen: Pen, pub readonly earth: Earth }
+
+pub fn Painter.new(canvas: HTMLCanvasElement) -> Painter {
+  Painter { pen: pen_of(canvas), earth: Earth() }
+}
+
+pub fn Painter.paint(self, scene: Scene) {
+  @fit(scene.size, scene.pixel_ratio)
+  @earth.draw(@pen, scene.camera, scene.pixel_ratio)
+}
+
+fn Painter.fit(self, size: Pixel, pixel_ratio: F64) {
+  canvas = @pen.canvas
+  width = (size.x * pixel_ratio).round().to_int_clamped()
+  height = (size.y * pixel_ratio).round().to_int_clamped()
+  if canvas.width != width or canvas.height != height {
+    canvas.width = width
+    canvas.height = height
+  }
+
+  @pen.set_transform(pixel_ratio, 0, 0, pixel_ratio, 0, 0)
+}
