@@ -10,7 +10,9 @@ import ./soil { Soil }
 
 pub type Earth { picture: Pen, soil: Soil }
 
-pub fn Earth.new() -> Earth { Earth { picture: sheet(columns, ground.rows), soil: Soil() } }
+pub fn Earth.new() -> Earth {
+  Earth { picture: sheet(F64(columns), F64(ground.rows)), soil: Soil() }
+}
 
 // Lights a patch afresh, along with any ground that it could throw a shadow on.
 pub fn Earth.relight(self, marked: Ground, changed: Patch, light: Light) {

@@ -1,6 +1,7 @@
-// The few shapes that everything is drawn with.
+// The few shapes that everything is drawn with, and ways to vary them.
 import browser
 import math { tau }
+import random { Rng }
 import ../rules/yard { Point }
 import ./camera { Camera, Pixel }
 
@@ -11,7 +12,7 @@ pub fn pen_of(canvas: HTMLCanvasElement) -> Pen {
 }
 
 // A canvas that isn't on the page, for something that's painted once and copied often.
-pub fn sheet(width: Int, height: Int) -> Pen {
+pub fn sheet(width: F64, height: F64) -> Pen {
   canvas = document.create_element("canvas")
   canvas.width = width
   canvas.height = height
@@ -67,3 +68,7 @@ pub fn fade(pen: Pen, top: F64, bottom: F64, colors: [Str]) -> CanvasGradient {
 
   gradient
 }
+
+pub fn between(edit rng: Rng, low: F64, high: F64) -> F64 { low + (high - low) * rng.float() }
+
+pub fn pick(edit rng: Rng, colors: [Str]) -> Text { colors[rng.below(colors.size)] }

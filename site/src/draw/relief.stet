@@ -11,8 +11,8 @@ pub data Light { toward: Point, rise: F64, shade: Vec3<F64>, sun: Vec3<F64> }
 pub const afternoon = Light {
   toward: vec2(-0.94, 0.34),
   rise: 0.36,
-  shade: vec3(96.0, 70.0, 58.0),
-  sun: vec3(88.0, 68.0, 36.0),
+  shade: vec3(84.0, 64.0, 54.0),
+  sun: vec3(82.0, 64.0, 38.0),
 }
 
 // How many cells toward the sun to look for something that casts a shadow.

@@ -23,8 +23,8 @@ fn reds(light: Light) -> List<u8> {
 
 test "a crater's wall is dark on the sun's side, and bright on the other" {
   row = reds(afternoon)
-  expect row[100] == 96 + 88
-  expect row[242] < 96 and row[260] > row[100]
+  expect row[100] == 84 + 82
+  expect row[242] < 84 and row[260] > row[100]
 }
 
 test "a patch is lit just as it is in the whole yard, so repainting one leaves no seam" {

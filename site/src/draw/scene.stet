@@ -3,19 +3,22 @@ import browser
 import ./camera { Camera, Pixel }
 import ./earth { Earth }
 import ./pen { Pen, pen_of }
+import ./vineyard { Vineyard }
 
 // All that can differ between frames, apart from the ground.
 pub data Scene { size: Pixel, pixel_ratio: F64, camera: Camera }
 
-pub type Painter { pen: Pen, pub readonly earth: Earth }
+pub type Painter { pen: Pen, pub readonly earth: Earth, vineyard: Vineyard }
 
 pub fn Painter.new(canvas: HTMLCanvasElement) -> Painter {
-  Painter { pen: pen_of(canvas), earth: Earth() }
+  Painter { pen: pen_of(canvas), earth: Earth(), vineyard: Vineyard() }
 }
 
 pub fn Painter.paint(self, scene: Scene) {
   @fit(scene.size, scene.pixel_ratio)
+  @vineyard.draw_land(@pen, scene.camera, scene.size)
   @earth.draw(@pen, scene.camera, scene.pixel_ratio)
+  @vineyard.draw_borders(@pen, scene.camera)
 }
 
 fn Painter.fit(self, size: Pixel, pixel_ratio: F64) {
