@@ -1,17 +1,18 @@
-import browser
-import vectors { vec2 }
-import ./draw/camera { Camera }
-import ./draw/relief
-import ./draw/scene { Painter, Scene }
-import ./rules/ground { Ground }
-
-fn show_yard(canvas: HTMLCanvasElement) {
-  painter = Painter(canvas)
-  size = vec2(940.0, 800.0)
-  painter.earth.relight(Ground(1), ground.whole_yard, relief.afternoon)
-  painter.paint(Scene { size, pixel_ratio: 1.0, camera: Camera.wide(size) })
-}
+import ./hand
+import ./play
+import ./views/yard_view { YardView }
 
 view Page() {
-  <canvas role="img" aria-label="The yard" on.mount={show_yard(element)}></canvas>
+  <main class="game light">
+    <header class="masthead">
+      <h1>"Boules " <small>"in the Vineyard"</small></h1>
+    </header>
+    <div class="stage"><YardView/></div>
+    <div class="controls">
+      <button class="primary" disabled={not play.is_players_turn} on.click={hand.throw()}>
+        "Throw"
+      </button>
+      if play.phase == :round_over { <button on.click={play.next_round()}>"Next round"</button> }
+    </div>
+  </main>
 }

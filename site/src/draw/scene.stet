@@ -1,12 +1,22 @@
 // Puts the whole picture together, from the back to the front.
 import browser
+import ../rules/aim
+import ../rules/flight { Launch }
+import ./balls { Piece }
 import ./camera { Camera, Pixel }
+import ./chalk
 import ./earth { Earth }
 import ./pen { Pen, pen_of }
 import ./vineyard { Vineyard }
 
 // All that can differ between frames, apart from the ground.
-pub data Scene { size: Pixel, pixel_ratio: F64, camera: Camera }
+pub data Scene {
+  size: Pixel,
+  pixel_ratio: F64,
+  camera: Camera,
+  pieces: List<Piece>,
+  lined_up: Launch?,
+}
 
 pub type Painter { pen: Pen, pub readonly earth: Earth, vineyard: Vineyard }
 
@@ -19,6 +29,9 @@ pub fn Painter.paint(self, scene: Scene) {
   @vineyard.draw_land(@pen, scene.camera, scene.size)
   @earth.draw(@pen, scene.camera, scene.pixel_ratio)
   @vineyard.draw_borders(@pen, scene.camera)
+  chalk.draw_circle(@pen, scene.camera)
+  if scene.lined_up is some(launch) { chalk.draw_guide(@pen, scene.camera, aim.rehearse(launch)) }
+  balls.draw_all(@pen, scene.camera, scene.pieces)
 }
 
 fn Painter.fit(self, size: Pixel, pixel_ratio: F64) {

@@ -38,6 +38,15 @@ pub fn Patch.widened(self, cells: Int) -> Patch {
   }
 }
 
+pub fn Patch.joined(self, other: Patch) -> Patch {
+  Patch {
+    left: min(@left, other.left),
+    top: min(@top, other.top),
+    right: max(@right, other.right),
+    bottom: max(@bottom, other.bottom),
+  }
+}
+
 pub fn Dent.patch(self) -> Patch {
   reach = @radius * lip_reach + cell_size
   Patch {

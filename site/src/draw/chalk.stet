@@ -1,0 +1,36 @@
+// The marks that help a player, and aren't part of the ground.
+import browser
+import vectors { vec2 }
+import ../rules/aim { Rehearsal }
+import ../rules/yard
+import ./camera { Camera }
+import ./pen { Pen, line, ring }
+
+const white = "#fffaf0"
+
+pub fn draw_circle(pen: Pen, camera: Camera) {
+  ring(pen, camera, yard.circle, 0.26, 3.0, "rgb(255 250 240 / 0.55)")
+}
+
+// The arc of a throw, a cross where it lands, and a ring where it would stop on fresh ground.
+pub fn draw_guide(pen: Pen, camera: Camera, throw: Rehearsal) {
+  pen.save()
+  pen.shadow_color = "rgb(30 15 5 / 0.7)"
+  pen.shadow_blur = 3
+  ring(pen, camera, throw.stop, 0.1, 2.5, white)
+  for arm in [vec2(0.06, 0.07), vec2(-0.06, 0.07)] {
+    line(
+      pen,
+      [camera.project(throw.landing - arm), camera.project(throw.landing + arm)],
+      2.5,
+      white,
+    )
+  }
+
+  pen.shadow_blur = 0
+  arc = throw.arc.map(center => camera.project(center.xy(), height: center.z - yard.ball_radius))
+  line(pen, arc, 2.0, "rgb(255 250 240 / 0.6)")
+  pen.set_line_dash([0.1, 7.0])
+  line(pen, [camera.project(throw.landing), camera.project(throw.stop)], 3.0, white)
+  pen.restore()
+}

@@ -1,0 +1,26 @@
+import test_tabs { BrowserTab, TestColor, becomes_true, css, open_tab, wait }
+import vectors { vec2 }
+import ./draw/camera { Camera, Pixel }
+import ./rules/yard { Point }
+
+// A small window and few frames keep these tests quick.
+pub fn open_match() -> BrowserTab {
+  tab = open_tab("/")
+  tab.resize(960, 720)
+  tab.set_frame_rate(4)
+  wait(2s)
+  tab
+}
+
+pub fn wait_for_turn(tab: BrowserTab) { expect becomes_true(60s, () => tab.is_enabled("Throw")) }
+
+// Where a place is on the canvas, while the whole yard is in view.
+pub fn pixel_of(tab: BrowserTab, place: Point, height: F64 = 0.0) -> Pixel {
+  box = tab.bounding_box(css(".yard"))
+  Camera.wide(vec2(box.width, box.height)).project(place, height: height)
+}
+
+pub fn color_of_ground(tab: BrowserTab, place: Point, height: F64 = 0.0) -> TestColor {
+  pixel = pixel_of(tab, place, height: height)
+  tab.color_at(css(".yard"), pixel.x, pixel.y)
+}

@@ -1,0 +1,71 @@
+// The match that's being played, and the tasks that move it along.
+import random
+import worker
+import ./rules/aim
+import ./rules/body
+import ./rules/flight { Launch }
+import ./rules/game { Game }
+import ./rules/ground { Patch }
+import ./rules/neighbor { Neighbor, Plan }
+import ./rules/round { Side }
+
+pub var current = Game(fresh_seed(), 7)
+pub var opponent = Neighbor.margot
+
+// The throw that the neighbor is lining up.
+pub var plan: Plan? = none
+
+// The ground that has changed since it was last drawn.
+var changed: Patch? = ground.whole_yard
+
+pub live phase = @current.phase()
+pub live is_players_turn = @phase == :aiming(:player)
+
+fn fresh_seed() -> u32 { u32(Random.below(1_000_000_000)) }
+
+pub fn take_changed_ground() -> Patch? { @changed.take() }
+
+pub fn throw(side: Side, intended: Launch) {
+  var rng = random.new(fresh_seed())
+  shake = if side == :player { 1.0 } else { @opponent.shake }
+  _ = @current.throw(side, aim.wobbled(intended, shake, edit rng))
+}
+
+pub fn next_round() { @current.next_round() }
+
+// Frame times are in milliseconds. A hidden tab gets no frames, so a long gap counts as a short
+// one.
+pub fn seconds_between(last_frame: F64, now: F64) -> F64 { min(now - last_frame, 250.0) / 1000.0 }
+
+task move_balls {
+  run while @phase is :flying(_)
+
+  var last_frame = await Window.next_frame(), steps_due = 0.0
+  loop {
+    now = await Window.next_frame()
+    steps_due += seconds_between(last_frame, now) * F64(body.steps_a_second)
+    last_frame = now
+    while steps_due >= 1.0 {
+      advance()
+      steps_due -= 1.0
+    }
+  }
+}
+
+fn advance() {
+  traces = @current.advance()
+  for dent in traces.dents { @changed = dent.patch().joined(@changed else dent.patch()) }
+}
+
+task take_neighbors_turn {
+  run while @phase == :aiming(:neighbor)
+
+  (round, earth, shake) = (@current.round, @current.ground, @opponent.shake)
+  chosen = await worker.run(() => neighbor.choose(round, earth, shake))
+    else neighbor.choose(round, earth, shake)
+  await sleep(800ms)
+  @plan = chosen
+  await sleep(900ms)
+  @plan = none
+  throw(:neighbor, chosen.launch)
+}
