@@ -58,10 +58,6 @@ canvas.yard {
   touch-action: none;
 }
 
-.controls {
-  grid-area: controls;
-  display: grid;
-  gap: 0.6rem;
-  padding: 1rem 1.25rem 1.25rem;
-  border-top: 1px solid var(--rule);
+canvas.aiming {
+  cursor: crosshair;
 }

@@ -1,0 +1,42 @@
+// What the keyboard does.
+import widgets/shortcuts { Command }
+import ./hand
+import ./play
+import ./rules/aim { Style }
+
+pub type Move = go | turn(F64) | reach(F64) | loft(Int) | backspin(Int) | style(Style)
+
+pub const commands: List<Command<Move>> = [
+  Command { id: :go, label: "Throw, or go on", keys: "space" },
+  Command { id: :turn(-0.3), label: "Aim left", keys: "left" },
+  Command { id: :turn(0.3), label: "Aim right", keys: "right" },
+  Command { id: :reach(0.05), label: "Aim farther", keys: "up" },
+  Command { id: :reach(-0.05), label: "Aim nearer", keys: "down" },
+  Command { id: :loft(2), label: "More loft", keys: "w" },
+  Command { id: :loft(-2), label: "Less loft", keys: "s" },
+  Command { id: :backspin(5), label: "More backspin", keys: "d" },
+  Command { id: :backspin(-5), label: "Less backspin", keys: "a" },
+  Command { id: :style(:roll), label: "Roll", keys: "1" },
+  Command { id: :style(:toss), label: "Toss", keys: "2" },
+  Command { id: :style(:lob), label: "Lob", keys: "3" },
+  Command { id: :style(:shoot), label: "Shoot", keys: "4" },
+]
+
+var listener = shortcuts.Listener()
+
+pub fn press(event: KeyEvent) {
+  move = @listener.press(event, commands) else return
+  match move {
+    // Holding Space down mustn't throw one ball after another.
+    :go => if not event.repeat { go() }
+    :turn(degrees) => hand.nudge(degrees: degrees)
+    :reach(meters) => hand.nudge(meters: meters)
+    :loft(degrees) => hand.set_loft(hand.current.loft + degrees)
+    :backspin(percent) => hand.set_backspin(hand.current.backspin + percent)
+    :style(style) => hand.set(hand.current.in_style(style))
+  }
+}
+
+fn go() {
+  if play.phase == :round_over { play.next_round() } else { hand.throw() }
+}

@@ -1,0 +1,97 @@
+// The panel in which the player shapes a throw.
+import ../hand
+import ../play
+import ../rules/aim { Style }
+
+table advice(style: Style) -> Str {
+  :roll  => "Steadiest, but it follows every groove."
+  :toss  => "Clears the near ground, and rolls the rest."
+  :lob   => "Flies over it all, and leaves a crater."
+  :shoot => "Put the cross on a ball to knock it away."
+}
+
+// Each style's path, as seen from the side.
+table sketch(style: Style) -> Literal {
+  :roll  => "M3 14 Q9 12 14 20 H41"
+  :toss  => "M3 14 Q15 -2 27 20 H41"
+  :lob   => "M3 16 Q22 -14 37 20 H41"
+  :shoot => "M3 14 Q20 2 34 17 M37 18 a2.5 2.5 0 1 0 0 -0.1"
+}
+
+fn describe_direction(degrees: F64) -> Text {
+  if degrees == 0.0 { return "straight" }
+  "{degrees.abs().to_fixed(1)}° {if degrees < 0.0 { "left" } else { "right" }}"
+}
+
+pub view Controls() {
+  wanted = hand.current
+
+  <section class="controls" aria-label="Your throw">
+    <div class="styles" role="group" aria-label="Kind of throw">
+      for style in Style.all {
+        <button
+          aria-pressed={style == wanted.style}
+          on.click={hand.set(hand.current.in_style(style))}
+        >
+          <svg viewBox="0 0 44 22" aria-hidden="true"><path d={sketch(style)}/></svg>
+          {style.label}
+        </button>
+      }
+    </div>
+    <p class="advice muted">{advice(wanted.style)}</p>
+    <Dial label="Direction" reading={describe_direction(wanted.direction)}>
+      <input
+        type="range"
+        aria-label="Direction"
+        min={-aim.widest}
+        max={aim.widest}
+        step="0.1"
+        value={F64(wanted.direction)}
+        on.input={hand.set(hand.current.at(value, hand.current.distance))}
+      />
+    </Dial>
+    <Dial label="Distance" reading="{wanted.distance.to_fixed(2)} m">
+      <input
+        type="range"
+        aria-label="Distance"
+        min={aim.nearest}
+        max={aim.farthest}
+        step="0.01"
+        value={wanted.distance}
+        on.input={hand.set(hand.current.at(hand.current.direction, value))}
+      />
+    </Dial>
+    <Dial label="Loft" reading="{wanted.loft}°">
+      <input
+        type="range"
+        aria-label="Loft"
+        min="5"
+        max="70"
+        value={Int(wanted.loft)}
+        on.input={hand.set_loft(value)}
+      />
+    </Dial>
+    <Dial label="Backspin" reading="{wanted.backspin}%">
+      <input
+        type="range"
+        aria-label="Backspin"
+        min="0"
+        max="100"
+        value={Int(wanted.backspin)}
+        on.input={hand.set_backspin(value)}
+      />
+    </Dial>
+    <button class="primary throw" disabled={not play.is_players_turn} on.click={hand.throw()}>
+      "Throw"
+    </button>
+  </section>
+}
+
+// A slider that has the focus keeps the arrow keys from the page's shortcuts.
+view Dial(label: Str, reading: Str, children: view()) {
+  <label class="dial" on.keydown={if event.key.starts_with("Arrow") { event.stop_propagation() }}>
+    <span>{label}</span>
+    children()
+    <span class="reading">{reading}</span>
+  </label>
+}

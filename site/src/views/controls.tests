@@ -1,0 +1,58 @@
+import test_tabs { BrowserTab, css, wait }
+import vectors { vec2 }
+import ../helpers { color_of_ground, open_match, pixel_of }
+
+with test_tabs
+
+fn readings(tab: BrowserTab) -> List<Text> { tab.texts(css(".reading")) }
+
+test "the sliders, the styles and the keys all shape the one throw" {
+  tab = open_match()
+  tab.type("Direction", "-4")
+  tab.type("Distance", "6")
+  tab.click("Lob")
+  expect readings(tab) == ["4.0° left", "6.00 m", "58°", "65%"]
+  for key in ["2", "right", "down", "w", "a"] { tab.press(key) }
+  expect readings(tab) == ["3.7° left", "5.95 m", "37°", "20%"]
+
+  tab.type("Backspin", "100")
+  tab.press("d")
+  tab.press_in("Loft", "right")
+  expect readings(tab) == ["3.7° left", "5.95 m", "38°", "100%"]
+}
+
+test "dragging on the yard moves the ring there, and letting go doesn't throw" {
+  tab = open_match()
+  (from, to) = (pixel_of(tab, vec2(3.0, 5.0)), pixel_of(tab, vec2(1.16, 3.38)))
+  rings_edge = vec2(1.06, 3.38)
+  expect color_of_ground(tab, rings_edge).b < 150
+  tab.point_at(css(".yard"), from.x, from.y)
+  tab.pointer_down()
+  tab.point_at(css(".yard"), to.x, to.y)
+  tab.pointer_up()
+  tab.point_at(css(".yard"), from.x, from.y)
+  wait(1s)
+  expect readings(tab)[..2] == ["16.3° left", "3.00 m"]
+  expect color_of_ground(tab, rings_edge).b > 200
+  expect tab.is_enabled("Throw")
+}
+
+test "a second finger is ignored, and an interrupted touch puts the aim back" {
+  tab = open_match()
+  before = readings(tab)
+  (first, second) = (pixel_of(tab, vec2(2.0, 3.5)), pixel_of(tab, vec2(1.0, 6.0)))
+  tab.finger_down(css(".yard"), first.x, first.y)
+  tab.finger_down(css(".yard"), second.x, second.y, finger: 2)
+  expect readings(tab)[..2] == ["straight", "3.00 m"]
+  tab.cancel_touch()
+  expect readings(tab) == before
+}
+
+test "holding Space throws one ball" {
+  tab = open_match()
+  tab.key_down("space")
+  expect tab.is_disabled("Throw")
+  helpers.wait_for_turn(tab)
+  tab.key_repeat("space")
+  expect tab.is_enabled("Throw")
+}
