@@ -1,19 +1,45 @@
-import test_tabs { wait }
+import test_tabs { BrowserTab, wait }
 import vectors { vec2 }
 import ./helpers { color_of_ground, open_match }
 
 with test_tabs
 
+// The darkest red on a line across the path of the first roll that the page offers.
+fn darkest_across_path(tab: BrowserTab) -> Int {
+  List.filled_by(12, i => color_of_ground(tab, vec2(2.06 + 0.015 * F64(i), 2.5)).r).min() else 0
+}
+
 test "a roll presses a groove into the picture, and the neighbor answers it" {
+  set_time_limit(120s)
   tab = open_match()
-  across = List.filled_by(12, i => vec2(2.06 + 0.015 * F64(i), 2.5))
-  before = across.map(place => color_of_ground(tab, place).r)
+  before = darkest_across_path(tab)
   untouched = color_of_ground(tab, vec2(1.0, 2.5))
   tab.click("Throw")
   expect tab.is_disabled("Throw")
   helpers.wait_for_turn(tab)
   wait(4s)
-  after = across.map(place => color_of_ground(tab, place).r)
-  expect (after.min() else 255) < (before.min() else 0) - 20
+  expect darkest_across_path(tab) < before - 20
   expect color_of_ground(tab, vec2(1.0, 2.5)) == untouched
+}
+
+test "a reload keeps the dents, and can't take back a throw that's in the air" {
+  set_time_limit(120s)
+  tab = open_match()
+  before = darkest_across_path(tab)
+  tab.click("Throw")
+  tab.reload()
+  wait(1s)
+  expect tab.is_disabled("Throw") and darkest_across_path(tab) < before - 20
+}
+
+test "a saved match that's been damaged gives way to a new one" {
+  tab = open_match()
+  tab.store(
+    :local,
+    "match",
+    `{"seed":1,"throws":[{"direction":0,"speed":900,"loft":9,"backspin":0}]}`,
+  )
+  tab.reload()
+  wait(2s)
+  expect tab.is_enabled("Throw")
 }

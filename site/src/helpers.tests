@@ -1,13 +1,17 @@
-import test_tabs { BrowserTab, TestColor, becomes_true, css, open_tab, wait }
+import json
+import test_tabs { BrowserTab, TestColor, becomes_true, css, open_blank_tab, wait }
 import vectors { vec2 }
 import ./draw/camera { Camera, Pixel }
+import ./rules/diary { Diary }
 import ./rules/yard { Point }
 
 // A small window and few frames keep these tests quick.
-pub fn open_match() -> BrowserTab {
-  tab = open_tab("/")
+pub fn open_match(saved: Diary = Diary { seed: 7 }) -> BrowserTab {
+  tab = open_blank_tab()
+  tab.store(:local, "match", json.encode(saved))
   tab.resize(960, 720)
   tab.set_frame_rate(4)
+  tab.visit("/")
   wait(2s)
   tab
 }

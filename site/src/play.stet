@@ -1,16 +1,22 @@
 // The match that's being played, and the tasks that move it along.
 import random
+import storage
 import worker
 import ./rules/aim
 import ./rules/body
+import ./rules/diary { Diary }
 import ./rules/flight { Launch }
 import ./rules/game { Game }
 import ./rules/ground { Patch }
 import ./rules/neighbor { Neighbor, Plan }
 import ./rules/round { Side }
 
-pub var current = Game(fresh_seed(), 7)
-pub var opponent = Neighbor.margot
+// Each tab plays its own match, and the one that was last played in is the one that's saved.
+live saved = storage.slot<Diary?>("match", none)
+var diary = @saved.value else Diary { seed: fresh_seed() }
+
+pub var current = @diary.replay()
+pub live opponent = @diary.opponent
 
 // The throw that the neighbor is lining up.
 pub var plan: Plan? = none
@@ -28,7 +34,11 @@ pub fn take_changed_ground() -> Patch? { @changed.take() }
 pub fn throw(side: Side, intended: Launch) {
   var rng = random.new(fresh_seed())
   shake = if side == :player { 1.0 } else { @opponent.shake }
-  _ = @current.throw(side, aim.wobbled(intended, shake, edit rng))
+  launch = aim.wobbled(intended, shake, edit rng)
+  if not @current.throw(side, launch) { return }
+
+  @diary.throws.push(launch)
+  @saved.set(@diary)
 }
 
 pub fn next_round() { @current.next_round() }

@@ -1,5 +1,6 @@
 // A whole throw, from the hand until everything lies still. The balls feel the ground as it was
 // when the throw began, so none of them trips over its own groove.
+import json { Json }
 import vectors { vec2 }
 import ./body { Body, Traces }
 import ./ground { Footing, Ground }
@@ -22,6 +23,7 @@ pub type Percent = Int where 0 <= it <= 100
 
 // How a ball leaves the hand.
 pub data Launch { direction: Direction, speed: Speed, loft: Loft, backspin: Percent }
+Launch is Json
 
 pub fn heading(direction: F64) -> Point {
   vec2(direction.to_radians().sin(), direction.to_radians().cos())

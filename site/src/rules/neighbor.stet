@@ -1,5 +1,6 @@
 // The computer's side. It reads the ground by imagining throws on it, with the same physics that
 // the real throw will have, and then its hand shakes as the player's does.
+import json { Json }
 import random
 import ./aim { Aim, Style }
 import ./flight { Launch }
@@ -12,6 +13,8 @@ pub table Neighbor | label: Str | manner: Str                | shake: F64 {
   margot           | "Margot"   | "Plays every Sunday"       | 3.4
   odile            | "Odile"    | "Unbeaten since 1987"      | 1.2
 }
+
+Neighbor is Json
 
 pub data Plan { style: Style, launch: Launch }
 
