@@ -61,3 +61,20 @@ canvas.yard {
 canvas.aiming {
   cursor: crosshair;
 }
+
+.talk {
+  grid-area: talk;
+  display: grid;
+  align-content: space-between;
+  gap: 0.5rem;
+  padding: 0.9rem 1.25rem;
+}
+
+.talk h2 {
+  margin: 0;
+  font-size: 1.4rem;
+}
+
+.talk p {
+  margin: 0;
+}

@@ -4,6 +4,8 @@ import vectors { vec2 }
 import ./draw/camera { Camera, Pixel }
 import ./rules/diary { Diary }
 import ./rules/yard { Point }
+import ./rules/game
+import ./rules/aim
 
 // A small window and few frames keep these tests quick.
 pub fn open_match(saved: Diary = Diary { seed: 7 }) -> BrowserTab {
@@ -28,3 +30,18 @@ pub fn color_of_ground(tab: BrowserTab, place: Point, height: F64 = 0.0) -> Test
   pixel = pixel_of(tab, place, height: height)
   tab.color_at(css(".yard"), pixel.x, pixel.y)
 }
+
+// A first round of lobs, each aimed this many meters across and along from the jack.
+pub fn lobs(offsets: [(F64, F64)], goal: game.Goal = 7) -> Diary {
+  jack = Diary { seed: 7 }.replay().round.jack.point()
+  throws =
+    offsets.map(((x, y)) => aim.Aim { ..aim.Aim(:lob, jack + vec2(x, y)), backspin: 100 }.launch())
+  Diary { seed: 7, goal, throws }
+}
+
+// The player's first ball holds against all four of the neighbor's, whose best is 60 cm off. Two
+// of the player's last three are inside that.
+pub const three_for_the_player = [
+  (0.3, 0.0), (-0.6, 0.0), (0.0, 0.9), (0.0, -1.2), (0.5, 0.7), (0.0, 0.4), (0.0, -0.5),
+  (0.6, -0.6),
+]

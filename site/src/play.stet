@@ -25,6 +25,7 @@ pub var plan: Plan? = none
 var changed: Patch? = ground.whole_yard
 
 pub live phase = @current.phase()
+pub live is_round_over = @phase is :round_over | :won(_)
 pub live is_players_turn = @phase == :aiming(:player)
 
 fn fresh_seed() -> u32 { u32(Random.below(1_000_000_000)) }

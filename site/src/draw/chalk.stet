@@ -2,6 +2,7 @@
 import browser
 import vectors { vec2 }
 import ../rules/aim { Rehearsal }
+import ../rules/round { Round }
 import ../rules/yard
 import ./camera { Camera }
 import ./pen { Pen, line, ring }
@@ -33,4 +34,20 @@ pub fn draw_guide(pen: Pen, camera: Camera, throw: Rehearsal) {
   pen.set_line_dash([0.1, 7.0])
   line(pen, [camera.project(throw.landing), camera.project(throw.stop)], 3.0, white)
   pen.restore()
+}
+
+// A string to each ball that scores, and a circle through the best ball that they had to beat.
+pub fn draw_measure(pen: Pen, camera: Camera, round: Round) {
+  jack = round.jack.point()
+  for ball in round.balls.filter(it => round.counts(it)) {
+    line(pen, [camera.project(jack), camera.project(ball.spot.point())], 2.0, white)
+    ring(pen, camera, ball.spot.point(), 0.1, 2.0, white)
+  }
+
+  scorer = round.leader() else return
+  rival = round.best(scorer.other()) else return
+  reach = (rival.spot.point() - jack).length()
+  pen.set_line_dash([5.0, 7.0])
+  ring(pen, camera, jack, reach, 1.5, "rgb(255 250 240 / 0.8)")
+  pen.set_line_dash(List<F64>())
 }

@@ -2,6 +2,7 @@
 import browser
 import math { tau }
 import random { Rng }
+import vectors { vec2 }
 import ../rules/yard { Point }
 import ./camera { Camera, Pixel }
 
@@ -44,12 +45,11 @@ pub fn line(pen: Pen, points: [Pixel], width: F64, color: Str) {
 
 // A circle that lies on the ground. Its radius is in meters.
 pub fn ring(pen: Pen, camera: Camera, place: Point, radius: F64, width: F64, color: Str) {
-  center = camera.project(place)
-  across = radius * camera.scale_at(place.y)
-  pen.begin_path()
-  pen.ellipse(center.x, center.y, across, across * camera.flattening_at(place.y), 0, 0, tau)
-  stroke(pen, width, color)
+  rim = List.filled_by(61, i => camera.project(place + spoke(F64(i) * tau / 60.0) * radius))
+  line(pen, rim, width, color)
 }
+
+pub fn spoke(angle: F64) -> Pixel { vec2(angle.cos(), angle.sin()) }
 
 pub fn stroke(pen: Pen, width: F64, color: Str) {
   pen.stroke_style = color

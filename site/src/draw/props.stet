@@ -5,7 +5,7 @@ import math { tau }
 import random { Rng }
 import vectors { vec2 }
 import ./camera { Pixel }
-import ./pen { Pen, between, line, oval, pick, polygon, sheet, stroke }
+import ./pen { Pen, between, line, oval, pick, polygon, sheet, spoke, stroke }
 
 // Each cutout is a square of this many pixels.
 const side = 440.0
@@ -40,8 +40,6 @@ pub fn leaf_outline(angle: F64, size: F64) -> List<Pixel> {
   reaches = [1.1, 0.68, 1.0, 0.66, 0.85, 0.25, 0.85, 0.66, 1.0, 0.68]
   List.filled_by(10, i => spoke(angle + F64(i) * tau / 10.0) * (size * reaches[i]))
 }
-
-fn spoke(angle: F64) -> Pixel { vec2(angle.cos(), angle.sin()) }
 
 // A bunch that the pickers missed.
 fn paint_grapes(pen: Pen, top: Pixel) {

@@ -2,6 +2,7 @@
 import browser
 import ../rules/aim
 import ../rules/flight { Launch }
+import ../rules/round { Round }
 import ./balls { Piece }
 import ./camera { Camera, Pixel }
 import ./chalk
@@ -16,6 +17,7 @@ pub data Scene {
   camera: Camera,
   pieces: List<Piece>,
   lined_up: Launch?,
+  measured: Round?,
 }
 
 pub type Painter { pen: Pen, pub readonly earth: Earth, vineyard: Vineyard }
@@ -31,6 +33,7 @@ pub fn Painter.paint(self, scene: Scene) {
   @vineyard.draw_borders(@pen, scene.camera)
   chalk.draw_circle(@pen, scene.camera)
   if scene.lined_up is some(launch) { chalk.draw_guide(@pen, scene.camera, aim.rehearse(launch)) }
+  if scene.measured is some(round) { chalk.draw_measure(@pen, scene.camera, round) }
   balls.draw_all(@pen, scene.camera, scene.pieces)
 }
 

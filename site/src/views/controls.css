@@ -48,6 +48,10 @@
   gap: 0.4rem;
 }
 
+.dial > * {
+  grid-column: auto;
+}
+
 .reading {
   font-weight: 400;
   font-variant-numeric: tabular-nums;

@@ -24,13 +24,15 @@ fn animate(canvas: HTMLCanvasElement) {
       @shown = none
     }
 
-    size = vec2(F64(max(canvas.client_width, 1)), F64(max(canvas.client_height, 1)))
+    box = canvas.get_bounding_client_rect()
+    size = vec2(max(box.width, 1.0), max(box.height, 1.0))
     next = Scene {
       size,
       pixel_ratio: min(window.device_pixel_ratio, 2.0),
       camera: Camera.wide(size),
       pieces: balls.pieces(play.current, in_hand: @lined_up),
       lined_up: @lined_up,
+      measured: if play.is_round_over { play.current.round } else { none },
     }
 
     if @shown != next { painter.paint(next) }

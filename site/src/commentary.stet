@@ -1,0 +1,42 @@
+// What the page says about the state of the match.
+import ./rules/game { Game }
+import ./rules/round { Round }
+
+pub fn length(millimeters: Int) -> Text {
+  if millimeters < 1000 { return "{millimeters / 10}.{millimeters % 10} cm" }
+  "{(F64(millimeters) / 1000.0).to_fixed(2)} m"
+}
+
+expect length(107) == "10.7 cm" and length(1234) == "1.23 m"
+
+// `name` is the neighbor's.
+pub fn headline(game: Game, name: Str) -> Text {
+  match game.phase() {
+    :aiming(:player) => "Your throw"
+    :aiming(:neighbor) => "{name} reads the ground…"
+    :flying(:player) => "You throw…"
+    :flying(:neighbor) => "{name} throws…"
+    :round_over => result(game.round, name)
+    :won(:player) => "You win, {game.score(:player)} to {game.score(:neighbor)}"
+    :won(:neighbor) => "{name} wins, {game.score(:neighbor)} to {game.score(:player)}"
+  }
+}
+
+pub fn result(round: Round, name: Str) -> Text {
+  side = round.leader() else return "Nobody scores"
+  points = round.points(side).with_noun("point", "points")
+  if side == :player { "You score {points}" } else { "{name} scores {points}" }
+}
+
+// Why it's the turn that it is.
+pub fn reason(round: Round, name: Str) -> Text {
+  if round.turn() is none { return "Every ball has been thrown." }
+  if round.balls.is_empty() { return "Get close to the little yellow jack." }
+  if round.balls_left(:player) == 0 { return "You have no balls left." }
+  if round.balls_left(:neighbor) == 0 { return "{name} has no balls left." }
+  match round.leader() {
+    some(:player) => "You lie closer to the jack."
+    some(:neighbor) => "{name} lies closer to the jack."
+    none => "It's a dead heat, so the last thrower goes again."
+  }
+}

@@ -1,0 +1,21 @@
+import ./rules/yard { Spot }
+
+// The player opens, and each ball in turn stops this many millimeters past the jack.
+fn played(gaps: [Int]) -> Round {
+  var round = Round(:player, Spot { x: 0, y: 0 })
+  for y in gaps {
+    round.record_throw(round.jack, round.balls.map(it => it.spot), Spot { x: 0, y })
+  }
+
+  round
+}
+
+expect reason(played([200]), "Odile") == "You lie closer to the jack."
+expect reason(played([200, 150]), "Odile") == "Odile lies closer to the jack."
+expect reason(played([200, 200]), "Odile") == "It's a dead heat, so the last thrower goes again."
+expect reason(played([200, 300, 400, 500, 150]), "Odile") == "Odile has no balls left."
+expect reason(played([200, 150, 400, 500, 600]), "Odile") == "You have no balls left."
+
+expect result(played([200, 150, 400, 500, 600, 160, 700, 800]), "Odile") == "Odile scores 2 points"
+expect result(played([200, 300, 400, 500, 600, 700, 800, 900]), "Odile") == "You score 1 point"
+expect result(played([200, 200, 400, 500, 600, 700, 800, 900]), "Odile") == "Nobody scores"

@@ -1,0 +1,55 @@
+// The score, the balls in hand, and the measure at the end of a round.
+import ../commentary
+import ../play
+import ../rules/round { Side, balls_each }
+
+fn name_of(side: Side) -> Text {
+  if side == :player { "You" } else { play.opponent.label }
+}
+
+pub view Scoreboard() {
+  <section class="scoreboard" aria-label="Score">
+    <p class="progress">"Round {play.current.round_number()} · first to {play.current.goal}"</p>
+    for side in Side.all { <Tally side={side}/> }
+  </section>
+}
+
+view Tally(side: Side) {
+  round = play.current.round
+  left = round.balls_left(side)
+
+  <div class="tally {side.name}" class.up={round.turn() == side}>
+    <h2>{name_of(side)}</h2>
+    <p class="points">"{play.current.score(side)}"</p>
+    <div class="rack" role="img" aria-label="{left.with_noun("ball", "balls")} left">
+      for i in 0..balls_each { <span class="ball" class.thrown={i >= left}></span> }
+    </div>
+    <p class="best">
+      if round.best(side) is some(best) {
+        "Best {commentary.length(round.jack.millimeters_to(best.spot))}"
+      } else {
+        "None thrown"
+      }
+    </p>
+  </div>
+}
+
+// The balls that score, and the opponent's best, which they had to beat.
+pub view Measure(on.done) {
+  round = play.current.round
+  scoring = round.points(:player) + round.points(:neighbor)
+
+  <section class="measure" aria-label="The measure">
+    <h2>{commentary.result(round, play.opponent.label)}</h2>
+    <ol>
+      for i, ball in round.ranking() key i {
+        if i > max(scoring, 1) { continue }
+        <li class={ball.side.name} class.counts={round.counts(ball)}>
+          <span class="ball" role="img" aria-label={name_of(ball.side)}></span>
+          {commentary.length(round.jack.millimeters_to(ball.spot))}
+        </li>
+      }
+    </ol>
+    <button class="primary" autofocus on.click={on.done()}>"Next round"</button>
+  </section>
+}

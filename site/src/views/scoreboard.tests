@@ -1,0 +1,38 @@
+import test_tabs { BrowserTab, css, wait }
+import ../helpers { lobs, open_match, three_for_the_player }
+
+with test_tabs
+
+// A lob settles into its own crater, within 3 cm of where it's aimed.
+fn expect_centimeters(texts: [Text], expected: [F64]) {
+  expect texts.size == expected.size
+  for i, text in texts {
+    shown = text.replace("Best ", "").strip_suffix(" cm")?.to_float() else panic("not a length")
+    expect shown.is_near(expected[i], 3.0)
+  }
+}
+
+fn racks(tab: BrowserTab) -> (Text, Text) {
+  (tab.name_of(css(".player .rack")), tab.name_of(css(".neighbor .rack")))
+}
+
+test "the closer side throws once the other has run out" {
+  tab = open_match(saved: lobs(three_for_the_player[..5]))
+  expect tab.texts(css(".standing")) == ["Your throw Margot has no balls left."]
+  expect racks(tab) == ("3 balls left", "0 balls left")
+  expect tab.texts(css(".points")) == ["0", "0"]
+  expect_centimeters(tab.texts(css(".best")), [30.0, 60.0])
+}
+
+test "a round is measured and scored once, and the next begins with full hands" {
+  tab = open_match(saved: lobs(three_for_the_player))
+  expect tab.texts(css(".measure h2")) == ["You score 3 points"] and tab.is_disabled("Throw")
+  expect_centimeters(tab.texts(css(".measure li")), [30.0, 40.0, 50.0, 60.0])
+  expect tab.count(css(".measure .player.counts")) == 3 and tab.count(css(".counts")) == 3
+
+  tab.double_click("Next round")
+  wait(2s)
+  expect tab.texts(css(".points")) == ["3", "0"]
+  expect tab.texts(css(".progress"))[0].equals_no_case_ascii("Round 2 · first to 7")
+  expect racks(tab) == ("4 balls left", "4 balls left") and tab.is_enabled("Throw")
+}
