@@ -78,3 +78,11 @@ canvas.aiming {
 .talk p {
   margin: 0;
 }
+
+.walk {
+  position: absolute;
+  top: 0.75rem;
+  right: 0.75rem;
+  background: var(--paper-light);
+  box-shadow: 0 2px 10px rgb(30 15 5 / 0.3);
+}

@@ -47,11 +47,11 @@ test "a saved match that's been damaged gives way to a new one" {
 test "the jack and each side's balls are drawn where they lie, in their own colors" {
   saved = helpers.lobs(helpers.three_for_the_player[..5])
   (tab, round) = (open_match(saved: saved), saved.replay().round)
-  jack = color_of_ground(tab, round.jack.point(), height: 0.036)
+  jack = color_of_ground(tab, round.jack.point(), height: 0.025)
   expect jack.r > 230 and jack.g > 190 and jack.b < 160
   for ball in round.balls {
     blues =
-      [0.05, 0.075, 0.1].map(height => color_of_ground(tab, ball.spot.point(), height: height).b)
+      [0.03, 0.055, 0.08].map(height => color_of_ground(tab, ball.spot.point(), height: height).b)
     expect (blues.sum() > 500) == (ball.side == :player)
   }
 }

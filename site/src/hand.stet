@@ -6,9 +6,16 @@ import ./rules/aim { Aim }
 pub var current = Aim(:roll, vec2(2.3, 4.5))
 pub live launch = @current.launch()
 
+// Whether the player has gone up to the jack, to read the ground there.
+pub var is_walked_up = false
+
 pub fn throw() {
-  if play.is_players_turn { play.throw(:player, @launch) }
+  if not play.is_players_turn { return }
+  play.throw(:player, @launch)
+  @is_walked_up = false
 }
+
+pub fn walk() { @is_walked_up = not @is_walked_up }
 
 pub fn set(wanted: Aim) { @current = wanted }
 

@@ -4,10 +4,11 @@ import ./hand
 import ./play
 import ./rules/aim { Style }
 
-pub type Move = go | turn(F64) | reach(F64) | loft(Int) | backspin(Int) | style(Style)
+pub type Move = go | walk | turn(F64) | reach(F64) | loft(Int) | backspin(Int) | style(Style)
 
 pub const commands: List<Command<Move>> = [
   Command { id: :go, label: "Throw, or go on", keys: "space" },
+  Command { id: :walk, label: "Walk up, or back", keys: "z" },
   Command { id: :turn(-0.3), label: "Aim left", keys: "left" },
   Command { id: :turn(0.3), label: "Aim right", keys: "right" },
   Command { id: :reach(0.05), label: "Aim farther", keys: "up" },
@@ -29,6 +30,7 @@ pub fn press(event: KeyEvent) {
   match move {
     // Holding Space down mustn't throw one ball after another.
     :go => if not event.repeat { go() }
+    :walk => hand.walk()
     :turn(degrees) => hand.nudge(degrees: degrees)
     :reach(meters) => hand.nudge(meters: meters)
     :loft(degrees) => hand.set_loft(hand.current.loft + degrees)

@@ -27,6 +27,7 @@ var changed: Patch? = ground.whole_yard
 pub live phase = @current.phase()
 pub live is_round_over = @phase is :round_over | :won(_)
 pub live is_players_turn = @phase == :aiming(:player)
+pub live is_watching = @phase is :flying(_) or linger.running
 
 fn fresh_seed() -> u32 { u32(Random.below(1_000_000_000)) }
 
@@ -66,6 +67,14 @@ task move_balls {
 fn advance() {
   traces = @current.advance()
   for dent in traces.dents { @changed = dent.patch().joined(@changed else dent.patch()) }
+  if @phase is not :flying(_) { linger() }
+}
+
+// Everyone looks a moment longer at where the ball has stopped.
+action linger() {
+  restart if running
+
+  await sleep(700ms)
 }
 
 task take_neighbors_turn {
@@ -76,7 +85,7 @@ task take_neighbors_turn {
     else neighbor.choose(round, earth, shake)
   await sleep(800ms)
   @plan = chosen
-  await sleep(900ms)
+  await sleep(1s)
   @plan = none
   throw(:neighbor, chosen.launch)
 }

@@ -8,6 +8,7 @@ import ../rules/game { Game }
 import ../rules/round { Side }
 import ./camera { Camera, Pixel }
 import ./pen { Pen, oval, stroke }
+import ../rules/yard
 
 // A steel ball mirrors the sky above, the dark horizon, and the earth below.
 pub table Finish | sky: Str  | middle: Str | horizon: Str | earth: Str | band: Str {
@@ -34,14 +35,27 @@ pub fn pieces(game: Game, in_hand: Launch? = none) -> List<Piece> {
 pub fn draw_all(pen: Pen, camera: Camera, all: [Piece]) {
   for piece in all { draw_shadow(pen, camera, piece.body) }
   for piece in all.sorted_by(it => it.body.height - it.body.place.y) {
-    center = camera.project(piece.body.place, height: piece.body.center().z)
-    draw(pen, piece, center, piece.body.radius * camera.scale_at(piece.body.place.y))
+    draw(pen, piece, center_of(camera, piece.body), radius_of(camera, piece.body))
   }
+}
+
+// A ball is drawn a little low, so that it sits in its dent.
+fn center_of(camera: Camera, body: Body) -> Pixel {
+  camera.project(body.place, height: body.height + 0.7 * body.radius)
+}
+
+fn radius_of(camera: Camera, body: Body) -> F64 { body.radius * camera.scale_at(body.place.y) }
+
+// The place of the ball that's drawn at a pixel, or just beside it.
+pub fn under(camera: Camera, all: [Piece], pixel: Pixel) -> yard.Point? {
+  body = (try all.min_by(it => (center_of(camera, it.body) - pixel).length())).body
+  if (center_of(camera, body) - pixel).length() > 1.4 * radius_of(camera, body) { return none }
+  body.place
 }
 
 // The shadow stays under a ball in the air, where it shows how far the ball has gone.
 fn draw_shadow(pen: Pen, camera: Camera, body: Body) {
-  radius = body.radius * camera.scale_at(body.place.y)
+  radius = radius_of(camera, body)
   down = radius * camera.flattening_at(body.place.y)
   color = "rgb(35 18 15 / {0.33 / (1.0 + 0.6 * body.height)})"
   foot = camera.project(body.place)

@@ -1,5 +1,8 @@
 import test_tabs { BrowserTab, css, wait }
 import vectors { vec2 }
+import ../draw/camera { Pixel }
+import ../rules/diary { Diary }
+import ../rules/yard { Spot }
 import ../helpers { color_of_ground, open_match, pixel_of }
 
 with test_tabs
@@ -55,4 +58,34 @@ test "holding Space throws one ball" {
   helpers.wait_for_turn(tab)
   tab.key_repeat("space")
   expect tab.is_enabled("Throw")
+}
+
+test "after walking up, the middle of the view is the jack, and can be aimed at" {
+  set_time_limit(120s)
+  tab = open_match()
+  tab.click("Walk up")
+  wait(3s)
+  box = tab.bounding_box(css(".yard"))
+  click_yard(tab, vec2(box.width / 2.0, box.height * 0.45))
+  expect_aim_at(tab, Diary { seed: 7 }.replay().round.jack)
+}
+
+test "a shot that's pointed at the top of a ball is aimed at that ball, and not behind it" {
+  saved = helpers.lobs(helpers.three_for_the_player[..5])
+  (tab, rival) = (open_match(saved: saved), saved.replay().round.balls[1].spot)
+  tab.click("Shoot")
+  click_yard(tab, pixel_of(tab, rival.point(), height: 0.12))
+  expect_aim_at(tab, rival)
+}
+
+fn click_yard(tab: BrowserTab, pixel: Pixel) {
+  tab.point_at(css(".yard"), pixel.x, pixel.y)
+  tab.pointer_down()
+  tab.pointer_up()
+}
+
+fn expect_aim_at(tab: BrowserTab, spot: Spot) {
+  way = spot.point() - vec2(2.0, 0.5)
+  expect (tab.value("Distance").to_float() else 0.0).is_near(way.length(), 0.011)
+  expect (tab.value("Direction").to_float() else 99.0).is_near(way.x.atan2(way.y).to_degrees(), 0.1)
 }

@@ -1,8 +1,10 @@
 // The canvas that the match is played on.
 import browser
+import icons { Icon }
 import vectors { vec2 }
 import ../draw/balls
-import ../draw/camera { Camera }
+import ../draw/camera { Camera, Pixel }
+import ../draw/framing
 import ../draw/relief
 import ../draw/scene { Painter, Scene }
 import ../hand
@@ -18,27 +20,48 @@ live lined_up: Launch? = if play.is_players_turn { hand.launch } else { play.pla
 // This paints only when something has changed, so a yard at rest costs next to nothing.
 fn animate(canvas: HTMLCanvasElement) {
   painter = Painter(canvas)
+  var last_frame = await Window.next_frame(), seconds = 0.0
   loop {
-    if play.take_changed_ground() is some(patch) {
+    changed = play.take_changed_ground()
+    if changed is some(patch) {
       painter.earth.relight(play.current.ground, patch, relief.afternoon)
-      @shown = none
     }
 
-    box = canvas.get_bounding_client_rect()
-    size = vec2(max(box.width, 1.0), max(box.height, 1.0))
-    next = Scene {
-      size,
-      pixel_ratio: min(window.device_pixel_ratio, 2.0),
-      camera: Camera.wide(size),
-      pieces: balls.pieces(play.current, in_hand: @lined_up),
-      lined_up: @lined_up,
-      measured: if play.is_round_over { play.current.round } else { none },
-    }
-
-    if @shown != next { painter.paint(next) }
+    next = next_scene(canvas, seconds)
+    if changed is not none or @shown != next { painter.paint(next) }
     @shown = next
-    _ = await Window.next_frame()
+
+    now = await Window.next_frame()
+    seconds = play.seconds_between(last_frame, now)
+    last_frame = now
   }
+}
+
+fn next_scene(canvas: HTMLCanvasElement, seconds: F64) -> Scene {
+  box = canvas.get_bounding_client_rect()
+  size = vec2(max(box.width, 1.0), max(box.height, 1.0))
+  Scene {
+    size,
+    pixel_ratio: min(window.device_pixel_ratio, 2.0),
+    camera: next_camera(size, seconds),
+    pieces: balls.pieces(play.current, in_hand: @lined_up),
+    lined_up: @lined_up,
+    measured: if play.is_round_over { play.current.round } else { none },
+  }
+}
+
+fn next_camera(size: Pixel, seconds: F64) -> Camera {
+  may_glide = not Window.matches_media("(prefers-reduced-motion: reduce)")
+  goal = if play.is_round_over or (play.is_players_turn and hand.is_walked_up) {
+    framing.on_the_head(size, play.current)
+  } else if play.is_watching and may_glide {
+    framing.on_the_throw(size, play.current)
+  } else {
+    Camera.wide(size)
+  }
+
+  last = @shown else return goal
+  if may_glide and last.size == size { framing.eased(last.camera, goal, seconds) } else { goal }
 }
 
 // The pointer that's aiming, and the aim to go back to if it's interrupted.
@@ -56,7 +79,14 @@ pub view YardView() {
   fn follow(event: PointerEvent) {
     if @drag?.pointer != event.id or not play.is_players_turn { return }
     seen = @shown else return
-    hand.set(hand.current.toward(seen.camera.ground_at(vec2(event.x, event.y))))
+    pixel = vec2(event.x, event.y)
+    ball = if hand.current.style.is_shot {
+      balls.under(seen.camera, seen.pieces, pixel)
+    } else {
+      none
+    }
+
+    hand.set(hand.current.toward(ball else seen.camera.ground_at(pixel)))
   }
 
   fn cancel(event: PointerEvent) {
@@ -74,4 +104,10 @@ pub view YardView() {
     on.pointerup={if @drag?.pointer == event.id { @drag = none }}
     on.pointercancel={cancel(event)}
   ></canvas>
+  if play.is_players_turn {
+    <button class="walk" on.click={hand.walk()}>
+      <Icon name={icons.footprints}/>
+      if hand.is_walked_up { "Walk back" } else { "Walk up" }
+    </button>
+  }
 }

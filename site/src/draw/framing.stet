@@ -1,0 +1,30 @@
+// Where the camera wants to be at each moment of a match.
+import ../rules/game { Game }
+import ../rules/yard { Point }
+import ./camera { Camera, Pixel }
+
+// As close as it can be while showing the jack and everything within `reach` meters of it.
+fn around(size: Pixel, jack: Point, reach: F64) -> Camera {
+  Camera.wide(size).mix(Camera.close(size, jack), (1.8 - reach).clamp(0.0, 1.0))
+}
+
+// The jack, and the balls that decide who leads.
+pub fn on_the_head(size: Pixel, game: Game) -> Camera {
+  jack = game.round.jack.point()
+  bests = [game.round.best(:player), game.round.best(:neighbor)]
+  reach = bests.filter_map(best => (try best).spot.point()).map(it => (it - jack).length()).max()
+  around(size, jack, reach else 0.0)
+}
+
+// Walks up the yard behind the thrown ball, as that nears the jack.
+pub fn on_the_throw(size: Pixel, game: Game) -> Camera {
+  jack = game.round.jack.point()
+  thrown = game.bodies().last()?.place else jack
+  around(size, jack, 1.0 + 0.4 * (thrown - jack).length())
+}
+
+// Glides toward the goal, and stops exactly on it once the rest of the way couldn't be seen.
+pub fn eased(camera: Camera, goal: Camera, seconds: F64) -> Camera {
+  is_there = camera.scale.is_near(goal.scale, 0.1) and (camera.focus - goal.focus).length() < 0.002
+  if is_there { goal } else { camera.mix(goal, 1.0 - (-3.5 * seconds).exp()) }
+}

@@ -1,0 +1,22 @@
+import vectors { vec2 }
+import ../rules/diary { Diary }
+import ../rules/flight { Launch }
+
+test "a closer look keeps the jack and a ball in the far half in view" (launch: Launch) {
+  game = Diary { seed: 3, throws: [launch] }.replay()
+  for size in [vec2(940.0, 800.0), vec2(390.0, 420.0)] {
+    for body in game.bodies().filter(it => it.place.y > 4.0) {
+      for camera in [on_the_head(size, game), on_the_throw(size, game)] {
+        pixel = camera.project(body.place)
+        expect 0.0 < pixel.x < size.x and 0.0 < pixel.y < size.y
+      }
+    }
+  }
+}
+
+test "a glide ends exactly on its goal" {
+  size = vec2(940.0, 800.0)
+  var camera = Camera.close(size, vec2(1.0, 6.0))
+  for _ in 0..180 { camera = eased(camera, Camera.wide(size), 1.0 / 60.0) }
+  expect camera == Camera.wide(size)
+}
