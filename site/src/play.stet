@@ -1,7 +1,6 @@
 // The match that's being played, and the tasks that move it along.
 import random
 import storage
-import worker
 import ./rules/aim
 import ./rules/body
 import ./rules/diary { Diary }
@@ -80,12 +79,11 @@ action linger() {
 task take_neighbors_turn {
   run while @phase == :aiming(:neighbor)
 
-  (round, earth, shake) = (@current.round, @current.ground, @opponent.shake)
-  chosen = await worker.run(() => neighbor.choose(round, earth, shake))
-    else neighbor.choose(round, earth, shake)
-  await sleep(800ms)
+  // Thinking holds up the page for a moment, so it waits until the camera has settled.
+  await sleep(650ms)
+  chosen = neighbor.choose(@current.round, @current.ground, @opponent.shake)
   @plan = chosen
-  await sleep(1s)
+  await sleep(1200ms)
   @plan = none
   throw(:neighbor, chosen.launch)
 }

@@ -65,10 +65,18 @@ pub fn Vineyard.draw_land(self, pen: Pen, camera: Camera, size: Pixel) {
   pen.fill_rect(0, 0, size.x, size.y)
   backdrop.draw(pen, camera, size, @cloth)
   for leaf in @leaves {
+    if not is_in_view(camera, size, leaf.outline[0]) { continue }
     polygon(pen, leaf.outline.map(corner => camera.project(corner)), leaf.color)
   }
 
-  for tuft in @tufts { draw_tuft(pen, camera, tuft) }
+  for tuft in @tufts {
+    if is_in_view(camera, size, tuft.place) { draw_tuft(pen, camera, tuft) }
+  }
+}
+
+fn is_in_view(camera: Camera, size: Pixel, place: Point) -> Bool {
+  pixel = camera.project(place)
+  -50.0 < pixel.x < size.x + 50.0 and -50.0 < pixel.y < size.y + 50.0
 }
 
 fn draw_tuft(pen: Pen, camera: Camera, tuft: Tuft) {

@@ -160,6 +160,11 @@ fn Body.stay_inside_boards(edit self, edit traces: Traces) {
   traces.knocks.push(Knock { material: :wood, place: @place, speed: speed * @weight })
 }
 
+// Two bodies can only touch if this is true, and it's much quicker to ask.
+pub fn Body.is_level_with(self, other: Body) -> Bool {
+  (@place.y - other.place.y).abs() < @radius + other.radius
+}
+
 // Bounces two bodies off each other, if they touch.
 pub fn collide(edit a: Body, edit b: Body, edit traces: Traces) {
   between = b.center() - a.center()

@@ -53,7 +53,7 @@ fn step(edit bodies: List<Body>, footing_at: fn(Point) -> Footing) -> Traces {
     if not bodies[i].is_moving { continue }
     bodies[i].advance(footing_at(bodies[i].place), edit traces)
     for j in 0..bodies.size {
-      if j != i {
+      if j != i and bodies[i].is_level_with(bodies[j]) {
         bodies.edit_two(i, j, (edit a, edit b) => body.collide(edit a, edit b, edit traces))
       }
     }
