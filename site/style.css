@@ -27,7 +27,8 @@
   grid-area: masthead;
   display: flex;
   align-items: center;
-  padding: 1rem 0.75rem 0.75rem 1.25rem;
+  gap: 0.15rem;
+  padding: 1rem 1.25rem;
 }
 
 .masthead h1 {
@@ -85,4 +86,37 @@ canvas.aiming {
   right: 0.75rem;
   background: var(--paper-light);
   box-shadow: 0 2px 10px rgb(30 15 5 / 0.3);
+}
+
+.hint {
+  position: absolute;
+  inset: auto 0.5rem 0.9rem;
+  width: fit-content;
+  margin: 0 auto;
+  padding: 0.4rem 1rem;
+  border-radius: 2rem;
+  background: rgb(40 22 14 / 0.8);
+  color: var(--paper-light);
+  pointer-events: none;
+}
+
+.portrait {
+  flex: none;
+  width: 3.5rem;
+  height: 3.5rem;
+  border-radius: 50%;
+}
+
+.banter {
+  display: flex;
+  align-items: center;
+  gap: 0.6rem;
+}
+
+.banter q {
+  padding: 0.5rem 0.8rem;
+  border: 1px solid var(--rule);
+  border-radius: 1rem 1rem 1rem 0.15rem;
+  background: var(--paper-light);
+  font: italic 1.05rem var(--font-heading);
 }

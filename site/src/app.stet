@@ -1,26 +1,69 @@
+// Boules in the Vineyard. The rules are in rules/, the state is in play.stet and hand.stet, the
+// canvas is painted by draw/, and the rest of the page is in views/.
+import icons { Icon }
+import widgets/tooltips { Tooltips }
+import ./banter
 import ./commentary
 import ./keys
 import ./play
 import ./views/controls { Controls }
+import ./views/dialogs { Help, NewMatch }
+import ./views/portrait { Portrait }
 import ./views/scoreboard { Measure, Scoreboard }
 import ./views/yard_view { YardView }
 
+var shows_help = false
+var shows_new_match = false
+
 view Page() {
-  <main class="game light" on.keydown={keys.press(event)}>
-    <header class="masthead">
-      <h1>"Boules " <small>"in the Vineyard"</small></h1>
-    </header>
+  <main class="light" on.keydown={keys.press(event)}>
+    <Match/>
+    if @shows_help { <Help on.close={@shows_help = false}/> }
+    if @shows_new_match { <NewMatch on.close={@shows_new_match = false}/> }
+    <Tooltips/>
+  </main>
+}
+
+view Match() {
+  <div class="game">
+    <Masthead/>
     <Scoreboard/>
     <div class="stage">
       <YardView/>
       if play.is_round_over { <Measure on.done={play.next_round()}/> }
+      if not play.has_begun {
+        <p class="hint">"Drag the ring up to the jack, then throw."</p>
+      }
     </div>
-    <div class="talk">
-      <div class="standing" role="status">
-        <h2>{commentary.headline(play.current, play.opponent.label)}</h2>
-        <p class="muted">{commentary.reason(play.current.round, play.opponent.label)}</p>
-      </div>
-    </div>
+    <Talk/>
     <Controls/>
-  </main>
+  </div>
+}
+
+view Masthead() {
+  <header class="masthead">
+    <h1>"Boules " <small>"in the Vineyard"</small></h1>
+    <button
+      class="ghost icon"
+      aria-label="Help"
+      data-tip="How to play"
+      on.click={@shows_help = true}
+    >
+      <Icon name={icons.circle_question_mark}/>
+    </button>
+    <button class="small" on.click={@shows_new_match = true}>"New match"</button>
+  </header>
+}
+
+view Talk() {
+  <div class="talk">
+    <div class="standing" role="status">
+      <h2>{commentary.headline(play.current, play.opponent.label)}</h2>
+      <p class="muted">{commentary.reason(play.current.round, play.opponent.label)}</p>
+    </div>
+    <p class="banter">
+      <Portrait who={play.opponent}/>
+      <q>{banter.remark(play.current, play.opponent)}</q>
+    </p>
+  </div>
 }

@@ -5,7 +5,7 @@ import ./rules/aim
 import ./rules/body
 import ./rules/diary { Diary }
 import ./rules/flight { Launch }
-import ./rules/game { Game }
+import ./rules/game { Goal }
 import ./rules/ground { Patch }
 import ./rules/neighbor { Neighbor, Plan }
 import ./rules/round { Side }
@@ -24,11 +24,20 @@ pub var plan: Plan? = none
 var changed: Patch? = ground.whole_yard
 
 pub live phase = @current.phase()
+pub live has_begun = not @diary.throws.is_empty()
 pub live is_round_over = @phase is :round_over | :won(_)
 pub live is_players_turn = @phase == :aiming(:player)
 pub live is_watching = @phase is :flying(_) or linger.running
 
 fn fresh_seed() -> u32 { u32(Random.below(1_000_000_000)) }
+
+pub fn start(against: Neighbor, goal: Goal) {
+  @diary = Diary { seed: fresh_seed(), opponent: against, goal }
+  @saved.set(@diary)
+  @current = @diary.replay()
+  @changed = ground.whole_yard
+  @plan = none
+}
 
 pub fn take_changed_ground() -> Patch? { @changed.take() }
 

@@ -1,0 +1,24 @@
+h2 {
+  font-size: 1.5rem;
+  outline: none;
+}
+
+.neighbors {
+  display: grid;
+  grid-template-columns: repeat(3, 1fr);
+  gap: 0.5rem;
+}
+
+.neighbors button {
+  flex-direction: column;
+  justify-content: start;
+  gap: 0.2rem;
+  height: auto;
+  padding: 0.75rem 0.4rem;
+  white-space: normal;
+}
+
+.neighbors button[aria-pressed="true"] {
+  background: var(--paper-light);
+  box-shadow: 0 0 0 2px var(--wine);
+}

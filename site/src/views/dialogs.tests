@@ -1,0 +1,48 @@
+import test_tabs { css, wait }
+import ../helpers { lobs, open_match, three_for_the_player }
+
+with test_tabs
+
+const warning = "This gives up the match that you're in, and rakes the yard."
+
+test "a new match warns first, and backing out of it changes nothing" {
+  tab = open_match(saved: lobs(three_for_the_player))
+  tab.click("New match")
+  expect tab.is_visible(warning)
+  tab.click(css(".neighbors button", showing: "Odile"))
+  tab.click("Cancel")
+  expect tab.texts(css(".tally h2")) == ["You", "Margot"]
+    and tab.texts(css(".points")) == ["3", "0"]
+  expect tab.texts(css("q")) == ["Yours, fair and square."]
+}
+
+test "a new match drops a throw that's in the air or being lined up, and is saved" {
+  set_time_limit(120s)
+  is_in_air = each(true, false)
+  tab = open_match()
+  tab.click("Throw")
+  if not is_in_air {
+    tab.reload()
+    wait(1s)
+    expect tab.is_visible("Margot reads the ground…")
+  }
+
+  tab.click("New match")
+  tab.click(css(".neighbors button", showing: "Lucien"))
+  tab.click("First to 3")
+  tab.click("Start")
+  wait(5s)
+  expect tab.texts(css(".best")) == ["None thrown", "None thrown"] and tab.is_enabled("Throw")
+  tab.reload()
+  expect tab.texts(css(".tally h2")) == ["You", "Lucien"]
+    and tab.texts(css("q")) == ["Hold my glass."]
+  expect tab.texts(css(".progress"))[0].equals_no_case_ascii("Round 1 · first to 3")
+}
+
+test "Space doesn't throw while the help is open" {
+  tab = open_match()
+  tab.click("Help")
+  tab.press("space")
+  tab.press("escape")
+  expect tab.is_enabled("Throw") and tab.count(css("dialog")) == 0
+}
