@@ -8,6 +8,7 @@ import ./keys
 import ./play
 import ./views/controls { Controls }
 import ./views/dialogs { Help, NewMatch }
+import ./views/finale { Finale }
 import ./views/portrait { Portrait }
 import ./views/scoreboard { Measure, Scoreboard }
 import ./views/yard_view { YardView }
@@ -17,7 +18,7 @@ var shows_new_match = false
 
 view Page() {
   <main class="light" on.keydown={keys.press(event)}>
-    <Match/>
+    if play.shows_picture { <Finale on.again={@shows_new_match = true}/> } else { <Match/> }
     if @shows_help { <Help on.close={@shows_help = false}/> }
     if @shows_new_match { <NewMatch on.close={@shows_new_match = false}/> }
     <Tooltips/>
@@ -30,7 +31,7 @@ view Match() {
     <Scoreboard/>
     <div class="stage">
       <YardView/>
-      if play.is_round_over { <Measure on.done={play.next_round()}/> }
+      if play.is_round_over { <Measure/> }
       if not play.has_begun {
         <p class="hint">"Drag the ring up to the jack, then throw."</p>
       }

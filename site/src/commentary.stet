@@ -40,3 +40,9 @@ pub fn reason(round: Round, name: Str) -> Text {
     none => "It's a dead heat, so the last thrower goes again."
   }
 }
+
+pub fn summary(game: Game, name: Str) -> Text {
+  throws = game.scored_rounds.sum(round => round.balls.size)
+  rounds = game.scored_rounds.size.with_noun("round", "rounds")
+  "You {game.score(:player)}, {name} {game.score(:neighbor)} · {throws} throws in {rounds}"
+}

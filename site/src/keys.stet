@@ -26,6 +26,7 @@ pub const commands: List<Command<Move>> = [
 var listener = shortcuts.Listener()
 
 pub fn press(event: KeyEvent) {
+  if play.shows_picture { return }
   move = @listener.press(event, commands) else return
   match move {
     // Holding Space down mustn't throw one ball after another.
@@ -40,5 +41,5 @@ pub fn press(event: KeyEvent) {
 }
 
 fn go() {
-  if play.phase == :round_over { play.next_round() } else { hand.throw() }
+  if play.is_round_over { play.go_on() } else { hand.throw() }
 }

@@ -20,6 +20,8 @@ pub live opponent = @diary.opponent
 // The throw that the neighbor is lining up.
 pub var plan: Plan? = none
 
+pub var shows_picture = false
+
 // The ground that has changed since it was last drawn.
 var changed: Patch? = ground.whole_yard
 
@@ -37,6 +39,7 @@ pub fn start(against: Neighbor, goal: Goal) {
   @current = @diary.replay()
   @changed = ground.whole_yard
   @plan = none
+  @shows_picture = false
 }
 
 pub fn take_changed_ground() -> Patch? { @changed.take() }
@@ -51,7 +54,10 @@ pub fn throw(side: Side, intended: Launch) {
   @saved.set(@diary)
 }
 
-pub fn next_round() { @current.next_round() }
+// Goes on from the measure at the end of a round.
+pub fn go_on() {
+  if @phase is :won(_) { @shows_picture = true } else { @current.next_round() }
+}
 
 // Frame times are in milliseconds. A hidden tab gets no frames, so a long gap counts as a short
 // one.

@@ -43,3 +43,9 @@ pub fn Earth.draw(self, pen: Pen, camera: Camera, pixel_ratio: F64) {
     pen.scale(1, -1)
   }
 }
+
+// Draws it with no perspective, on a pen whose units are meters.
+pub fn Earth.draw_flat(self, pen: Pen) {
+  pen.image_smoothing_quality = :high
+  pen.draw_image(@picture.canvas, 0, 0, yard.width, yard.length)
+}

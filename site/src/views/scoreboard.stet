@@ -35,7 +35,7 @@ view Tally(side: Side) {
 }
 
 // The balls that score, and the opponent's best, which they had to beat.
-pub view Measure(on.done) {
+pub view Measure() {
   round = play.current.round
   scoring = round.points(:player) + round.points(:neighbor)
 
@@ -50,6 +50,8 @@ pub view Measure(on.done) {
         </li>
       }
     </ol>
-    <button class="primary" autofocus on.click={on.done()}>"Next round"</button>
+    <button class="primary" autofocus on.click={play.go_on()}>
+      if play.phase is :won(_) { "See the yard" } else { "Next round" }
+    </button>
   </section>
 }
