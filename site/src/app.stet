@@ -6,6 +6,7 @@ import ./banter
 import ./commentary
 import ./keys
 import ./play
+import ./sounds
 import ./views/controls { Controls }
 import ./views/dialogs { Help, NewMatch }
 import ./views/finale { Finale }
@@ -44,6 +45,15 @@ view Match() {
 view Masthead() {
   <header class="masthead">
     <h1>"Boules " <small>"in the Vineyard"</small></h1>
+    <button
+      class="ghost icon"
+      aria-label="Sound"
+      aria-pressed={not sounds.is_muted}
+      data-tip="Sound"
+      on.click={sounds.toggle()}
+    >
+      <Icon name={if sounds.is_muted { icons.volume_x } else { icons.volume_2 }}/>
+    </button>
     <button
       class="ghost icon"
       aria-label="Help"

@@ -55,3 +55,11 @@ test "the jack and each side's balls are drawn where they lie, in their own colo
     expect (blues.sum() > 500) == (ball.side == :player)
   }
 }
+
+test "the sound stays off after a reload" {
+  tab = open_match()
+  expect tab.attribute("Sound", "aria-pressed") == "true"
+  tab.click("Sound")
+  tab.reload()
+  expect tab.attribute("Sound", "aria-pressed") == "false"
+}

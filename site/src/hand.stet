@@ -2,6 +2,7 @@
 import vectors { vec2 }
 import ./play
 import ./rules/aim { Aim }
+import ./sounds
 
 pub var current = Aim(:roll, vec2(2.3, 4.5))
 pub live launch = @current.launch()
@@ -11,6 +12,7 @@ pub var is_walked_up = false
 
 pub fn throw() {
   if not play.is_players_turn { return }
+  sounds.wake()
   play.throw(:player, @launch)
   @is_walked_up = false
 }

@@ -9,6 +9,7 @@ import ./rules/game { Goal }
 import ./rules/ground { Patch }
 import ./rules/neighbor { Neighbor, Plan }
 import ./rules/round { Side }
+import ./sounds
 
 // Each tab plays its own match, and the one that was last played in is the one that's saved.
 live saved = storage.slot<Diary?>("match", none)
@@ -81,6 +82,7 @@ task move_balls {
 fn advance() {
   traces = @current.advance()
   for dent in traces.dents { @changed = dent.patch().joined(@changed else dent.patch()) }
+  for knock in traces.knocks { sounds.play(knock) }
   if @phase is not :flying(_) { linger() }
 }
 

@@ -33,7 +33,7 @@ const still: Point = vec2(0.0, 0.0)
 pub type Material = earth | steel | wood
 
 // A blow that can be heard.
-pub data Knock { material: Material, place: Point, speed: F64 }
+pub data Knock { material: Material, speed: F64 }
 
 // What the bodies did to their surroundings.
 pub data Traces { dents: List<Dent> = [], knocks: List<Knock> = [] }
@@ -94,7 +94,7 @@ fn Body.land(edit self, footing: Footing, edit traces: Traces) {
   @spin *= kept
   if impact > 1.0 {
     traces.dents.push(@crater(impact))
-    traces.knocks.push(Knock { material: :earth, place: @place, speed: impact * @weight })
+    traces.knocks.push(Knock { material: :earth, speed: impact * @weight })
   }
 }
 
@@ -157,7 +157,7 @@ fn Body.stay_inside_boards(edit self, edit traces: Traces) {
 
   @velocity += inward * (speed * (1.0 + wood_bounce))
   @spin = @velocity
-  traces.knocks.push(Knock { material: :wood, place: @place, speed: speed * @weight })
+  traces.knocks.push(Knock { material: :wood, speed: speed * @weight })
 }
 
 // Two bodies can only touch if this is true, and it's much quicker to ask.
@@ -179,9 +179,7 @@ pub fn collide(edit a: Body, edit b: Body, edit traces: Traces) {
   a_share = b.weight / (a.weight + b.weight)
   a.shove(normal * -a_share, overlap, kick, edit traces)
   b.shove(normal * (1.0 - a_share), overlap, kick, edit traces)
-  if closing > 0.05 {
-    traces.knocks.push(Knock { material, place: a.place, speed: closing })
-  }
+  if closing > 0.05 { traces.knocks.push(Knock { material, speed: closing }) }
 }
 
 fn Body.shove(edit self, along: Vec3<F64>, distance: F64, speed: F64, edit traces: Traces) {
