@@ -98,7 +98,8 @@ task take_neighbors_turn {
 
   // Thinking holds up the page for a moment, so it waits until the camera has settled.
   await sleep(650ms)
-  chosen = neighbor.choose(@current.round, @current.ground, @opponent.shake)
+  chosen =
+    neighbor.choose(@current.round, @current.ground, @opponent.shake, favorite: @opponent.favorite)
   @plan = chosen
   await sleep(1200ms)
   @plan = none

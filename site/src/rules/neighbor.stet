@@ -8,23 +8,33 @@ import ./game
 import ./ground { Ground }
 import ./round { Round, Side }
 
-pub table Neighbor | label: Str | manner: Str                | shake: F64 {
-  lucien           | "Lucien"   | "Has been at the new wine" | 7.0
-  margot           | "Margot"   | "Plays every Sunday"       | 3.4
-  odile            | "Odile"    | "Unbeaten since 1987"      | 1.2
+pub table Neighbor | label: Str | manner: Str                | shake: F64 | favorite: Style {
+  lucien           | "Lucien"   | "Has been at the new wine" | 7.0        | :lob
+  margot           | "Margot"   | "Plays every Sunday"       | 3.4        | :toss
+  odile            | "Odile"    | "Unbeaten since 1987"      | 1.2        | :shoot
 }
 
 Neighbor is Json
 
+// How much worse a throw in someone's favorite style may look, and still be chosen.
+const fondness = 250
+
+// How many slips of the hand each plan on the shortlist is tried with.
+const trials = 10
+
 pub data Plan { style: Style, launch: Launch }
 
 // The best throw that can be found for the side whose turn it is.
-pub fn choose(round: Round, ground: Ground, shake: F64) -> Plan {
+pub fn choose(round: Round, ground: Ground, shake: F64, favorite: Style? = none) -> Plan {
   require round.turn() is not none
 
   shortlist = Style.all.flat_map(style => most_promising(round, ground, style))
-  shortlist.max_by(plan => likely_worth(round, ground, plan.launch, shake))
-    else panic("there's always a way to roll")
+  chosen = shortlist.max_by(plan => {
+    bonus = if plan.style == favorite { fondness } else { 0 }
+    likely_worth(round, ground, plan.launch, shake) + bonus
+  })
+
+  chosen else panic("there's always a way to roll")
 }
 
 fn most_promising(round: Round, ground: Ground, style: Style) -> List<Plan> {
@@ -53,11 +63,11 @@ fn thrower(round: Round) -> Side { round.turn() else panic("the round is over") 
 // Every plan is tried with the same slips of the hand, none of which is the one to come.
 fn likely_worth(round: Round, ground: Ground, launch: Launch, shake: F64) -> Int {
   var rng = random.new(0), total = 0
-  for _ in 0..10 {
+  for _ in 0..trials {
     total += worth(round, ground, aim.wobbled(launch, shake, edit rng))
   }
 
-  total
+  total / trials
 }
 
 // How good the round would look after this throw. A point is worth 600 mm of closeness.

@@ -31,6 +31,11 @@ test "the neighbor shoots a ball that's too close to beat" {
   expect plan.style == :shoot and after(start, level, plan).leader() == :neighbor
 }
 
+test "on an open yard, a neighbor throws in their favorite style" {
+  favorite = each(Style.roll, Style.toss, Style.lob)
+  expect choose(Round(:neighbor, jack), Ground.level(), 1.0, favorite: favorite).style == favorite
+}
+
 // Both sides choose as the neighbor does, and every throw has to come to rest by itself.
 fn winner(seed: u32, player: Neighbor, neighbor: Neighbor) -> Side {
   var played = Game(seed, 7), rng = random.new(seed)
