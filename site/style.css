@@ -66,7 +66,7 @@ canvas.aiming {
 .talk {
   grid-area: talk;
   display: grid;
-  align-content: space-between;
+  grid-template-rows: auto 1fr auto;
   gap: 0.5rem;
   padding: 0.9rem 1.25rem;
 }

@@ -11,7 +11,7 @@ import ./views/controls { Controls }
 import ./views/dialogs { Help, NewMatch }
 import ./views/finale { Finale }
 import ./views/portrait { Portrait }
-import ./views/scoreboard { Measure, Scoreboard }
+import ./views/scoreboard { History, Measure, Scoreboard }
 import ./views/yard_view { YardView }
 
 var shows_help = false
@@ -72,6 +72,7 @@ view Talk() {
       <h2>{commentary.headline(play.current, play.opponent.label)}</h2>
       <p class="muted">{commentary.reason(play.current.round, play.opponent.label)}</p>
     </div>
+    <History/>
     <p class="banter">
       <Portrait who={play.opponent}/>
       <q>{banter.remark(play.current, play.opponent)}</q>

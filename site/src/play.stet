@@ -21,6 +21,9 @@ pub live opponent = @diary.opponent
 // The throw that the neighbor is lining up.
 pub var plan: Plan? = none
 
+// While the jack is being tossed out, how far along it is, from 0 to 1.
+pub var jack_toss: F64? = none
+
 pub var shows_picture = false
 
 // The ground that has changed since it was last drawn.
@@ -29,7 +32,7 @@ var changed: Patch? = ground.whole_yard
 pub live phase = @current.phase()
 pub live has_begun = not @diary.throws.is_empty()
 pub live is_round_over = @phase is :round_over | :won(_)
-pub live is_players_turn = @phase == :aiming(:player)
+pub live is_players_turn = @phase == :aiming(:player) and @jack_toss is none
 pub live is_watching = @phase is :flying(_) or linger.running
 
 fn fresh_seed() -> u32 { u32(Random.below(1_000_000_000)) }
@@ -41,6 +44,7 @@ pub fn start(against: Neighbor, goal: Goal) {
   @changed = ground.whole_yard
   @plan = none
   @shows_picture = false
+  toss_jack()
 }
 
 pub fn take_changed_ground() -> Patch? { @changed.take() }
@@ -57,7 +61,23 @@ pub fn throw(side: Side, intended: Launch) {
 
 // Goes on from the measure at the end of a round.
 pub fn go_on() {
-  if @phase is :won(_) { @shows_picture = true } else { @current.next_round() }
+  if @phase is :won(_) { @shows_picture = true }
+  if @phase == :round_over {
+    @current.next_round()
+    toss_jack()
+  }
+}
+
+// Nobody throws meanwhile, so one press of Space too many doesn't waste a ball.
+action toss_jack() {
+  restart if running
+
+  @jack_toss = 0.0
+  began = await Window.next_frame()
+  while @jack_toss is not none {
+    share = (await Window.next_frame() - began) / 1000.0
+    @jack_toss = if share < 1.0 { share } else { none }
+  }
 }
 
 // Frame times are in milliseconds. A hidden tab gets no frames, so a long gap counts as a short
@@ -94,7 +114,7 @@ action linger() {
 }
 
 task take_neighbors_turn {
-  run while @phase == :aiming(:neighbor)
+  run while @phase == :aiming(:neighbor) and @jack_toss is none
 
   // Thinking holds up the page for a moment, so it waits until the camera has settled.
   await sleep(650ms)

@@ -8,7 +8,7 @@ import ../rules/game { Game }
 import ../rules/round { Side }
 import ./camera { Camera, Pixel }
 import ./pen { Pen, oval, stroke }
-import ../rules/yard
+import ../rules/yard { Point }
 
 // A steel ball mirrors the sky above, the dark horizon, and the earth below.
 pub table Finish | sky: Str  | middle: Str | horizon: Str | earth: Str | band: Str {
@@ -24,12 +24,23 @@ fn finish_of(side: Side) -> Finish {
 }
 
 // The jack and every ball in play, with any that's about to be thrown.
-pub fn pieces(game: Game, in_hand: Launch? = none) -> List<Piece> {
+pub fn pieces(game: Game, in_hand: Launch? = none, jack_toss: F64? = none) -> List<Piece> {
   var finishes = [Finish.boxwood] + game.round.balls.map(ball => finish_of(ball.side))
   if game.round.turn() is some(side) { finishes.push(finish_of(side)) }
   var bodies = game.bodies()
   if in_hand is some(launch) { bodies.push(launch.ball()) }
+  if jack_toss is some(share) { bodies[0] = tossed(bodies[0], share) }
   List.filled_by(bodies.size, i => Piece { body: bodies[i], finish: finishes[i] })
+}
+
+// The jack on its way out to its spot, in three hops that die away.
+fn tossed(jack: Body, share: F64) -> Body {
+  left = (1.0 - share) * (1.0 - share)
+  Body {
+    ..jack,
+    place: jack.place.mix(yard.circle, left),
+    height: left * (3.0 * pi * share).sin().abs(),
+  }
 }
 
 pub fn draw_all(pen: Pen, camera: Camera, all: [Piece]) {
@@ -47,7 +58,7 @@ fn center_of(camera: Camera, body: Body) -> Pixel {
 fn radius_of(camera: Camera, body: Body) -> F64 { body.radius * camera.scale_at(body.place.y) }
 
 // The place of the ball that's drawn at a pixel, or just beside it.
-pub fn under(camera: Camera, all: [Piece], pixel: Pixel) -> yard.Point? {
+pub fn under(camera: Camera, all: [Piece], pixel: Pixel) -> Point? {
   body = (try all.min_by(it => (center_of(camera, it.body) - pixel).length())).body
   if (center_of(camera, body) - pixel).length() > 1.4 * radius_of(camera, body) { return none }
   body.place

@@ -80,6 +80,25 @@ h2, p {
   font-size: 0.8rem;
 }
 
+.history {
+  display: flex;
+  flex-wrap: wrap;
+  align-content: start;
+  gap: 0.3rem;
+  margin: 0;
+  padding: 0;
+  list-style: none;
+}
+
+.history li {
+  margin: 0;
+  padding: 0.1rem 0.5rem;
+  border-radius: 1rem;
+  background: var(--side, #6f665a);
+  color: white;
+  font-size: 0.8rem;
+}
+
 .measure {
   position: absolute;
   inset: auto 0.75rem 5%;

@@ -34,6 +34,20 @@ view Tally(side: Side) {
   </div>
 }
 
+// The rounds so far, and who took each.
+pub view History() {
+  rounds = play.current.scored_rounds
+
+  <ol class="history" aria-label="Rounds so far">
+    for i, round in rounds key i {
+      words = "Round {i + 1}: {commentary.result(round, play.opponent.label)}"
+      <li class={round.leader()?.name} aria-label={words} data-tip={words}>
+        "+{round.points(:player) + round.points(:neighbor)}"
+      </li>
+    }
+  </ol>
+}
+
 // The balls that score, and the opponent's best, which they had to beat.
 pub view Measure() {
   round = play.current.round

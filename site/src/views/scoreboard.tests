@@ -24,15 +24,18 @@ test "the closer side throws once the other has run out" {
   expect_centimeters(tab.texts(css(".best")), [30.0, 60.0])
 }
 
-test "a round is measured and scored once, and the next begins with full hands" {
+test "a round is measured and scored once, and hurrying on wastes no ball" {
   tab = open_match(saved: lobs(three_for_the_player))
   expect tab.texts(css(".measure h2")) == ["You score 3 points"] and tab.is_disabled("Throw")
   expect_centimeters(tab.texts(css(".measure li")), [30.0, 40.0, 50.0, 60.0])
   expect tab.count(css(".measure .player.counts")) == 3 and tab.count(css(".counts")) == 3
 
   tab.double_click("Next round")
+  tab.press("space")
   wait(2s)
   expect tab.texts(css(".points")) == ["3", "0"]
   expect tab.texts(css(".progress"))[0].equals_no_case_ascii("Round 2 · first to 7")
+  expect tab.texts(css(".history .player")) == ["+3"]
+  expect tab.name_of(css(".history li")) == "Round 1: You score 3 points"
   expect racks(tab) == ("4 balls left", "4 balls left") and tab.is_enabled("Throw")
 }

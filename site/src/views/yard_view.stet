@@ -44,7 +44,7 @@ fn next_scene(canvas: HTMLCanvasElement, seconds: F64) -> Scene {
     size,
     pixel_ratio: min(window.device_pixel_ratio, 2.0),
     camera: next_camera(size, seconds),
-    pieces: balls.pieces(play.current, in_hand: @lined_up),
+    pieces: balls.pieces(play.current, in_hand: @lined_up, jack_toss: play.jack_toss),
     lined_up: @lined_up,
     measured: if play.is_round_over { play.current.round } else { none },
   }
