@@ -12,6 +12,10 @@
   --steel-blue: #1d5ca8;
 }
 
+h2 {
+  font-family: var(--font-heading);
+}
+
 .game {
   display: grid;
   grid-template:
@@ -43,6 +47,15 @@
   display: block;
   font: italic 1.05rem var(--font-heading);
   letter-spacing: 0;
+}
+
+.masthead button {
+  background: none;
+}
+
+.masthead button:hover, .masthead .small {
+  background: var(--paper-light);
+  box-shadow: 0 0 0 1px var(--rule);
 }
 
 .stage {
@@ -119,4 +132,54 @@ canvas.aiming {
   border-radius: 1rem 1rem 1rem 0.15rem;
   background: var(--paper-light);
   font: italic 1.05rem var(--font-heading);
+}
+
+/* On a phone the yard goes between the score and the controls, and takes what room they leave. */
+@media (max-width: 56rem) and (orientation: portrait) {
+  .game {
+    grid-template:
+      "masthead" auto
+      "score" auto
+      "stage" minmax(17rem, 1fr)
+      "talk" auto
+      "controls" auto / minmax(0, 1fr);
+  }
+
+  .masthead {
+    padding: 0.4rem 0.75rem 0.2rem;
+  }
+
+  .masthead h1 {
+    font-size: 1.3rem;
+  }
+
+  .masthead small {
+    font-size: 0.85rem;
+  }
+
+  .talk {
+    display: block;
+    padding: 0.4rem 0.75rem;
+  }
+
+  .talk h2 {
+    font-size: 1.1rem;
+  }
+
+  .talk .banter, .game .talk .history {
+    display: none;
+  }
+}
+
+/* In a short window the panel scrolls, and the yard stays in view. */
+@media (max-height: 43rem) and (orientation: landscape) {
+  .stage {
+    position: sticky;
+    top: 0;
+    height: 100dvh;
+  }
+
+  .banter {
+    display: none;
+  }
 }

@@ -1,4 +1,4 @@
-import test_tabs { BrowserTab, wait }
+import test_tabs { BrowserTab, css, wait }
 import vectors { vec2 }
 import ./helpers { color_of_ground, open_match }
 
@@ -62,4 +62,14 @@ test "the sound stays off after a reload" {
   tab.click("Sound")
   tab.reload()
   expect tab.attribute("Sound", "aria-pressed") == "false"
+}
+
+test "the yard and the Throw button fit on the screen together" {
+  tab = open_match()
+  for (width, height) in [(390, 760), (1366, 650), (820, 1180)] {
+    tab.resize(width, height)
+    button = tab.bounding_box("Throw")
+    expect button.y + button.height <= F64(height) and not tab.overflows_horizontally(css("html"))
+    expect tab.bounding_box(css(".yard")).height > 300.0
+  }
 }

@@ -5,7 +5,9 @@ import ./camera { Camera, Pixel }
 
 // As close as it can be while showing the jack and everything within `reach` meters of it.
 fn around(size: Pixel, jack: Point, reach: F64) -> Camera {
-  Camera.wide(size).mix(Camera.close(size, jack), (1.8 - reach).clamp(0.0, 1.0))
+  // A jack by a side board isn't centered, or half of the view would be grass.
+  focus = Point { ..jack, x: jack.x.clamp(0.8, 3.2) }
+  Camera.wide(size).mix(Camera.close(size, focus), (1.8 - reach).clamp(0.0, 1.0))
 }
 
 // The jack, and the balls that decide who leads.

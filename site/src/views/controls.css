@@ -64,3 +64,39 @@
   margin-top: 0.3rem;
   font-size: 1.1rem;
 }
+
+@media (max-width: 56rem) and (orientation: portrait) {
+  .controls {
+    grid-template-columns: 1fr 1fr;
+    gap: 0.2rem 1rem;
+    padding: 0.5rem 0.75rem 0.75rem;
+  }
+
+  .styles, .advice, .throw {
+    grid-column: 1 / -1;
+  }
+
+  .styles button {
+    flex-direction: row;
+    gap: 0.3rem;
+  }
+
+  .styles svg {
+    width: 1.6rem;
+  }
+
+  .advice, .dial {
+    font-size: 0.8rem;
+  }
+
+  .dial {
+    grid-template-columns: 1fr auto;
+    gap: 0;
+  }
+
+  .dial input {
+    grid-area: 2 / 1 / 3 / 3;
+    height: 1.6rem;
+    min-height: 0;
+  }
+}

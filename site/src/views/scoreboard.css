@@ -138,3 +138,41 @@ h2, p {
   color: var(--side);
   font-weight: 700;
 }
+
+@media (max-width: 56rem) and (orientation: portrait) {
+  .scoreboard {
+    row-gap: 0.2rem;
+    padding: 0 0.75rem 0.5rem;
+  }
+
+  .tally {
+    grid-template: "name rack points" "best best points" / auto 1fr auto;
+    align-items: center;
+    gap: 0 0.3rem;
+    padding: 0.25rem 0.5rem;
+  }
+
+  .tally h2 {
+    font-size: 1rem;
+  }
+
+  .points {
+    font-size: 1.8rem;
+  }
+
+  .rack .ball {
+    width: 0.65rem;
+    height: 0.65rem;
+  }
+
+  .measure {
+    bottom: 0.4rem;
+    gap: 0.3rem;
+    padding: 0.5rem 0.75rem;
+    font-size: 0.8rem;
+  }
+
+  .measure h2 {
+    font-size: 1.1rem;
+  }
+}
