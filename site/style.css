@@ -69,6 +69,7 @@ canvas.yard {
   position: absolute;
   width: 100%;
   height: 100%;
+  outline: none;
   touch-action: none;
 }
 

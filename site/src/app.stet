@@ -42,8 +42,9 @@ view Match() {
   </div>
 }
 
+// These buttons keep Space for themselves, which elsewhere throws a ball.
 view Masthead() {
-  <header class="masthead">
+  <header class="masthead" on.keydown={if event.key == " " { event.stop_propagation() }}>
     <h1>"Boules " <small>"in the Vineyard"</small></h1>
     <button
       class="ghost icon"

@@ -1,6 +1,7 @@
 // What the page says about the state of the match.
 import ./rules/game { Game }
 import ./rules/round { Round }
+import ./rules/yard { Spot }
 
 pub fn length(millimeters: Int) -> Text {
   if millimeters < 1000 { return "{millimeters / 10}.{millimeters % 10} cm" }
@@ -8,6 +9,27 @@ pub fn length(millimeters: Int) -> Text {
 }
 
 expect length(107) == "10.7 cm" and length(1234) == "1.23 m"
+
+pub fn direction(degrees: F64) -> Text {
+  if degrees == 0.0 { return "straight" }
+  "{degrees.abs().to_fixed(1)}° {if degrees < 0.0 { "left" } else { "right" }}"
+}
+
+// What the canvas shows, for someone who can't see it, in the terms that the sliders use.
+pub fn positions(round: Round, name: Str) -> Text {
+  var words = "The jack: {bearing(round.jack)}."
+  for ball in round.ranking() {
+    owner = if ball.side == :player { "Your" } else { "{name}'s" }
+    words.add(" {owner} ball: {bearing(ball.spot)}.")
+  }
+
+  words
+}
+
+fn bearing(spot: Spot) -> Text {
+  way = spot.point() - yard.circle
+  "{way.length().to_fixed(2)} m, {direction(way.x.atan2(way.y).to_degrees().round_to(1))}"
+}
 
 // `name` is the neighbor's.
 pub fn headline(game: Game, name: Str) -> Text {

@@ -1,5 +1,3 @@
-import ./rules/yard { Spot }
-
 // The player opens, and each ball in turn stops this many millimeters past the jack.
 fn played(gaps: [Int]) -> Round {
   var round = Round(:player, Spot { x: 0, y: 0 })
@@ -19,3 +17,10 @@ expect reason(played([200, 150, 400, 500, 600]), "Odile") == "You have no balls 
 expect result(played([200, 150, 400, 500, 600, 160, 700, 800]), "Odile") == "Odile scores 2 points"
 expect result(played([200, 300, 400, 500, 600, 700, 800, 900]), "Odile") == "You score 1 point"
 expect result(played([200, 200, 400, 500, 600, 700, 800, 900]), "Odile") == "Nobody scores"
+
+test "the yard is described from the circle" {
+  var round = Round(:neighbor, Spot { x: 2000, y: 6500 })
+  round.record_throw(round.jack, [], Spot { x: 600, y: 5300 })
+  expect positions(round, "Odile")
+    == "The jack: 6.00 m, straight. Odile's ball: 5.00 m, 16.3° left."
+}

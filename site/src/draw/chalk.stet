@@ -2,15 +2,24 @@
 import browser
 import vectors { vec2 }
 import ../rules/aim { Rehearsal }
+import ../rules/body { Body }
 import ../rules/round { Round }
 import ../rules/yard
 import ./camera { Camera }
-import ./pen { Pen, line, ring }
+import ./pen { Pen, line, polygon, ring }
 
 const white = "#fffaf0"
 
 pub fn draw_circle(pen: Pen, camera: Camera) {
   ring(pen, camera, yard.circle, 0.26, 3.0, "rgb(255 250 240 / 0.55)")
+}
+
+// A pointer over the jack, which is hard to find on a small screen.
+pub fn draw_jack_pointer(pen: Pen, camera: Camera, jack: Body) {
+  tip = camera.project(jack.place, height: jack.height + 0.13)
+  corners = [tip, tip + vec2(-4.5, -8.0), tip + vec2(4.5, -8.0), tip]
+  line(pen, corners, 2.0, "rgb(50 28 10 / 0.6)")
+  polygon(pen, corners, "#ffe066")
 }
 
 // The arc of a throw, a cross where it lands, and a ring where it would stop on fresh ground.

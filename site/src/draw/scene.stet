@@ -35,6 +35,9 @@ pub fn Painter.paint(self, scene: Scene) {
   if scene.lined_up is some(launch) { chalk.draw_guide(@pen, scene.camera, aim.rehearse(launch)) }
   if scene.measured is some(round) { chalk.draw_measure(@pen, scene.camera, round) }
   balls.draw_all(@pen, scene.camera, scene.pieces)
+  if scene.lined_up is not none {
+    chalk.draw_jack_pointer(@pen, scene.camera, scene.pieces[0].body)
+  }
 }
 
 fn Painter.fit(self, size: Pixel, pixel_ratio: F64) {

@@ -1,4 +1,5 @@
 // The panel in which the player shapes a throw.
+import ../commentary
 import ../hand
 import ../play
 import ../rules/aim { Style }
@@ -18,11 +19,6 @@ table sketch(style: Style) -> Literal {
   :shoot => "M3 14 Q20 2 34 17 M37 18 a2.5 2.5 0 1 0 0 -0.1"
 }
 
-fn describe_direction(degrees: F64) -> Text {
-  if degrees == 0.0 { return "straight" }
-  "{degrees.abs().to_fixed(1)}° {if degrees < 0.0 { "left" } else { "right" }}"
-}
-
 pub view Controls() {
   wanted = hand.current
 
@@ -39,7 +35,7 @@ pub view Controls() {
       }
     </div>
     <p class="advice muted">{advice(wanted.style)}</p>
-    <Dial label="Direction" reading={describe_direction(wanted.direction)}>
+    <Dial label="Direction" reading={commentary.direction(wanted.direction)}>
       <input
         type="range"
         aria-label="Direction"

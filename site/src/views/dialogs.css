@@ -3,6 +3,14 @@ h2 {
   outline: none;
 }
 
+.help {
+  width: 36rem;
+}
+
+.help p {
+  color: inherit;
+}
+
 .neighbors {
   display: grid;
   grid-template-columns: repeat(3, 1fr);

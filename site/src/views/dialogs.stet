@@ -18,6 +18,7 @@ pub view NewMatch(on.close) {
       on.submit={
         play.start(@opponent, @goal)
         on.close()
+        Window.focus("yard")
       }
     >
       <h2>"Who will you play?"</h2>
@@ -49,7 +50,7 @@ pub view NewMatch(on.close) {
 }
 
 pub view Help(on.close) {
-  <Dialog aria-label="How to play" on.close={on.close()}>
+  <Dialog class="help" aria-label="How to play" on.close={on.close()}>
     <h2 tabindex="-1" autofocus>"How to play"</h2>
     <p>
       "You each have four steel balls to throw at the little yellow jack. The side lying farther "

@@ -39,9 +39,10 @@ test "a new match drops a throw that's in the air or being lined up, and is save
   expect tab.texts(css(".progress"))[0].equals_no_case_ascii("Round 1 · first to 3")
 }
 
-test "Space doesn't throw while the help is open" {
+test "Space doesn't throw from the Help button, or while the help is open" {
   tab = open_match()
-  tab.click("Help")
+  tab.press_in("Help", "space")
+  expect tab.count(css("dialog")) == 1
   tab.press("space")
   tab.press("escape")
   expect tab.is_enabled("Throw") and tab.count(css("dialog")) == 0

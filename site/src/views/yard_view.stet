@@ -2,6 +2,7 @@
 import browser
 import icons { Icon }
 import vectors { vec2 }
+import ../commentary
 import ../draw/balls
 import ../draw/camera { Camera, Pixel }
 import ../draw/framing
@@ -94,10 +95,12 @@ pub view YardView() {
   }
 
   <canvas
+    id="yard"
+    tabindex="-1"
     class="yard"
     class.aiming={play.is_players_turn}
     role="img"
-    aria-label="The yard"
+    aria-label="The yard. {commentary.positions(play.current.round, play.opponent.label)}"
     on.mount={await animate(element)}
     on.pointerdown={grab(event)}
     on.pointermove={follow(event)}
@@ -105,7 +108,7 @@ pub view YardView() {
     on.pointercancel={cancel(event)}
   ></canvas>
   if play.is_players_turn {
-    <button class="walk" on.click={hand.walk()}>
+    <button class="walk small" on.click={hand.walk()}>
       <Icon name={icons.footprints}/>
       if hand.is_walked_up { "Walk back" } else { "Walk up" }
     </button>
