@@ -70,15 +70,25 @@ pub fn record(edit round: Round, bodies: [Body]) {
   round.record_throw(spots[0], spots[1..spots.size - 1], spots[spots.size - 1])
 }
 
+fn Game.film(self, launch: Launch) -> List<Frame> { flight.film(lying(@round), launch, @ground) }
+
+// What a throw does, and the dents that it leaves, don't depend on whose ball is whose.
+pub proof fn both_sides_fare_alike(ours: Game, theirs: Game, launch: Launch) {
+  require identical(ours.ground, theirs.ground) and ours.round.jack == theirs.round.jack
+  require ours.round.balls.map(ball => ball.spot) == theirs.round.balls.map(ball => ball.spot)
+  claim identical(ours.film(launch), theirs.film(launch))
+}
+
 // Starts a throw. One that's out of turn, or made while a ball is moving, is refused.
 pub fn Game.throw(edit self, side: Side, launch: Launch) -> Bool {
   claim result == (old @phase() == :aiming(side))
+  claim if result { identical(@frames, (old self).film(launch).reversed()) }
   claim if not result { identical(self, old self) }
   claim identical(@ground, old @ground) and identical(@round, old @round)
   claim identical(@scored_rounds, old @scored_rounds)
 
   if @phase() != :aiming(side) { return false }
-  @frames = flight.film(lying(@round), launch, @ground).reversed()
+  @frames = @film(launch).reversed()
   true
 }
 
