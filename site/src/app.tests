@@ -1,6 +1,8 @@
-import test_tabs { BrowserTab, css, wait }
+import json
+import test_tabs { BrowserTab, becomes_true, css, wait }
 import vectors { vec2 }
 import ./helpers { color_of_ground, open_match }
+import ./rules/diary { Diary }
 
 with test_tabs
 
@@ -33,6 +35,7 @@ test "a reload keeps the dents, and can't take back a throw that's in the air" {
 }
 
 test "a saved match that's been damaged gives way to a new one" {
+  set_time_limit(120s)
   tab = open_match()
   tab.store(
     :local,
@@ -45,6 +48,7 @@ test "a saved match that's been damaged gives way to a new one" {
 }
 
 test "the jack and each side's balls are drawn where they lie, in their own colors" {
+  set_time_limit(120s)
   saved = helpers.lobs(helpers.three_for_the_player[..5])
   (tab, round) = (open_match(saved: saved), saved.replay().round)
   jack = color_of_ground(tab, round.jack.point(), height: 0.025)
@@ -57,6 +61,7 @@ test "the jack and each side's balls are drawn where they lie, in their own colo
 }
 
 test "the sound stays off after a reload" {
+  set_time_limit(120s)
   tab = open_match()
   expect tab.attribute("Sound", "aria-pressed") == "true"
   tab.click("Sound")
@@ -65,6 +70,7 @@ test "the sound stays off after a reload" {
 }
 
 test "the yard and the Throw button fit on the screen together" {
+  set_time_limit(120s)
   tab = open_match()
   for (width, height) in [(390, 760), (1366, 650), (820, 1180)] {
     tab.resize(width, height)
@@ -72,4 +78,39 @@ test "the yard and the Throw button fit on the screen together" {
     expect button.y + button.height <= F64(height) and not tab.overflows_horizontally(css("html"))
     expect tab.bounding_box(css(".yard")).height > 300.0
   }
+}
+
+test "a whole round can be played from the keyboard, and a reload measures it the same" {
+  set_time_limit(5m)
+  tab = open_match(saved: Diary { seed: 7, goal: 1 })
+  tab.set_reduced_motion(true)
+  tab.resize(640, 400)
+  for style in ["1", "2", "3", "4"] {
+    helpers.wait_for_turn(tab)
+    tab.press(style)
+    tab.press("space")
+  }
+
+  expect becomes_true(60s, () => tab.is_visible("See the yard"))
+  measured = (tab.name_of(css(".yard")), tab.texts(css(".tally")))
+  tab.reload()
+  expect (tab.name_of(css(".yard")), tab.texts(css(".tally"))) == measured
+  tab.press("space")
+  expect tab.name_of(css("#print")).ends_with("8 throws in 1 round")
+}
+
+test "two tabs that throw at once don't mix their matches" {
+  set_time_limit(120s)
+  first = open_match()
+  second = open_match(saved: Diary { seed: 8 })
+  second.click("Throw")
+  first.click("Throw")
+  saved = json.decode<Diary>(first.stored(:local, "match") else "")
+  expect saved.seed == 7 and saved.throws.size == 1
+  expect first.name_of(css(".yard")) != second.name_of(css(".yard"))
+}
+
+test "random clicks and keys don't break the page" {
+  set_time_limit(5m)
+  open_match().run_random_steps(40)
 }

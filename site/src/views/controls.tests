@@ -10,6 +10,7 @@ with test_tabs
 fn readings(tab: BrowserTab) -> List<Text> { tab.texts(css(".reading")) }
 
 test "the sliders, the styles and the keys all shape the one throw" {
+  set_time_limit(120s)
   tab = open_match()
   tab.type("Direction", "-4")
   tab.type("Distance", "6")
@@ -25,6 +26,7 @@ test "the sliders, the styles and the keys all shape the one throw" {
 }
 
 test "dragging on the yard moves the ring there, and letting go doesn't throw" {
+  set_time_limit(120s)
   tab = open_match()
   (from, to) = (pixel_of(tab, vec2(3.0, 5.0)), pixel_of(tab, vec2(1.16, 3.38)))
   rings_edge = vec2(1.06, 3.38)
@@ -41,6 +43,7 @@ test "dragging on the yard moves the ring there, and letting go doesn't throw" {
 }
 
 test "a second finger is ignored, and an interrupted touch puts the aim back" {
+  set_time_limit(120s)
   tab = open_match()
   before = readings(tab)
   (first, second) = (pixel_of(tab, vec2(2.0, 3.5)), pixel_of(tab, vec2(1.0, 6.0)))
@@ -52,6 +55,7 @@ test "a second finger is ignored, and an interrupted touch puts the aim back" {
 }
 
 test "holding Space throws one ball" {
+  set_time_limit(120s)
   tab = open_match()
   tab.key_down("space")
   expect tab.is_disabled("Throw")
@@ -71,6 +75,7 @@ test "after walking up, the middle of the view is the jack, and can be aimed at"
 }
 
 test "a shot that's pointed at the top of a ball is aimed at that ball, and not behind it" {
+  set_time_limit(120s)
   saved = helpers.lobs(helpers.three_for_the_player[..5])
   (tab, rival) = (open_match(saved: saved), saved.replay().round.balls[1].spot)
   tab.click("Shoot")

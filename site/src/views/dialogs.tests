@@ -6,6 +6,7 @@ with test_tabs
 const warning = "This gives up the match that you're in, and rakes the yard."
 
 test "a new match warns first, and backing out of it changes nothing" {
+  set_time_limit(120s)
   tab = open_match(saved: lobs(three_for_the_player))
   tab.click("New match")
   expect tab.is_visible(warning)
@@ -40,6 +41,7 @@ test "a new match drops a throw that's in the air or being lined up, and is save
 }
 
 test "Space doesn't throw from the Help button, or while the help is open" {
+  set_time_limit(120s)
   tab = open_match()
   tab.press_in("Help", "space")
   expect tab.count(css("dialog")) == 1

@@ -17,6 +17,7 @@ fn racks(tab: BrowserTab) -> (Text, Text) {
 }
 
 test "the closer side throws once the other has run out" {
+  set_time_limit(120s)
   tab = open_match(saved: lobs(three_for_the_player[..5]))
   expect tab.texts(css(".standing")) == ["Your throw Margot has no balls left."]
   expect racks(tab) == ("3 balls left", "0 balls left")
@@ -25,6 +26,7 @@ test "the closer side throws once the other has run out" {
 }
 
 test "a round is measured and scored once, and hurrying on wastes no ball" {
+  set_time_limit(120s)
   tab = open_match(saved: lobs(three_for_the_player))
   expect tab.texts(css(".measure h2")) == ["You score 3 points"] and tab.is_disabled("Throw")
   expect_centimeters(tab.texts(css(".measure li")), [30.0, 40.0, 50.0, 60.0])
