@@ -80,8 +80,7 @@ action toss_jack() {
   }
 }
 
-// Frame times are in milliseconds. A hidden tab gets no frames, so a long gap counts as a short
-// one.
+// Frame times are in milliseconds. A hidden tab gets no frames, so the gap is limited.
 pub fn seconds_between(last_frame: F64, now: F64) -> F64 { min(now - last_frame, 250.0) / 1000.0 }
 
 task move_balls {
@@ -118,8 +117,7 @@ task take_neighbors_turn {
 
   // Thinking holds up the page for a moment, so it waits until the camera has settled.
   await sleep(650ms)
-  chosen =
-    neighbor.choose(@current.round, @current.ground, @opponent.shake, favorite: @opponent.favorite)
+  chosen = @opponent.plan_for(@current)
   @plan = chosen
   await sleep(1200ms)
   @plan = none

@@ -4,7 +4,7 @@ import json { Json }
 import random
 import ./aim { Aim, Style }
 import ./flight { Launch }
-import ./game
+import ./game { Game }
 import ./ground { Ground }
 import ./round { Round, Side }
 
@@ -24,8 +24,12 @@ const trials = 10
 
 pub data Plan { style: Style, launch: Launch }
 
+pub fn Neighbor.plan_for(self, played: Game) -> Plan {
+  choose(played.round, played.ground, @shake, favorite: @favorite)
+}
+
 // The best throw that can be found for the side whose turn it is.
-pub fn choose(round: Round, ground: Ground, shake: F64, favorite: Style? = none) -> Plan {
+fn choose(round: Round, ground: Ground, shake: F64, favorite: Style? = none) -> Plan {
   require round.turn() is not none
 
   shortlist = Style.all.flat_map(style => most_promising(round, ground, style))

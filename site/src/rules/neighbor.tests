@@ -1,5 +1,4 @@
 import vectors { vec2 }
-import ./game { Game }
 import ./ground { Dent }
 import ./yard { Spot }
 
@@ -34,6 +33,14 @@ test "the neighbor shoots a ball that's too close to beat" {
 test "on an open yard, a neighbor throws in their favorite style" {
   favorite = each(Style.roll, Style.toss, Style.lob)
   expect choose(Round(:neighbor, jack), Ground.level(), 1.0, favorite: favorite).style == favorite
+}
+
+test "a plan is made on the match's own ground, dents and all" {
+  var played = Game(3, 7)
+  expect played.throw(:player, Aim(:roll, played.round.jack.point()).launch().varied(1.5, 1.1))
+  game.finish_throw(edit played)
+  plans = [played.ground, Ground(3)].map(on => choose(played.round, on, 1.2, favorite: :shoot))
+  expect Neighbor.odile.plan_for(played) == plans[0] and plans[0] != plans[1]
 }
 
 // Both sides choose as the neighbor does, and every throw has to come to rest by itself.

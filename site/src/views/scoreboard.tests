@@ -1,4 +1,6 @@
 import test_tabs { BrowserTab, css, wait }
+import vectors { vec2 }
+import ../draw/framing
 import ../helpers { lobs, open_match, three_for_the_player }
 
 with test_tabs
@@ -21,6 +23,7 @@ test "the closer side throws once the other has run out" {
   tab = open_match(saved: lobs(three_for_the_player[..5]))
   expect tab.texts(css(".standing")) == ["Your throw Margot has no balls left."]
   expect racks(tab) == ("3 balls left", "0 balls left")
+  expect tab.count(css(".player .thrown")) == 1 and tab.count(css(".neighbor .thrown")) == 4
   expect tab.texts(css(".points")) == ["0", "0"]
   expect_centimeters(tab.texts(css(".best")), [30.0, 60.0])
 }
@@ -40,4 +43,20 @@ test "a round is measured and scored once, and hurrying on wastes no ball" {
   expect tab.texts(css(".history .player")) == ["+3"]
   expect tab.name_of(css(".history li")) == "Round 1: You score 3 points"
   expect racks(tab) == ("4 balls left", "4 balls left") and tab.is_enabled("Throw")
+}
+
+test "the measure's dashed circle passes through the losing side's best ball" {
+  set_time_limit(120s)
+  saved = lobs(three_for_the_player)
+  (tab, game) = (open_match(saved: saved), saved.replay())
+  box = tab.bounding_box(css(".yard"))
+  camera = framing.on_the_head(vec2(box.width, box.height), game)
+  radius = F64(game.round.jack.millimeters_to(game.round.balls[1].spot)) / 1000.0
+  blues = List.filled_by(12, i => {
+    angle = 3.6 + 0.04 * F64(i)
+    pixel = camera.project(game.round.jack.point() + vec2(angle.cos(), angle.sin()) * radius)
+    tab.color_at(css(".yard"), pixel.x, pixel.y).b
+  })
+
+  expect blues.count(blue => blue > 140) >= 3
 }
