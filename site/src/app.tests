@@ -6,6 +6,8 @@ import ./rules/diary { Diary }
 
 with test_tabs
 
+const old_match: Str = embed "rules/golden/old_match.json"
+
 // The darkest red on a line across the path of the first roll that the page offers.
 fn darkest_across_path(tab: BrowserTab) -> Int {
   List.filled_by(12, i => color_of_ground(tab, vec2(2.06 + 0.015 * F64(i), 2.5)).r).min() else 0
@@ -32,6 +34,18 @@ test "a reload keeps the dents, and can't take back a throw that's in the air" {
   tab.reload()
   wait(1s)
   expect tab.is_disabled("Throw") and darkest_across_path(tab) < before - 20
+}
+
+// The page runs as JavaScript, and the rules' own tests don't.
+test "an old save comes back on the page with the rounds and the measure that it always had" {
+  set_time_limit(120s)
+  tab = open_match(saved: json.decode<Diary>(old_match))
+  expect tab.texts(css(".standing h2")) == ["Odile wins, 9 to 1"]
+  expect tab.texts(css(".points")) == ["1", "9"]
+  expect tab.texts(css(".history li")) == ["+2", "+1", "+4", "+3"]
+  expect tab.texts(css(".history .neighbor")) == ["+2", "+4", "+3"]
+  expect tab.texts(css(".measure .neighbor.counts")) == ["12.8 cm", "16.7 cm", "21.0 cm"]
+  expect tab.texts(css(".measure .player")) == ["23.4 cm"]
 }
 
 test "a saved match that's been damaged gives way to a new one" {

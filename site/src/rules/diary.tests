@@ -1,3 +1,9 @@
+import fnv
+import ./ground
+import ./round { Round }
+
+const old_match: Str = embed "golden/old_match.json"
+
 test "a saved match comes back with the same dents, balls and score" (first: Launch, rest: Launch) {
   var played = Game(5, 13), diary = Diary { seed: 5, goal: 13 }
   for i in 0..10 {
@@ -15,4 +21,35 @@ test "throws after the end of a match are left out" {
   throws = List.filled_by(30, i => Launch { direction: F64(i), speed: 5.0, loft: 20, backspin: 0 })
   played = Diary { seed: 5, goal: 1, throws }.replay()
   expect played.phase() is :won(_) and played.scored_rounds.size == 1
+}
+
+fn fingerprint(amount_at: fn(Int) -> F64) -> u32 {
+  var micrometers = List<u8>()
+  for cell in 0..ground.cell_count {
+    micrometers.put_le16(u16.wrap((amount_at(cell) * 1e6).round().to_int_clamped()))
+  }
+
+  fnv.hash_32(micrometers)
+}
+
+// The jack, and then each ball with the first letter of its side.
+fn spots(round: Round) -> Text {
+  balls = round.balls.map(it => "{it.side.name[..1]}{it.spot.x},{it.spot.y}")
+  "{round.jack.x},{round.jack.y} {balls.join(" ")}"
+}
+
+// These figures were recorded, and not worked out. If a change moves them, it also changes the
+// matches that people have saved, so see README.md before you record them again.
+test "an old save replays to the spots, the score and the yard that it always had" {
+  played = json.decode<Diary>(old_match).replay()
+  expect played.scored_rounds.map(spots) == [
+    "1792,5601 p3803,7863 n2300,5531 p2220,5247 n248,6681 p3224,4430 n1768,5878 p2155,5651 n1867,5525",
+    "2260,6209 n1380,5454 p1356,7778 p1290,5304 n674,5077 p3154,7898 n1354,7007 n2215,7182 p2433,6094",
+    "1174,5714 p1600,5566 n1160,5851 p1465,5500 p1182,5368 n1317,5448 p1294,7546 n1360,5685 n870,5832",
+    "2958,5918 n2850,5986 p2776,5673 p3275,6238 p3003,6148 n3164,5960 p2731,5526 n3078,5802 n3003,5460",
+  ]
+  expect (played.score(:player), played.score(:neighbor)) == (1, 9)
+  expect fingerprint(cell => played.ground.swell(cell)) == 1087586094
+  expect fingerprint(cell => played.ground.depth(cell)) == 3504693512
+  expect fingerprint(cell => played.ground.lip(cell)) == 655984347
 }
