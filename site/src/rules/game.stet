@@ -124,6 +124,11 @@ pub fn Game.next_round(edit self) {
     if old @phase() == :round_over and old @round.points(side) > 0 { @round.turn() == side }
   }
 
+  // After a dead heat, the same side opens again.
+  claim if old @phase() == :round_over and old @round.is_dead_heat() {
+    @round.turn() == old @round.opener
+  }
+
   if @phase() != :round_over { return }
   @round = Round(@round.leader() else @round.opener, jack_spot(@seed, @scored_rounds.size + 1))
 }

@@ -50,3 +50,16 @@ test "the same throw on worn ground does the same for either side" (style: aim.S
 
   expect ends[0] == ends[1]
 }
+
+test "after a round that ends in a dead heat, nobody has scored and the same side opens" {
+  opener = each(Side.player, Side.neighbor)
+  var round = Round(opener, Spot { x: 2000, y: 6000 })
+  for y in [6200, 5800, 6400, 6600, 6800, 7000, 7200, 7400] {
+    round.record_throw(round.jack, round.balls.map(it => it.spot), Spot { x: 2000, y })
+  }
+
+  var game = Game { ..Game(7, 1), round, scored_rounds: [round] }
+  game.next_round()
+  expect game.phase() == :aiming(opener) and game.round_number() == 2
+  expect (game.score(:player), game.score(:neighbor)) == (0, 0)
+}

@@ -22,7 +22,11 @@ pub type Round {
   // Nobody ever throws more balls than they have.
   claim every side: Side { @balls.count(ball => ball.side == side) <= balls_each }
 
-pub fn Round.new(opener: Side, jack: Spot) -> Round { Round { opener, jack } }
+pub fn Round.new(opener: Side, jack: Spot) -> Round {
+  claim result.opener == opener and result.jack == jack and result.balls.is_empty()
+
+  Round { opener, jack }
+}
 
 pub fn Round.balls_left(self, side: Side) -> Int {
   balls_each - @balls.count(ball => ball.side == side)
@@ -37,6 +41,11 @@ spec fn Round.beats_opponent(self, ball: Ball) -> Bool {
 
 spec fn Round.lies_closer(self, side: Side) -> Bool {
   any ball in @balls { ball.side == side and @beats_opponent(ball) }
+}
+
+// The two sides' best balls are equally far from the jack.
+pub spec fn Round.is_dead_heat(self) -> Bool {
+  @best(:player) is some(ours) and @best(:neighbor) is some(theirs) and @gap(ours) == @gap(theirs)
 }
 
 // The side's ball that's nearest the jack.
@@ -71,6 +80,7 @@ pub fn Round.points(self, side: Side) -> Int {
 // The side that lies closer, which is neither in a dead heat or before the first throw.
 pub fn Round.leader(self) -> Side? {
   claim every side: Side { (result == side) == @lies_closer(side) }
+  claim (result is none) == (@balls.is_empty() or @is_dead_heat())
 
   if @points(:player) > 0 { return :player }
   if @points(:neighbor) > 0 { return :neighbor }
@@ -89,6 +99,10 @@ pub fn Round.turn(self) -> Side? {
   }
 
   // In a dead heat the last thrower hasn't taken the lead, and so goes again.
+  claim if @balls.last() is some(last) and @is_dead_heat() and @balls_left(last.side) > 0 {
+    result == last.side
+  }
+
   due = @leader()?.other() else @balls.last()?.side else @opener
   if @balls_left(due) > 0 { return due }
   if @balls_left(due.other()) > 0 { return due.other() }
@@ -99,7 +113,7 @@ pub fn Round.turn(self) -> Side? {
 // spots of the jack and of the earlier balls too.
 pub fn Round.record_throw(edit self, jack: Spot, earlier: [Spot], thrown: Spot) {
   require earlier.size == @balls.size and @turn() is not none
-  claim @jack == jack and @balls.size == earlier.size + 1
+  claim @opener == old @opener and @jack == jack and @balls.size == earlier.size + 1
   claim @balls[earlier.size].side == old @turn() and @balls[earlier.size].spot == thrown
   claim every i in 0..earlier.size { @balls[i] == Ball { ..(old @balls)[i], spot: earlier[i] } }
 
@@ -119,4 +133,9 @@ pub fn Round.ranking(self) -> List<Ball> {
 
 pub proof fn only_one_side_scores(round: Round) {
   claim round.points(:player) == 0 or round.points(:neighbor) == 0
+}
+
+pub proof fn only_a_dead_heat_scores_nothing(round: Round) {
+  require not round.balls.is_empty()
+  claim round.is_dead_heat() == (round.points(:player) == 0 and round.points(:neighbor) == 0)
 }

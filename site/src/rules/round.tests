@@ -33,6 +33,11 @@ test "in a dead heat the last thrower goes again, and nobody scores" {
   expect (round.points(:player), round.points(:neighbor)) == (0, 0)
 }
 
+test "whoever makes a dead heat goes again, until they run out" {
+  expect played([300, 200, -200]).turn() == :player
+  expect played([200, 300, 400, 500, -200]).turn() == :player
+}
+
 test "moving the jack can change the lead" {
   var round = played([100])
   round.record_throw(Spot { x: 2000, y: 7000 }, [round.balls[0].spot], Spot { x: 2000, y: 6600 })
