@@ -1,5 +1,4 @@
 // A whole match. It has one ground, which both sides throw on from the first round to the last.
-// Only `throw`, `advance` and `next_round` change a Game, and each claims to keep the dents.
 import random
 import ./body { Body, Traces }
 import ./flight { Frame, Launch }
@@ -24,10 +23,20 @@ pub type Game {
   // Play stops once a side has reached the goal, so there's never a second winner.
   claim @round.turn() is none or every side: Side { total(@scored_rounds, side) < @goal }
   claim any side: Side { total(@scored_rounds, side) < @goal }
+  // Nothing rakes the yard, moves the goal or takes a point away, whatever is added later.
+  claim every method { @ground.keeps_dents_of(old @ground) }
+  claim every method { @seed == old @seed and @goal == old @goal }
+  claim every method {
+    every side: Side { @score(side) >= old @score(side) }
+  }
 
 fn total(rounds: [Round], side: Side) -> Int { rounds.sum(it => it.points(side)) }
 
 pub fn Game.new(seed: u32, goal: Goal) -> Game {
+  claim result.seed == seed and result.goal == goal and result.phase() == :aiming(:player)
+  claim result.round.balls.is_empty() and result.scored_rounds.is_empty()
+  claim every depth in result.ground.depths { depth == 0 }
+
   Game { seed, goal, ground: Ground(seed), round: Round(:player, jack_spot(seed, 1)) }
 }
 
@@ -94,7 +103,6 @@ pub fn Game.throw(edit self, side: Side, launch: Launch) -> Bool {
 
 // Plays one frame of the throw, and scores the round if that ends it.
 pub fn Game.advance(edit self) -> Traces {
-  claim @ground.keeps_dents_of(old @ground)
   claim every side: Side {
     ends_round = old @round.turn() is not none and @round.turn() is none
     @score(side) == old @score(side) + (if ends_round { @round.points(side) } else { 0 })

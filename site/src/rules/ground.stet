@@ -68,10 +68,14 @@ pub type Ground {
   lips: List<u16>,
 }
   claim @swells.size == cell_count and @depths.size == cell_count and @lips.size == cell_count
+  claim every method { @keeps_dents_of(old self) }
 
-// Every dent of the earlier ground is still here, and is at least as deep.
+// This is the same yard, with the same swells. Every dent of the earlier ground is still here, at
+// least as deep and with its lip at least as high.
 pub spec fn Ground.keeps_dents_of(self, earlier: Ground) -> Bool {
-  every cell in 0..cell_count { @depths[cell] >= earlier.depths[cell] }
+  identical(@swells, earlier.swells)
+    and every cell in 0..cell_count { @depths[cell] >= earlier.depths[cell] }
+    and every cell in 0..cell_count { @lips[cell] >= earlier.lips[cell] }
 }
 
 pub fn Ground.level() -> Ground {
@@ -122,9 +126,17 @@ pub fn Ground.footing(self, point: Point) -> Footing {
   Footing { slope: rise / (2.0 * cell_size), firmness: @firmness(cell) }
 }
 
-pub fn Ground.press(edit self, dent: Dent) {
-  claim @keeps_dents_of(old self)
+// What a ball feels only changes where the earth has been pressed deeper, under it or beside it.
+pub proof fn only_dents_change_the_footing(earlier: Ground, later: Ground, point: Point) {
+  require later.keeps_dents_of(earlier)
+  require every step in [0, -1, 1, -columns, columns] {
+    later.depths[cell_at(point) + step] == earlier.depths[cell_at(point) + step]
+  }
 
+  claim identical(later.footing(point), earlier.footing(point))
+}
+
+pub fn Ground.press(edit self, dent: Dent) {
   patch = dent.patch()
   for row in patch.top..patch.bottom {
     for column in patch.left..patch.right {
@@ -142,8 +154,6 @@ pub fn Ground.press(edit self, dent: Dent) {
 }
 
 pub fn Ground.press_all(edit self, dents: [Dent]) {
-  claim @keeps_dents_of(old self)
-
   for dent in dents { @press(dent) }
 }
 
