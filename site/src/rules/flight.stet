@@ -77,6 +77,9 @@ pub data Frame { bodies: List<Body>, traces: Traces }
 
 // Every step of the throw, to be played back.
 pub fn film(lying: [Body], launch: Launch, ground: Ground) -> List<Frame> {
+  claim not result.is_empty()
+  claim every frame in result { frame.bodies.size == lying.size + 1 }
+
   var bodies = lying + [launch.ball()], frames = List<Frame>()
   for _ in 0..most_steps {
     traces = step(edit bodies, place => ground.footing(place))

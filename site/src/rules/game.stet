@@ -73,8 +73,22 @@ pub fn lying(round: Round) -> List<Body> {
 // The same at this moment, with any ball that's on its way.
 pub fn Game.bodies(self) -> List<Body> { @frames.last()?.bodies else lying(@round) }
 
+// `after` has one more ball than `before`, which belongs to the side whose turn it was. No ball has
+// changed sides, and the jack and the balls lie where these bodies do.
+spec fn is_one_throw_on(after: Round, before: Round, bodies: [Body]) -> Bool {
+  after.opener == before.opener
+    and after.balls.size == before.balls.size + 1
+    and bodies.size == after.balls.size + 1
+    and after.balls[before.balls.size].side == before.turn()
+    and every i in 0..before.balls.size { after.balls[i].side == before.balls[i].side }
+    and after.jack == Spot.nearest(bodies[0].place)
+    and every i in 0..after.balls.size { after.balls[i].spot == Spot.nearest(bodies[i + 1].place) }
+}
+
 // Records a throw that left the jack and the balls like this.
 pub fn record(edit round: Round, bodies: [Body]) {
+  claim is_one_throw_on(round, old round, bodies)
+
   spots = bodies.map(it => Spot.nearest(it.place))
   round.record_throw(spots[0], spots[1..spots.size - 1], spots[spots.size - 1])
 }
@@ -92,6 +106,7 @@ pub proof fn both_sides_fare_alike(ours: Game, theirs: Game, launch: Launch) {
 pub fn Game.throw(edit self, side: Side, launch: Launch) -> Bool {
   claim result == (old @phase() == :aiming(side))
   claim if result { identical(@frames, (old self).film(launch).reversed()) }
+  claim if result { @phase() == :flying(side) }
   claim if not result { identical(self, old self) }
   claim identical(@ground, old @ground) and identical(@round, old @round)
   claim identical(@scored_rounds, old @scored_rounds)
@@ -103,6 +118,24 @@ pub fn Game.throw(edit self, side: Side, launch: Launch) -> Bool {
 
 // Plays one frame of the throw, and scores the round if that ends it.
 pub fn Game.advance(edit self) -> Traces {
+  claim if old @phase() is not :flying(_) { identical(self, old self) }
+
+  // The frame is used up, and its dents are pressed and reported.
+  claim if old @phase() is :flying(_) and (old @frames).last() is some(played) {
+    identical(@frames + [played], old @frames)
+      and identical(@ground, (old @ground).with_dents(played.traces.dents))
+      and identical(result, played.traces)
+  }
+
+  // The round stays as it is until the last frame, and then gets that frame's spots.
+  claim if old @phase() is :flying(_) and (old @frames).last() is some(played) {
+    if @frames.is_empty() {
+      is_one_throw_on(@round, old @round, played.bodies)
+    } else {
+      identical(@round, old @round)
+    }
+  }
+
   claim every side: Side {
     ends_round = old @round.turn() is not none and @round.turn() is none
     @score(side) == old @score(side) + (if ends_round { @round.points(side) } else { 0 })
@@ -141,7 +174,37 @@ pub fn Game.next_round(edit self) {
   @round = Round(@round.leader() else @round.opener, jack_spot(@seed, @scored_rounds.size + 1))
 }
 
+// The ground once the dents of all these frames have been pressed, starting with the last frame.
+spec fn worn_by(start: Ground, frames: [Frame]) -> Ground {
+  next = frames.last() else return start
+  worn_by(start.with_dents(next.traces.dents), frames[..frames.size - 1])
+}
+
 // Plays the rest of the throw at once.
 pub fn finish_throw(edit game: Game) {
-  while game.phase() is :flying(_) { _ = game.advance() }
+  claim terminates
+  claim game.phase() is not :flying(_)
+  claim if old game.phase() is :flying(_) {
+    identical(game.ground, worn_by(old game.ground, old game.frames))
+      and is_one_throw_on(game.round, old game.round, (old game.frames)[0].bodies)
+  } else {
+    identical(game, old game)
+  }
+
+  while game.phase() is :flying(_) {
+    invariant if old game.phase() is not :flying(_) { identical(game, old game) }
+    invariant identical(
+      worn_by(game.ground, game.frames),
+      worn_by(old game.ground, old game.frames),
+    )
+    invariant if old game.phase() is :flying(_) {
+      if game.frames.is_empty() {
+        is_one_throw_on(game.round, old game.round, (old game.frames)[0].bodies)
+      } else {
+        identical(game.round, old game.round) and identical(game.frames[0], (old game.frames)[0])
+      }
+    }
+
+    _ = game.advance()
+  }
 }

@@ -137,6 +137,8 @@ pub proof fn only_dents_change_the_footing(earlier: Ground, later: Ground, point
 }
 
 pub fn Ground.press(edit self, dent: Dent) {
+  claim never panics
+
   patch = dent.patch()
   for row in patch.top..patch.bottom {
     for column in patch.left..patch.right {
@@ -153,7 +155,22 @@ pub fn Ground.press(edit self, dent: Dent) {
   }
 }
 
+// A claim can't call `press` itself, since that edits the ground.
+fn Ground.with_dent(self, dent: Dent) -> Ground {
+  var pressed = copy self
+  pressed.press(dent)
+  pressed
+}
+
+// This ground, once each of the dents has been pressed into it in turn.
+pub spec fn Ground.with_dents(self, dents: [Dent]) -> Ground {
+  last = dents.last() else return self
+  @with_dents(dents[..dents.size - 1]).with_dent(last)
+}
+
 pub fn Ground.press_all(edit self, dents: [Dent]) {
+  claim identical(self, (old self).with_dents(dents))
+
   for dent in dents { @press(dent) }
 }
 
