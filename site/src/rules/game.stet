@@ -6,6 +6,8 @@ import ./ground { Ground }
 import ./round { Round, Side }
 import ./yard { Spot }
 
+part fairness
+
 // The points that win the match.
 pub type Goal = Int where 1 <= it <= 13
 
@@ -94,13 +96,6 @@ pub fn record(edit round: Round, bodies: [Body]) {
 }
 
 fn Game.film(self, launch: Launch) -> List<Frame> { flight.film(lying(@round), launch, @ground) }
-
-// What a throw does, and the dents that it leaves, don't depend on whose ball is whose.
-pub proof fn both_sides_fare_alike(ours: Game, theirs: Game, launch: Launch) {
-  require identical(ours.ground, theirs.ground) and ours.round.jack == theirs.round.jack
-  require ours.round.balls.map(ball => ball.spot) == theirs.round.balls.map(ball => ball.spot)
-  claim identical(ours.film(launch), theirs.film(launch))
-}
 
 // Starts a throw. One that's out of turn, or made while a ball is moving, is refused.
 pub fn Game.throw(edit self, side: Side, launch: Launch) -> Bool {
