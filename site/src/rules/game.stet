@@ -25,6 +25,9 @@ pub type Game {
   // Play stops once a side has reached the goal, so there's never a second winner.
   claim @round.turn() is none or every side: Side { total(@scored_rounds, side) < @goal }
   claim any side: Side { total(@scored_rounds, side) < @goal }
+  // No throw outlasts its round, and each frame has the jack, every earlier ball and the new one.
+  claim @frames.is_empty() or @round.turn() is not none
+  claim every frame in @frames { frame.bodies.size == @round.balls.size + 2 }
   // Nothing rakes the yard, moves the goal or takes a point away, whatever is added later.
   claim every method { @ground.keeps_dents_of(old @ground) }
   claim every method { @seed == old @seed and @goal == old @goal }
@@ -37,6 +40,7 @@ fn total(rounds: [Round], side: Side) -> Int { rounds.sum(it => it.points(side))
 pub fn Game.new(seed: u32, goal: Goal) -> Game {
   claim result.seed == seed and result.goal == goal and result.phase() == :aiming(:player)
   claim result.round.balls.is_empty() and result.scored_rounds.is_empty()
+  claim every side: Side { result.score(side) == 0 }
   claim every depth in result.ground.depths { depth == 0 }
 
   Game { seed, goal, ground: Ground(seed), round: Round(:player, jack_spot(seed, 1)) }
@@ -58,6 +62,8 @@ pub fn Game.phase(self) -> Phase {
   claim every side: Side { (result == :won(side)) == (@score(side) >= @goal) }
   claim if result is :aiming(side) { @round.turn() == side }
   claim if result is :flying(side) { @round.turn() == side }
+  claim (result is :flying(_)) == not @frames.is_empty()
+  claim (result is :round_over | :won(_)) == (@round.turn() is none)
 
   match @round.turn() {
     some(side) => if @frames.is_empty() { :aiming(side) } else { :flying(side) }
@@ -69,6 +75,11 @@ pub fn Game.phase(self) -> Phase {
 
 // The jack, and then the balls in the order that they were thrown.
 pub fn lying(round: Round) -> List<Body> {
+  claim result.size == round.balls.size + 1 and identical(result[0], Body.jack(round.jack.point()))
+  claim every i in 0..round.balls.size {
+    identical(result[i + 1], Body { place: round.balls[i].spot.point() })
+  }
+
   [Body.jack(round.jack.point())] + round.balls.map(ball => Body { place: ball.spot.point() })
 }
 
@@ -134,6 +145,12 @@ pub fn Game.advance(edit self) -> Traces {
   claim every side: Side {
     ends_round = old @round.turn() is not none and @round.turn() is none
     @score(side) == old @score(side) + (if ends_round { @round.points(side) } else { 0 })
+  }
+
+  claim if old @round.turn() is not none and @round.turn() is none {
+    identical(@scored_rounds, old @scored_rounds + [@round])
+  } else {
+    identical(@scored_rounds, old @scored_rounds)
   }
 
   if @round.turn() is none { return Traces {} }

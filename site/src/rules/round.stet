@@ -29,6 +29,8 @@ pub fn Round.new(opener: Side, jack: Spot) -> Round {
 }
 
 pub fn Round.balls_left(self, side: Side) -> Int {
+  claim 0 <= result and result + @balls.count(ball => ball.side == side) == 4
+
   balls_each - @balls.count(ball => ball.side == side)
 }
 
@@ -90,6 +92,7 @@ pub fn Round.leader(self) -> Side? {
 // Who throws next, or none once the round is over.
 pub fn Round.turn(self) -> Side? {
   claim (result is none) == (every side: Side { @balls_left(side) == 0 })
+  claim (result is none) == (@balls.size == 8)
   claim if result is some(side) { @balls_left(side) > 0 }
   claim if @balls.is_empty() { result == @opener }
 
