@@ -11,6 +11,8 @@ pub live launch = @current.launch()
 pub var is_walked_up = false
 
 pub fn throw() {
+  claim before play.throw(side, _) { side == :player }
+
   if not play.is_players_turn { return }
   sounds.wake()
   play.throw(:player, @launch)

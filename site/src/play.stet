@@ -5,7 +5,7 @@ import ./rules/aim
 import ./rules/body
 import ./rules/diary { Diary }
 import ./rules/flight { Launch }
-import ./rules/game { Goal }
+import ./rules/game { Game, Goal }
 import ./rules/ground { Patch }
 import ./rules/neighbor { Neighbor, Plan }
 import ./rules/round { Side }
@@ -50,13 +50,30 @@ pub fn start(against: Neighbor, goal: Goal) {
 pub fn take_changed_ground() -> Patch? { @changed.take() }
 
 pub fn throw(side: Side, intended: Launch) {
-  var rng = random.new(fresh_seed())
-  shake = if side == :player { 1.0 } else { @opponent.shake }
-  launch = aim.wobbled(intended, shake, edit rng)
+  // Each side throws with its own hand, and the ball gets just what that hand made of the throw.
+  claim before let_go(_, shake) {
+    match side {
+      :player => shake == 1.0
+      :neighbor => shake == @diary.opponent.shake
+    }
+  }
+
+  claim before Game.throw(_, thrower, launch) {
+    thrower == side and last let_go(intended, _) returned launch
+  }
+
+  launch = let_go(intended, if side == :player { 1.0 } else { @diary.opponent.shake })
   if not @current.throw(side, launch) { return }
 
   @diary.throws.push(launch)
   @saved.set(@diary)
+}
+
+fn let_go(intended: Launch, shake: F64) -> Launch {
+  claim last aim.wobbled(intended, shake, _) returned result
+
+  var rng = random.new(fresh_seed())
+  aim.wobbled(intended, shake, edit rng)
 }
 
 // Goes on from the measure at the end of a round.
@@ -114,6 +131,10 @@ action linger() {
 
 task take_neighbors_turn {
   run while @phase == :aiming(:neighbor) and @jack_toss is none
+
+  claim before throw(side, launch) {
+    side == :neighbor and last Neighbor.plan_for returned best and best.launch == launch
+  }
 
   // Thinking holds up the page for a moment, so it waits until the camera has settled.
   await sleep(650ms)

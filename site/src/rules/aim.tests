@@ -35,3 +35,15 @@ test "a lob strays more than a roll, but never by much" (seed: u32) {
   expect roll.direction.abs() < lob.direction.abs() < 2.5
   expect lob.speed.is_near(6.0, 0.17)
 }
+
+test "a hand strays in proportion to its shake, and keeps the loft and the backspin" (seed: u32) {
+  straight = Launch { direction: 0.0, speed: 6.0, loft: 35, backspin: 25 }
+  [perfect, steady, tipsy] = [0.0, 1.0, 7.0].map(shake => {
+    var rng = random.new(seed)
+    wobbled(straight, shake, edit rng)
+  }) else panic("there are three hands")
+
+  expect perfect == straight and (tipsy.loft, tipsy.backspin) == (35, 25)
+  expect tipsy.direction.is_near(7.0 * steady.direction, 1e-9)
+  expect (tipsy.speed - 6.0).is_near(7.0 * (steady.speed - 6.0), 1e-9)
+}

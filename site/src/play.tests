@@ -1,0 +1,41 @@
+import json
+import test_tabs { BrowserTab, wait }
+import vectors { vec2 }
+import ./helpers { open_match }
+
+with test_tabs
+
+fn saved_in(tab: BrowserTab) -> Diary { json.decode<Diary>(tab.stored(:local, "match") else "") }
+
+// The steadiest hand that could have made this of the throw, where the player's is 1.
+fn shake_shown(intended: Launch, thrown: Launch) -> F64 {
+  expect (thrown.loft, thrown.backspin) == (intended.loft, intended.backspin)
+  turn = (thrown.direction - intended.direction).abs() / 1.2
+  error = (thrown.speed / intended.speed - 1.0).abs() / 0.014
+  max(turn, error) / (0.45 + F64(intended.loft) / 45.0)
+}
+
+test "each side throws what it meant to, as well as its own hand can" {
+  set_time_limit(5m)
+  (who, least, most) =
+    each((Neighbor.lucien, 3.4, 7.0), (Neighbor.margot, 1.2, 3.4), (Neighbor.odile, 0.3, 1.2))
+  tab = open_match(saved: Diary { seed: 7, opponent: who })
+  var ours = List<F64>(), theirs = List<F64>()
+  for i in 0..8 {
+    before = saved_in(tab).replay()
+    if before.phase() == :aiming(:player) {
+      tab.click("Throw")
+      ours.push(shake_shown(aim.Aim(:roll, vec2(2.3, 4.5)).launch(), saved_in(tab).throws[i]))
+    } else {
+      wait(2s)
+      theirs.push(shake_shown(who.plan_for(before).launch, saved_in(tab).throws[i]))
+    }
+
+    tab.reload()  // This is quicker than watching the ball roll.
+  }
+
+  // A test's random numbers are the same on every run, so the lower limits aren't left to luck.
+  expect 0.3 < (ours.max() else 0.0) < 1.001
+  expect least + 0.001 < (theirs.max() else 0.0) < most + 0.001
+  expect ours[0] != ours[1] and theirs[0] != theirs[1]
+}
