@@ -4,8 +4,11 @@ import icons { Icon }
 import widgets/tooltips { Tooltips }
 import ./banter
 import ./commentary
+import ./hand
 import ./keys
 import ./play
+import ./rules/diary { Diary }
+import ./rules/game { Game }
 import ./sounds
 import ./views/controls { Controls }
 import ./views/dialogs { Help, NewMatch }
@@ -13,6 +16,14 @@ import ./views/finale { Finale }
 import ./views/portrait { Portrait }
 import ./views/scoreboard { History, Measure, Scoreboard }
 import ./views/yard_view { YardView }
+
+// No handler or task throws for the other side, or gets round a hand's shake.
+claim never uses play.throw except [hand.throw, play.play_for_neighbor]
+claim never uses Game.throw except [play.throw, Diary.replay]
+
+// Once the page has loaded, only the New match dialog can bring a fresh yard.
+claim never uses Game.new except [play.resume, play.start]
+claim never uses play.start except [NewMatch]
 
 var shows_help = false
 var shows_new_match = false

@@ -15,7 +15,7 @@ import ./sounds
 live saved = storage.slot<Diary?>("match", none)
 var diary = @saved.value else Diary { seed: fresh_seed() }
 
-pub var current = @diary.replay()
+pub var current = resume()
 pub live opponent = @diary.opponent
 
 // The throw that the neighbor is lining up.
@@ -36,6 +36,9 @@ pub live is_players_turn = @phase == :aiming(:player) and @jack_toss is none
 pub live is_watching = @phase is :flying(_) or linger.running
 
 fn fresh_seed() -> u32 { u32(Random.below(1_000_000_000)) }
+
+// The match that the page opens with.
+fn resume() -> Game { @diary.replay() }
 
 pub fn start(against: Neighbor, goal: Goal) {
   @diary = Diary { seed: fresh_seed(), opponent: against, goal }
@@ -132,6 +135,10 @@ action linger() {
 task take_neighbors_turn {
   run while @phase == :aiming(:neighbor) and @jack_toss is none
 
+  await play_for_neighbor()
+}
+
+fn play_for_neighbor() {
   claim before throw(side, launch) {
     side == :neighbor and last Neighbor.plan_for returned best and best.launch == launch
   }
