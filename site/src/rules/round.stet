@@ -134,6 +134,15 @@ pub fn Round.ranking(self) -> List<Ball> {
   @balls.sorted_by(ball => @gap(ball))
 }
 
+// What the measure shows, nearest first: the balls that score, and each side's best.
+pub fn Round.measure(self) -> List<Ball> {
+  claim every ball in @balls {
+    result.has(ball) == (@beats_opponent(ball) or @best(ball.side) == ball)
+  }
+
+  @ranking().filter(ball => @counts(ball) or @best(ball.side) == ball)
+}
+
 pub proof fn only_one_side_scores(round: Round) {
   claim round.points(:player) == 0 or round.points(:neighbor) == 0
 }

@@ -51,13 +51,11 @@ pub view History() {
 // The balls that score, and the opponent's best, which they had to beat.
 pub view Measure() {
   round = play.current.round
-  scoring = round.points(:player) + round.points(:neighbor)
 
   <section class="measure" aria-label="The measure">
     <h2>{commentary.result(round, play.opponent.label)}</h2>
     <ol>
-      for i, ball in round.ranking() key i {
-        if i > max(scoring, 1) { continue }
+      for i, ball in round.measure() key i {
         <li class={ball.side.name} class.counts={round.counts(ball)}>
           <span class="ball" role="img" aria-label={name_of(ball.side)}></span>
           {commentary.length(round.jack.millimeters_to(ball.spot))}

@@ -60,3 +60,34 @@ test "the measure's dashed circle passes through the losing side's best ball" {
 
   expect blues.count(blue => blue > 140) >= 3
 }
+
+// The first two balls stop exactly as far from the jack as each other, and the rest are farther.
+const dead_heat = [
+  (0.25, 0.02), (-0.26, 0.02), (0.0, 0.9), (0.0, -1.2), (0.5, 0.7), (0.0, 0.5), (0.6, -0.6),
+  (0.0, -0.5),
+]
+
+test "a real dead heat has the last thrower go again, scores nothing, and keeps the opener" {
+  set_time_limit(120s)
+  early = open_match(saved: lobs(dead_heat[..2]))
+  expect early.texts(css(".tally.up h2")) == ["Margot"]
+  expect early.is_visible("It's a dead heat, so the last thrower goes again.")
+  early.close()
+
+  tab = open_match(saved: lobs(dead_heat))
+  expect tab.texts(css(".measure h2")) == ["Nobody scores"] and tab.count(css(".counts")) == 0
+  expect tab.texts(css(".measure .player")) == ["25.4 cm"]
+  expect tab.texts(css(".measure .neighbor")) == ["25.4 cm"]
+  tab.click("Next round")
+  wait(2s)
+  expect tab.texts(css(".points")) == ["0", "0"] and tab.texts(css(".history li")) == ["+0"]
+  expect tab.is_enabled("Throw")
+}
+
+test "the measure shows the opponent's best, and not a ball of the scorer's that ties with it" {
+  set_time_limit(120s)
+  tab = open_match(saved: lobs(dead_heat[..7] + [(0.0, -0.18)]))
+  expect tab.texts(css(".measure h2")) == ["You score 1 point"]
+  expect tab.texts(css(".measure .neighbor")) == ["25.4 cm"]
+  expect_centimeters(tab.texts(css(".measure .player")), [18.0])
+}
