@@ -1,5 +1,5 @@
 import json
-import test_tabs { BrowserTab, wait }
+import test_tabs { BrowserTab, css, wait }
 import vectors { vec2 }
 import ./helpers { open_match }
 
@@ -38,4 +38,19 @@ test "each side throws what it meant to, as well as its own hand can" {
   expect 0.3 < (ours.max() else 0.0) < 1.001
   expect least + 0.001 < (theirs.max() else 0.0) < most + 0.001
   expect ours[0] != ours[1] and theirs[0] != theirs[1]
+}
+
+test "a neighbor who has scored opens the next round, and the player can't throw first" {
+  set_time_limit(120s)
+  tab = open_match(saved: helpers.lobs([
+    (0.6, -0.6), (0.3, 0.0), (-0.6, 0.0), (0.0, 0.9), (0.0, -1.2), (0.5, 0.7), (0.0, 0.4),
+    (0.0, -0.5),
+  ]))
+  expect tab.texts(css(".points")) == ["0", "3"]
+  tab.click("Next round")
+  wait(2s)
+  tab.press("space")
+  expect saved_in(tab).throws.size == 8
+  wait(2s)
+  expect tab.is_visible("Margot throws…") and saved_in(tab).throws.size == 9
 }
