@@ -64,35 +64,51 @@ test "after a round that ends in a dead heat, nobody has scored and the same sid
   expect (game.score(:player), game.score(:neighbor)) == (0, 0)
 }
 
-fn expect_at_rest(bodies: [Body]) {
+// Two bodies that still lie as `before` were checked when they stopped. Rounding their spots may
+// have brought them a millimeter closer since.
+fn expect_at_rest(bodies: [Body], before: [Body]) {
   for i, a in bodies {
     expect not a.is_moving and a.height == 0.0
     expect a.radius <= a.place.x <= 4.0 - a.radius and a.radius <= a.place.y <= 8.0 - a.radius
     for b in bodies[..i] {
+      if before.has(a) and before.has(b) { continue }
       expect (a.center() - b.center()).length() > a.radius + b.radius - 0.001
     }
   }
 }
 
 // Most throws go at the jack, so that the balls crowd into each other's dents.
-test "on worn ground, every throw comes to rest where the neighbor would foresee" (
-  seed: u32,
-  wild: Launch,
-) {
-  set_time_limit(120s)
+fn check_two_rounds(seed: u32, wild: Launch) {
   var game = Game(seed, 13), rng = random.new(seed)
   for i in 0..16 {
     game.next_round()
     at_jack = Aim(aim.Style.all[rng.below(4)], game.round.jack.point()).launch()
     launch = if i % 5 == 4 { wild } else { aim.wobbled(at_jack, 1.0, edit rng) }
     foreseen = flight.outcome(lying(game.round), launch, at => game.ground.footing(at))
-    expect_at_rest(foreseen)
+    expect_at_rest(foreseen, lying(game.round))
 
     expect game.throw(game.round.turn() else :player, launch)
     finish_throw(edit game)
     expect [game.round.jack] + game.round.balls.map(it => it.spot)
       == foreseen.map(it => Spot.nearest(it.place))
   }
+}
+
+test "on worn ground, every throw comes to rest where the neighbor would foresee" (
+  seed: u32,
+  wild: Launch,
+) {
+  set_time_limit(120s)
+  check_two_rounds(seed, wild)
+}
+
+test "two touching balls that rounding brings a millimeter closer can be left lying" {
+  check_two_rounds(4294967295, Launch {
+    direction: 0.0,
+    speed: 3.4333069870768576,
+    loft: 11,
+    backspin: 7,
+  })
 }
 
 test "the jack is always tossed to where the player can aim" (seed: u32, round_number: u8) {
