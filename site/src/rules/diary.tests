@@ -53,3 +53,28 @@ test "an old save replays to the spots, the score and the yard that it always ha
   expect fingerprint(cell => played.ground.depth(cell)) == 3504693512
   expect fingerprint(cell => played.ground.lip(cell)) == 655984347
 }
+
+// One match doesn't come near every threshold in the physics. These throws go to the limits of what
+// a save may hold, and each is made into the old match's last round.
+test "every kind of saved throw is still read, and ends when and where it always did" {
+  set_time_limit(120s)
+  played = json.decode<Diary>(old_match).replay()
+  var ends = ""
+  for direction in [-30, 9, 30] {
+    for speed in 0..=14 {
+      for loft in 5..=70 by 5 {
+        backspin = (speed + loft) % 11 * 10
+        launch = json.decode<Launch>(
+          "\{\"direction\":{direction},\"speed\":{speed},\"loft\":{loft},\"backspin\":{backspin}}"
+        )
+        frames = flight.film(played.bodies(), launch, played.ground)
+        ends.add("{frames.size}:")
+        for body in frames[frames.size - 1].bodies {
+          ends.add("{body.place.x.to_fixed(6)},{body.place.y.to_fixed(6)} ")
+        }
+      }
+    }
+  }
+
+  expect fnv.hash_32(ends) == 68546288
+}
