@@ -132,6 +132,14 @@ fn Body.come_to_rest(edit self) {
   @is_moving = false
 }
 
+// Bodies that are wedged together in a hollow can keep jostling each other awake. This stops one
+// that's only creeping, and leaves it where it lies.
+pub fn Body.stop_creeping(edit self) {
+  if @height > 0.001 or Vec3.of(@velocity, @climb).length() > 0.15 { return }
+
+  self = Body { place: @place, radius: @radius, weight: @weight, angle: @angle }
+}
+
 fn slowed(velocity: Point, loss: F64) -> Point {
   speed = velocity.length()
   if speed <= loss { still } else { velocity * (1.0 - loss / speed) }

@@ -8,7 +8,7 @@ import ./yard { Point }
 
 const hand_height = 0.45
 
-// A throw takes a few seconds. This only makes certain that it ends.
+// A throw takes a few seconds. This ends the rare one that leaves the balls jostling.
 const most_steps = 15 * body.steps_a_second
 
 // Degrees to the right of straight ahead.
@@ -47,7 +47,8 @@ pub fn Launch.ball(self) -> Body {
   }
 }
 
-fn step(edit bodies: List<Body>, footing_at: fn(Point) -> Footing) -> Traces {
+// `done` is how many steps came before this one.
+fn step(edit bodies: List<Body>, done: Int, footing_at: fn(Point) -> Footing) -> Traces {
   var traces = Traces {}
   for i in 0..bodies.size {
     if not bodies[i].is_moving { continue }
@@ -59,14 +60,18 @@ fn step(edit bodies: List<Body>, footing_at: fn(Point) -> Footing) -> Traces {
     }
   }
 
+  if done == most_steps - 1 {
+    for edit one in bodies { one.stop_creeping() }
+  }
+
   traces
 }
 
 // Where everything would end up. The thrown ball comes last, after those that were `lying` there.
 pub fn outcome(lying: [Body], launch: Launch, footing_at: fn(Point) -> Footing) -> List<Body> {
   var bodies = lying + [launch.ball()]
-  for _ in 0..most_steps {
-    _ = step(edit bodies, footing_at)
+  for done in 0..most_steps {
+    _ = step(edit bodies, done, footing_at)
     if not bodies.any(it => it.is_moving) { break }
   }
 
@@ -81,8 +86,8 @@ pub fn film(lying: [Body], launch: Launch, ground: Ground) -> List<Frame> {
   claim every frame in result { frame.bodies.size == lying.size + 1 }
 
   var bodies = lying + [launch.ball()], frames = List<Frame>()
-  for _ in 0..most_steps {
-    traces = step(edit bodies, place => ground.footing(place))
+  for done in 0..most_steps {
+    traces = step(edit bodies, done, place => ground.footing(place))
     frames.push(Frame { bodies, traces })
     if not bodies.any(it => it.is_moving) { break }
   }

@@ -111,6 +111,15 @@ test "two touching balls that rounding brings a millimeter closer can be left ly
   })
 }
 
+test "a jack that's wedged between balls in a hollow comes to rest" {
+  check_two_rounds(2, Launch {
+    direction: -22.46433330098205,
+    speed: 13.598970270628703,
+    loft: 51,
+    backspin: 0,
+  })
+}
+
 test "the jack is always tossed to where the player can aim" (seed: u32, round_number: u8) {
   jack = jack_spot(seed, round_number).point()
   expect (Aim(:roll, jack).target() - jack).length() < 0.01
