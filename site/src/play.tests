@@ -54,3 +54,11 @@ test "a neighbor who has scored opens the next round, and the player can't throw
   wait(2s)
   expect tab.is_visible("Margot throws…") and saved_in(tab).throws.size == 9
 }
+
+test "a new match is played in another yard" {
+  set_time_limit(120s)
+  tab = open_match(saved: Diary { seed: 7 })
+  tab.click("New match")
+  tab.click("Start")
+  expect saved_in(tab).seed != 7
+}

@@ -38,6 +38,20 @@ test "nobody throws out of turn, or while a ball is moving" {
   expect game.phase() == :aiming(:neighbor)
 }
 
+test "a throw is shown a frame at a time, and then the balls are shown on their spots" {
+  var game = Game(7, 5)
+  launch = Aim(:toss, game.round.jack.point()).launch()
+  frames = game.film(launch)
+  expect game.throw(:player, launch)
+  for frame in frames {
+    expect game.phase() == :flying(:player) and game.bodies() == frame.bodies
+    expect game.advance() == frame.traces
+  }
+
+  expect game.bodies().map(it => it.place)
+    == [game.round.jack.point(), game.round.balls[0].spot.point()]
+}
+
 test "the same throw on worn ground does the same for either side" (style: aim.Style) {
   var worn = Game(7, 13)
   play_round(edit worn)
