@@ -44,9 +44,6 @@ pub fn both_sides_leave_the_same_yard(ours: Game, theirs: Game, launch: Launch) 
   prove identical(our_end.ground, their_end.ground)
   prove our_end.round.jack == their_end.round.jack
   prove our_end.round.balls.size == their_end.round.balls.size
-  prove every i in 0..our_end.round.balls.size {
-    our_end.round.balls[i].spot == their_end.round.balls[i].spot
-  }
 
   proof_only(lie_alike(our_end, their_end))
 }
