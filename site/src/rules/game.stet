@@ -28,7 +28,7 @@ pub type Game {
   // No throw outlasts its round, and each frame has the jack, every earlier ball and the new one.
   claim @frames.is_empty() or @round.turn() is not none
   claim every frame in @frames { frame.bodies.size == @round.balls.size + 2 }
-  // Nothing rakes the yard, moves the goal or takes a point away, whatever is added later.
+  // No method rakes the yard, moves the goal or takes a point away, even one that's added later.
   claim every method { @ground.keeps_dents_of(old @ground) }
   claim every method { @seed == old @seed and @goal == old @goal }
   claim every method {
