@@ -3,6 +3,7 @@ import test_tabs { BrowserTab, TestColor, becomes_true, css, open_blank_tab, wai
 import vectors { vec2 }
 import ./draw/camera { Camera, Pixel }
 import ./rules/diary { Diary }
+import ./rules/flight { Launch }
 import ./rules/yard { Point }
 import ./rules/game
 import ./rules/aim
@@ -45,3 +46,17 @@ pub const three_for_the_player = [
   (0.3, 0.0), (-0.6, 0.0), (0.0, 0.9), (0.0, -1.2), (0.5, 0.7), (0.0, 0.4), (0.0, -0.5),
   (0.6, -0.6),
 ]
+
+// A shot has driven the jack against the far board, both sides have followed it there, and it's the
+// player's turn.
+pub const jack_at_far_board = Diary {
+  seed: 13,
+  throws: [
+    Launch { direction: 2.54, speed: 6.03, loft: 35, backspin: 25 },
+    Launch { direction: 3.96, speed: 5.001, loft: 12, backspin: 0 },
+    Launch { direction: 4.04, speed: 7.261, loft: 28, backspin: 70 },
+    Launch { direction: 6.92, speed: 7.155, loft: 35, backspin: 25 },
+    Launch { direction: 8.73, speed: 7.102, loft: 35, backspin: 25 },
+    Launch { direction: 8.4, speed: 8.675, loft: 28, backspin: 70 },
+  ],
+}
