@@ -1,6 +1,7 @@
 import vectors { vec2 }
 import ../rules/diary { Diary }
-import ../rules/flight { Launch }
+import ../rules/flight { Launch, Percent }
+import ../rules/yard { Spot }
 
 test "a closer look keeps the jack and a ball in the far half in view" (launch: Launch) {
   game = Diary { seed: 3, throws: [launch] }.replay()
@@ -11,6 +12,19 @@ test "a closer look keeps the jack and a ball in the far half in view" (launch: 
         expect 0.0 < pixel.x < size.x and 0.0 < pixel.y < size.y
       }
     }
+  }
+}
+
+// What's behind the eye would be drawn inside out, across everything else.
+test "the whole yard and its boards stay in front of the eye, wherever the jack lies" (
+  jack: Spot,
+  reach: Percent,
+  glided: Percent,
+) {
+  size = vec2(940.0, 800.0)
+  goal = around(size, jack.point(), F64(reach) / 50.0)
+  for camera in [goal, eased(Camera.wide(size), goal, F64(glided) / 50.0)] {
+    expect camera.scale_at(-0.5) > camera.scale_at(yard.length) > 0.0
   }
 }
 
