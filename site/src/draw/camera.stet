@@ -19,10 +19,12 @@ pub fn Camera.wide(size: Pixel) -> Camera {
   Camera { focus: vec2(2.0, 4.0), anchor, scale, distance: 12.0, elevation: 1.02 * size.y / scale }
 }
 
-// As if standing over a spot.
+// As if standing over a spot. The eye is behind the near board even for a spot at the far one,
+// since anything behind the eye would be drawn inside out.
 pub fn Camera.close(size: Pixel, focus: Point) -> Camera {
   scale = min(size.x / 2.5, size.y / 2.5)
-  Camera { focus, anchor: vec2(size.x / 2.0, size.y * 0.45), scale, distance: 8.0, elevation: 5.8 }
+  anchor = vec2(size.x / 2.0, size.y * 0.45)
+  Camera { focus, anchor, scale, distance: yard.length + 1.0, elevation: 6.5 }
 }
 
 pub fn Camera.mix(self, other: Camera, share: F64) -> Camera {
