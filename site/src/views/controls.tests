@@ -74,6 +74,17 @@ test "after walking up, the middle of the view is the jack, and can be aimed at"
   expect_aim_at(tab, Diary { seed: 7 }.replay().round.jack)
 }
 
+test "Walk up goes to the jack after a throw that fell 2 m short" {
+  set_time_limit(120s)
+  saved = helpers.lobs([(0.0, -2.0), (0.3, 0.0)])
+  tab = open_match(saved: saved)
+  tab.click("Walk up")
+  wait(3s)
+  box = tab.bounding_box(css(".yard"))
+  click_yard(tab, vec2(box.width / 2.0, box.height * 0.45))
+  expect_aim_at(tab, saved.replay().round.jack)
+}
+
 test "a shot that's pointed at the top of a ball is aimed at that ball, and not behind it" {
   set_time_limit(120s)
   saved = helpers.lobs(helpers.three_for_the_player[..5])
