@@ -1,6 +1,6 @@
 import test_tabs { BrowserTab, css, wait }
 import vectors { vec2 }
-import ../draw/camera { Pixel }
+import ../draw/camera { Camera, Pixel }
 import ../rules/diary { Diary }
 import ../rules/yard { Spot }
 import ../helpers { color_of_ground, open_match, pixel_of }
@@ -83,6 +83,20 @@ test "Walk up goes to the jack after a throw that fell 2 m short" {
   box = tab.bounding_box(css(".yard"))
   click_yard(tab, vec2(box.width / 2.0, box.height * 0.45))
   expect_aim_at(tab, saved.replay().round.jack)
+}
+
+test "Walk up gives the closest look at the ground by the jack, wherever the balls lie" {
+  set_time_limit(120s)
+  (ours, theirs) = each((0.4, 0.2), (1.2, 0.3), (1.6, 1.0), (3.0, 2.2))
+  saved = helpers.lobs([(0.0, -ours), (0.0, theirs)])
+  tab = open_match(saved: saved)
+  tab.set_reduced_motion(true)
+  tab.click("Walk up")
+  wait(1s)
+  (box, jack) = (tab.bounding_box(css(".yard")), saved.replay().round.jack.point())
+  beside = jack + vec2(-0.9, 0.5)
+  click_yard(tab, Camera.close(vec2(box.width, box.height), jack).project(beside))
+  expect_aim_at(tab, Spot.nearest(beside))
 }
 
 test "a shot that's pointed at the top of a ball is aimed at that ball, and not behind it" {
