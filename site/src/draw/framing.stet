@@ -10,6 +10,9 @@ fn around(size: Pixel, jack: Point, reach: F64) -> Camera {
   Camera.wide(size).mix(Camera.close(size, focus), (1.8 - reach).clamp(0.0, 1.0))
 }
 
+// The ground by the jack, for a player who has walked up to read it.
+pub fn on_the_jack(size: Pixel, jack: Point) -> Camera { around(size, jack, 0.0) }
+
 // The jack, and the balls that decide who leads.
 pub fn on_the_head(size: Pixel, game: Game) -> Camera {
   jack = game.round.jack.point()

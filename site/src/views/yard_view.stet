@@ -53,8 +53,10 @@ fn next_scene(canvas: HTMLCanvasElement, seconds: F64) -> Scene {
 
 fn next_camera(size: Pixel, seconds: F64) -> Camera {
   may_glide = not Window.matches_media("(prefers-reduced-motion: reduce)")
-  goal = if play.is_round_over or (play.is_players_turn and hand.is_walked_up) {
+  goal = if play.is_round_over {
     framing.on_the_head(size, play.current)
+  } else if play.is_players_turn and hand.is_walked_up {
+    framing.on_the_jack(size, play.current.round.jack.point())
   } else if play.is_watching and may_glide {
     framing.on_the_throw(size, play.current)
   } else {
