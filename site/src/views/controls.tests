@@ -108,6 +108,16 @@ test "a shot that's pointed at the top of a ball is aimed at that ball, and not 
   expect_aim_at(tab, rival)
 }
 
+test "a ball that lies against the far board can be aimed at" {
+  set_time_limit(120s)
+  tab = open_match(saved: helpers.jack_at_far_board)
+  rival = helpers.jack_at_far_board.replay().round.balls[4].spot
+  expect rival.y > 7850
+  tab.click("Shoot")
+  click_yard(tab, pixel_of(tab, rival.point(), height: 0.05))
+  expect_aim_at(tab, rival)
+}
+
 fn click_yard(tab: BrowserTab, pixel: Pixel) {
   tab.point_at(css(".yard"), pixel.x, pixel.y)
   tab.pointer_down()
