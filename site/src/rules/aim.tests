@@ -22,6 +22,18 @@ test "an aim is measured from the circle, and kept within reach" {
   expect (behind.direction, behind.distance) == (20.0, 2.5)
 }
 
+// The jack is tossed into the far half, and can be knocked anywhere in it.
+test "every kind of throw can be sent to any place in the far half" (
+  style: Style,
+  across: Percent,
+  along: Percent,
+) {
+  place = vec2(0.075 + 0.0385 * F64(across), 7.925 - 0.03925 * F64(along))
+  launch = Aim(style, place).launch()
+  stop = flight.outcome([], launch, _ => Footing {})[0].place
+  expect ((if style.is_shot { rehearse(launch).landing } else { stop }) - place).length() < 0.05
+}
+
 test "a ball that's aimed beyond a board just reaches it" {
   launch = Aim(:roll, target).at(20.0, 7.4).launch()
   expect flight.outcome([], launch, _ => Footing {})[0].place.x.is_near(3.925, 0.01)
