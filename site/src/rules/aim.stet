@@ -7,9 +7,10 @@ import ./flight { Direction, Launch, Loft, Percent }
 import ./ground { Footing }
 import ./yard { Point }
 
-pub const widest = 20.0
+// These reach every place in the far half of the yard, where the jack may have been knocked.
+pub const widest = 30.0
 pub const nearest = 2.5
-pub const farthest = 7.4
+pub const farthest = 7.75
 
 // A shot is aimed by where it lands, and the others by where they stop.
 pub table Style | label: Str | loft: Loft | backspin: Percent | is_shot: Bool {

@@ -19,7 +19,7 @@ test "an aim is measured from the circle, and kept within reach" {
   to_the_left = Aim(:roll, vec2(0.6, 5.3))
   expect (to_the_left.direction, to_the_left.distance) == (-16.3, 5.0)
   behind = Aim(:roll, vec2(3.0, 0.0))
-  expect (behind.direction, behind.distance) == (20.0, 2.5)
+  expect (behind.direction, behind.distance) == (30.0, 2.5)
 }
 
 // The jack is tossed into the far half, and can be knocked anywhere in it.
