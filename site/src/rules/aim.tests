@@ -15,6 +15,12 @@ test "a shot lands where it's aimed, and clears a ball that lies there" {
   expect (after[0].place - target).length() > 1.0
 }
 
+test "the ring shows where a shot stops after it has come back off a board" {
+  launch = Aim(:shoot, vec2(3.5, 7.5)).launch()
+  stop = flight.outcome([], launch, _ => Footing {})[0].place
+  expect (rehearse(launch).stop - stop).length() < 0.001
+}
+
 test "an aim is measured from the circle, and kept within reach" {
   to_the_left = Aim(:roll, vec2(0.6, 5.3))
   expect (to_the_left.direction, to_the_left.distance) == (-16.3, 5.0)
