@@ -1,5 +1,6 @@
 import vectors { vec2 }
 import ./body { Body }
+import ./ground { Ground }
 
 const target: Point = vec2(2.6, 6.1)
 
@@ -19,6 +20,13 @@ test "the ring shows where a shot stops after it has come back off a board" {
   launch = Aim(:shoot, vec2(3.5, 7.5)).launch()
   stop = flight.outcome([], launch, _ => Footing {})[0].place
   expect (rehearse(launch).stop - stop).length() < 0.001
+}
+
+test "on level ground, any throw digs in at the cross and stops in the ring" (launch: Launch) {
+  frames = flight.film([], launch, Ground.level())
+  shown = rehearse(launch)
+  expect shown.landing == frames.flat_map(frame => frame.traces.dents)[0].center
+  expect shown.stop == frames[frames.size - 1].bodies[0].place
 }
 
 test "an aim is measured from the circle, and kept within reach" {
