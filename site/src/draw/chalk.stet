@@ -41,7 +41,7 @@ pub fn draw_guide(pen: Pen, camera: Camera, throw: Rehearsal) {
   arc = throw.arc.map(center => camera.project(center.xy(), height: center.z - yard.ball_radius))
   line(pen, arc, 2.0, "rgb(255 250 240 / 0.6)")
   pen.set_line_dash([0.1, 7.0])
-  line(pen, [camera.project(throw.landing), camera.project(throw.stop)], 3.0, white)
+  line(pen, throw.track.map(place => camera.project(place)), 3.0, white)
   pen.restore()
 }
 

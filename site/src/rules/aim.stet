@@ -58,7 +58,7 @@ pub fn Aim.launch(self) -> Launch {
   var slow = 0.0, fast = 14.0
   for _ in 0..14 {
     speed = (slow + fast) / 2.0
-    if @is_reached_by(rehearse(@launch_at(speed))) { fast = speed } else { slow = speed }
+    if @is_reached_by(@launch_at(speed)) { fast = speed } else { slow = speed }
   }
 
   @launch_at(fast)
@@ -68,33 +68,37 @@ fn Aim.launch_at(self, speed: F64) -> Launch {
   Launch { direction: @direction, speed, loft: @loft, backspin: @backspin }
 }
 
-fn Aim.is_reached_by(self, trial: Rehearsal) -> Bool {
-  end = if @style.is_shot { trial.landing } else { trial.stop }
-  reach = (end - yard.circle).dot(flight.heading(@direction))
+fn Aim.is_reached_by(self, launch: Launch) -> Bool {
+  var ball = launch.ball(), traces = Traces {}
+  while ball.is_moving and not (@style.is_shot and traces.has_knock(:earth)) {
+    ball.advance(Footing {}, edit traces)
 
-  // If the target is beyond a board, the board will have to do.
-  reach >= @distance or (trial.hits_board and end == trial.stop and reach > 0.0)
+    // If the target is beyond a board, the board will have to do.
+    if traces.has_knock(:wood) { return @reach_of(ball.place) > 0.0 }
+  }
+
+  @reach_of(ball.place) >= @distance
 }
 
-// A throw on fresh, level and empty ground, as far as the first board that it touches.
-pub data Rehearsal { arc: List<Vec3<F64>>, landing: Point, stop: Point, hits_board: Bool }
+fn Aim.reach_of(self, place: Point) -> F64 { (place - yard.circle).dot(flight.heading(@direction)) }
+
+// A throw on fresh, level and empty ground. `track` is the way from `landing` to `stop`.
+pub data Rehearsal { arc: List<Vec3<F64>>, landing: Point, track: List<Point>, stop: Point }
 
 pub fn rehearse(launch: Launch) -> Rehearsal {
   var ball = launch.ball(), arc = List<Vec3<F64>>(), traces = Traces {}
-  while traces.knocks.is_empty() {
+  while not traces.has_knock(:earth) {
     ball.advance(Footing {}, edit traces)
     arc.push(ball.center())
   }
 
-  landing = ball.place
-  loop {
-    hits_board = traces.knocks.any(knock => knock.material == :wood)
-    if hits_board or not ball.is_moving {
-      return Rehearsal { arc, landing, stop: ball.place, hits_board }
-    }
-
+  var track: List<Point> = [ball.place]
+  while ball.is_moving {
     ball.advance(Footing {}, edit traces)
+    track.push(ball.place)
   }
+
+  Rehearsal { arc, landing: track[0], track, stop: ball.place }
 }
 
 // No hand is perfectly steady, and a higher throw is harder to judge. The player's `shake` is 1.

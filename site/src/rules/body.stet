@@ -38,6 +38,10 @@ pub data Knock { material: Material, speed: F64 }
 // What the bodies did to their surroundings.
 pub data Traces { dents: List<Dent> = [], knocks: List<Knock> = [] }
 
+pub fn Traces.has_knock(self, material: Material) -> Bool {
+  @knocks.any(knock => knock.material == material)
+}
+
 pub data Body {
   place: Point,
   radius: F64 = yard.ball_radius,
