@@ -53,9 +53,8 @@ view Match() {
   </div>
 }
 
-// These buttons keep Space for themselves, which elsewhere throws a ball.
 view Masthead() {
-  <header class="masthead" on.keydown={if event.key == " " { event.stop_propagation() }}>
+  <header class="masthead" on.keydown={keys.keep_space(event)}>
     <h1>"Boules " <small>"in the Vineyard"</small></h1>
     <button
       class="ghost icon"

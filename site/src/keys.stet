@@ -1,4 +1,5 @@
 // What the keyboard does.
+import browser
 import widgets/shortcuts { Command }
 import ./hand
 import ./play
@@ -38,6 +39,16 @@ pub fn press(event: KeyEvent) {
     :backspin(percent) => hand.set_backspin(hand.current.backspin + percent)
     :style(style) => hand.set(hand.current.in_style(style))
   }
+}
+
+// Space throws a ball, so a button needs this for Space to press it instead.
+pub fn keep_space(event: KeyEvent) {
+  if event.key == " " { event.stop_propagation() }
+}
+
+// Someone who clicks on a kind of throw and then presses Space means to throw.
+pub fn give_back_space(click: PointerEvent) {
+  if click.click_count > 0 { document.query_selector("button:focus")?.blur() }
 }
 
 fn go() {

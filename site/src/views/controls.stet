@@ -1,6 +1,7 @@
 // The panel in which the player shapes a throw.
 import ../commentary
 import ../hand
+import ../keys
 import ../play
 import ../rules/aim { Style }
 
@@ -27,7 +28,11 @@ pub view Controls() {
       for style in Style.all {
         <button
           aria-pressed={style == wanted.style}
-          on.click={hand.set(hand.current.in_style(style))}
+          on.keydown={keys.keep_space(event)}
+          on.click={
+            hand.set(hand.current.in_style(style))
+            keys.give_back_space(event)
+          }
         >
           <svg viewBox="0 0 44 22" aria-hidden="true"><path d={sketch(style)}/></svg>
           {style.label}

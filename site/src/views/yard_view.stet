@@ -9,6 +9,7 @@ import ../draw/framing
 import ../draw/relief
 import ../draw/scene { Painter, Scene }
 import ../hand
+import ../keys
 import ../play
 import ../rules/aim { Aim }
 import ../rules/flight { Launch }
@@ -110,7 +111,14 @@ pub view YardView() {
     on.pointercancel={cancel(event)}
   ></canvas>
   if play.is_players_turn {
-    <button class="walk small" on.click={hand.walk()}>
+    <button
+      class="walk small"
+      on.keydown={keys.keep_space(event)}
+      on.click={
+        hand.walk()
+        keys.give_back_space(event)
+      }
+    >
       <Icon name={icons.footprints}/>
       if hand.is_walked_up { "Walk back" } else { "Walk up" }
     </button>
