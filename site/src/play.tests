@@ -62,3 +62,15 @@ test "a new match is played in another yard" {
   tab.click("Start")
   expect saved_in(tab).seed != 7
 }
+
+test "a glance at a tab that was left in mid-throw doesn't wipe out the match that's gone on" {
+  set_time_limit(120s)
+  tab = open_match()
+  tab.click("Throw")
+  tab.hide()
+  later = Diary { seed: 7, throws: List.filled(12, saved_in(tab).throws[0]) }
+  tab.store(:local, "match", json.encode(later))
+  tab.show()
+  wait(10s)
+  expect saved_in(tab).throws.size == 12
+}
