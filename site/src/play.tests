@@ -74,3 +74,26 @@ test "a glance at a tab that was left in mid-throw doesn't wipe out the match th
   wait(10s)
   expect saved_in(tab).throws.size == 12
 }
+
+test "whatever is done in several tabs, no saved throw is ever lost or taken back" {
+  set_time_limit(5m)
+  tabs = [open_match(), open_match(), open_match()]
+  for tab in tabs { tab.resize(480, 320) }
+  var rng = random.new(1), kept = saved_in(tabs[0])
+  for _ in 0..30 {
+    tab = tabs[rng.below(tabs.size)]
+    match rng.below(5) {
+      0 => tab.reload()
+      1 => wait(2s)
+      else => tab.press("space")
+    }
+
+    now = saved_in(tab)
+    expect now.seed == kept.seed and now.throws.size >= kept.throws.size
+    expect now.throws[..kept.throws.size] == kept.throws
+    kept = now
+  }
+
+  // Tabs that refused every throw would lose nothing too.
+  expect kept.throws.size >= 4
+}
