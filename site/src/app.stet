@@ -14,15 +14,15 @@ import ./views/controls { Controls }
 import ./views/dialogs { Help, NewMatch }
 import ./views/finale { Finale }
 import ./views/portrait { Portrait }
-import ./views/scoreboard { History, Measure, Scoreboard }
+import ./views/scoreboard { Behind, History, Measure, Scoreboard }
 import ./views/yard_view { YardView }
 
 // No handler or task throws for the other side, or gets round a hand's shake.
 claim never uses play.throw except [hand.throw, play.play_for_neighbor]
 claim never uses Game.throw except [play.throw, Diary.replay]
 
-// Once the page has loaded, only the New match dialog can bring a fresh yard.
-claim never uses Game.new except [play.resume, play.start]
+// Once the page has loaded, only the New match dialog or another tab's save can bring a new yard.
+claim never uses Game.new except [play.resume, play.start, play.catch_up]
 claim never uses play.start except [NewMatch]
 
 var shows_help = false
@@ -43,8 +43,11 @@ view Match() {
     <Scoreboard/>
     <div class="stage">
       <YardView/>
-      if play.is_round_over { <Measure/> }
-      if not play.has_begun {
+      if play.is_behind {
+        <Behind/>
+      } else if play.is_round_over {
+        <Measure/>
+      } else if not play.has_begun {
         <p class="hint">"Drag the ring up to the jack, then throw."</p>
       }
     </div>

@@ -113,15 +113,23 @@ test "a whole round can be played from the keyboard, and a reload measures it th
   expect tab.name_of(css("#print")).ends_with("8 throws in 1 round")
 }
 
-test "two tabs that throw at once don't mix their matches" {
+test "a tab that another has got ahead of says so, and can carry on from there" {
   set_time_limit(120s)
   first = open_match()
   second = open_match(saved: Diary { seed: 8 })
   second.click("Throw")
-  first.click("Throw")
+  second.hide()
+  expect first.is_disabled("Throw") and first.is_visible("Play has gone on in another tab")
+  first.click("New match")
+  expect first.is_visible("This replaces the match in your other tab, and rakes the yard.")
+  first.click("Cancel")
+
+  first.click("Carry on here")
+  wait(2s)
   saved = json.decode<Diary>(first.stored(:local, "match") else "")
-  expect saved.seed == 7 and saved.throws.size == 1
-  expect first.name_of(css(".yard")) != second.name_of(css(".yard"))
+  expect saved.seed == 8 and saved.throws.size == 2 and first.is_visible("Margot throws…")
+  second.show()
+  expect second.is_visible("Play has gone on in another tab")
 }
 
 test "random clicks and keys don't break the page" {

@@ -52,5 +52,11 @@ pub fn give_back_space(click: PointerEvent) {
 }
 
 fn go() {
-  if play.is_round_over { play.go_on() } else { hand.throw() }
+  if play.is_behind {
+    play.catch_up()
+  } else if play.is_round_over {
+    play.go_on()
+  } else {
+    hand.throw()
+  }
 }

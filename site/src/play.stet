@@ -11,9 +11,14 @@ import ./rules/neighbor { Neighbor, Plan }
 import ./rules/round { Side }
 import ./sounds
 
-// Each tab plays its own match, and the one that was last played in is the one that's saved.
 live saved = storage.slot<Diary?>("match", none)
 var diary = @saved.value else Diary { seed: fresh_seed() }
+
+// What was saved when this tab last loaded or saved the match.
+var last_seen = @saved.value
+
+// Another tab has thrown or started a match since, so a throw here would save over that.
+pub live is_behind = @saved.value is some(newest) and newest != @last_seen
 
 pub var current = resume()
 pub live opponent = @diary.opponent
@@ -32,7 +37,8 @@ var changed: Patch? = ground.whole_yard
 pub live phase = @current.phase()
 pub live has_begun = not @diary.throws.is_empty()
 pub live is_round_over = @phase is :round_over | :won(_)
-pub live is_players_turn = @phase == :aiming(:player) and @jack_toss is none
+live can_throw = @jack_toss is none and not @is_behind
+pub live is_players_turn = @phase == :aiming(:player) and @can_throw
 pub live is_watching = @phase is :flying(_) or linger.running
 
 fn fresh_seed() -> u32 { u32(Random.below(1_000_000_000)) }
@@ -41,13 +47,32 @@ fn fresh_seed() -> u32 { u32(Random.below(1_000_000_000)) }
 fn resume() -> Game { @diary.replay() }
 
 pub fn start(against: Neighbor, goal: Goal) {
-  @diary = Diary { seed: fresh_seed(), opponent: against, goal }
-  @saved.set(@diary)
+  take_up(Diary { seed: fresh_seed(), opponent: against, goal })
+  save()
+  toss_jack()
+}
+
+// Goes on from where the other tab has got to.
+pub fn catch_up() {
+  if not @is_behind { return }
+  @last_seen = @saved.value
+  take_up(@saved.value else panic("a tab is only behind a match that's saved"))
+}
+
+fn take_up(take next: Diary) {
+  @diary = next
   @current = @diary.replay()
   @changed = ground.whole_yard
   @plan = none
   @shows_picture = false
-  toss_jack()
+}
+
+fn save() {
+  @saved.set(@diary)
+
+  // If that failed, the old save is still there, and isn't another tab's.
+  @saved.read_again()
+  @last_seen = @saved.value
 }
 
 pub fn take_changed_ground() -> Patch? { @changed.take() }
@@ -65,11 +90,15 @@ pub fn throw(side: Side, intended: Launch) {
     thrower == side and last let_go(intended, _) returned launch
   }
 
+  // A tab that the browser had frozen hasn't heard what was saved meanwhile.
+  @saved.read_again()
+  if @is_behind { return }
+
   launch = let_go(intended, if side == :player { 1.0 } else { @diary.opponent.shake })
   if not @current.throw(side, launch) { return }
 
   @diary.throws.push(launch)
-  @saved.set(@diary)
+  save()
 }
 
 fn let_go(intended: Launch, shake: F64) -> Launch {
@@ -133,7 +162,7 @@ action linger() {
 }
 
 task take_neighbors_turn {
-  run while @phase == :aiming(:neighbor) and @jack_toss is none
+  run while @phase == :aiming(:neighbor) and @can_throw
 
   await play_for_neighbor()
 }

@@ -97,3 +97,33 @@ test "whatever is done in several tabs, no saved throw is ever lost or taken bac
   // Tabs that refused every throw would lose nothing too.
   expect kept.throws.size >= 4
 }
+
+test "a frozen tab, which didn't hear of a save, still doesn't throw over it" {
+  set_time_limit(120s)
+  tab = open_match()
+  later = helpers.lobs(helpers.three_for_the_player[..5])
+  tab.store(:local, "match", json.encode(later), is_heard: false)
+  tab.click("Throw")
+  expect saved_in(tab) == later
+  tab.click("Carry on here")
+  expect tab.is_visible("Margot has no balls left.") and tab.is_enabled("Throw")
+}
+
+test "a tab that can't save plays on, and isn't taken to be behind its own old save" {
+  set_time_limit(120s)
+  tab = open_match()
+  tab.set_storage_full(true)
+  if each(false, true) {
+    tab.click("New match")
+    tab.click("Start")
+    wait(2s)
+  }
+
+  tab.click("Throw")
+  helpers.wait_for_turn(tab)
+  expect saved_in(tab) == Diary { seed: 7 }
+  expect tab.is_visible("Your changes couldn't be saved on this device.")
+  tab.set_storage_full(false)
+  tab.click("Throw")
+  expect saved_in(tab).throws.size >= 3
+}

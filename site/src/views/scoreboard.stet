@@ -67,3 +67,11 @@ pub view Measure() {
     </button>
   </section>
 }
+
+// This takes the measure's place in a tab that has fallen behind another.
+pub view Behind() {
+  <section class="measure" aria-label="Another tab">
+    <h2>"Play has gone on in another tab"</h2>
+    <button class="primary" autofocus on.click={play.catch_up()}>"Carry on here"</button>
+  </section>
+}
