@@ -11,14 +11,16 @@ import ./rules/neighbor { Neighbor, Plan }
 import ./rules/round { Side }
 import ./sounds
 
-live saved = storage.slot<Diary?>("match", none)
-var diary = @saved.value else Diary { seed: fresh_seed() }
+const save_key = "match"
+
+live saved = storage.slot<Diary?>(save_key, none)
+var diary = saved_or_fresh()
 
 // What was saved when this tab last loaded or saved the match.
-var last_seen = @saved.value
+var last_seen = saved_text()
 
 // Another tab has thrown or started a match since, so a throw here would save over that.
-pub live is_behind = @saved.value is some(newest) and newest != @last_seen
+pub var is_behind = false
 
 pub var current = resume()
 pub live opponent = @diary.opponent
@@ -43,6 +45,11 @@ pub live is_watching = @phase is :flying(_) or linger.running
 
 fn fresh_seed() -> u32 { u32(Random.below(1_000_000_000)) }
 
+fn saved_or_fresh() -> Diary { @saved.value else Diary { seed: fresh_seed() } }
+
+// This is up to date even in a tab that was frozen, and never heard of another's save.
+fn saved_text() -> Text? { Storage.get(:local, save_key) }
+
 // The match that the page opens with.
 fn resume() -> Game { @diary.replay() }
 
@@ -55,8 +62,9 @@ pub fn start(against: Neighbor, goal: Goal) {
 // Goes on from where the other tab has got to.
 pub fn catch_up() {
   if not @is_behind { return }
-  @last_seen = @saved.value
-  take_up(@saved.value else panic("a tab is only behind a match that's saved"))
+  @saved.read_again()
+  take_up(saved_or_fresh())
+  mark_as_seen()
 }
 
 fn take_up(take next: Diary) {
@@ -69,10 +77,22 @@ fn take_up(take next: Diary) {
 
 fn save() {
   @saved.set(@diary)
+  mark_as_seen()
+}
 
-  // If that failed, the old save is still there, and isn't another tab's.
-  @saved.read_again()
-  @last_seen = @saved.value
+fn mark_as_seen() {
+  @last_seen = saved_text()
+  @is_behind = false
+}
+
+fn check_for_newer_save() {
+  @is_behind = saved_text() is some(text) and text != @last_seen
+}
+
+task watch_other_tabs {
+  restart on @saved.value
+
+  check_for_newer_save()
 }
 
 pub fn take_changed_ground() -> Patch? { @changed.take() }
@@ -90,8 +110,7 @@ pub fn throw(side: Side, intended: Launch) {
     thrower == side and last let_go(intended, _) returned launch
   }
 
-  // A tab that the browser had frozen hasn't heard what was saved meanwhile.
-  @saved.read_again()
+  check_for_newer_save()
   if @is_behind { return }
 
   launch = let_go(intended, if side == :player { 1.0 } else { @diary.opponent.shake })

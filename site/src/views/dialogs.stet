@@ -39,7 +39,9 @@ pub view NewMatch(on.close) {
         }
       </div>
       if play.is_behind {
-        <p class="alert warning">"This replaces the match in your other tab, and rakes the yard."</p>
+        <p class="alert warning">
+          "This replaces the match in your other tab, and rakes the yard."
+        </p>
       } else if play.has_begun and play.phase is not :won(_) {
         <p class="alert warning">"This gives up the match that you're in, and rakes the yard."</p>
       }
