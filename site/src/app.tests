@@ -3,15 +3,19 @@ import test_tabs { BrowserTab, becomes_true, css, wait }
 import vectors { vec2 }
 import ./helpers { color_of_ground, open_match }
 import ./rules/diary { Diary }
+import ./rules/yard { Point }
 
 with test_tabs
 
 const old_match: Str = embed "rules/golden/old_match.json"
 
-// The darkest red on a line across the path of the first roll that the page offers.
-fn darkest_across_path(tab: BrowserTab) -> Int {
-  List.filled_by(12, i => color_of_ground(tab, vec2(2.06 + 0.015 * F64(i), 2.5)).r).min() else 0
+// The darkest red on a short line that runs to the right from `left`.
+fn darkest_from(tab: BrowserTab, left: Point) -> Int {
+  List.filled_by(12, i => color_of_ground(tab, left + vec2(0.015 * F64(i), 0.0)).r).min() else 0
 }
+
+// This line crosses the path of the first roll that the page offers.
+fn darkest_across_path(tab: BrowserTab) -> Int { darkest_from(tab, vec2(2.06, 2.5)) }
 
 test "a roll presses a groove into the picture, and the neighbor answers it" {
   set_time_limit(120s)
@@ -24,6 +28,22 @@ test "a roll presses a groove into the picture, and the neighbor answers it" {
   wait(4s)
   expect darkest_across_path(tab) < before - 20
   expect color_of_ground(tab, vec2(1.0, 2.5)) == untouched
+}
+
+test "Next round picks up the balls, and leaves each one's crater in the yard" {
+  set_time_limit(120s)
+  saved = helpers.lobs(helpers.three_for_the_player)
+  edges = saved.replay().round.balls.map(ball => ball.spot.point() - vec2(0.15, 0.0))
+  fresh = open_match()
+  before = edges.map(edge => darkest_from(fresh, edge))
+  fresh.close()
+
+  tab = open_match(saved: saved)
+  tab.set_reduced_motion(true)
+  tab.click("Next round")
+  wait(2s)
+  expect tab.texts(css(".best")) == ["None thrown", "None thrown"]
+  for i, edge in edges { expect darkest_from(tab, edge) < before[i] - 20 }
 }
 
 test "a reload keeps the dents, and can't take back a throw that's in the air" {
