@@ -11,7 +11,7 @@ pub live launch = @current.launch()
 pub var is_walked_up = false
 
 pub fn throw() {
-  claim before play.throw(side, _) { side == :player }
+  claim before play.throw(side, intended) { side == :player and intended == @launch }
 
   if not play.is_players_turn { return }
   sounds.wake()

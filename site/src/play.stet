@@ -110,6 +110,14 @@ pub fn throw(side: Side, intended: Launch) {
     thrower == side and last let_go(intended, _) returned launch
   }
 
+  // What's saved is the throw that was made, and never in a tab that's behind.
+  claim before save() {
+    check_for_newer_save called
+      and not @is_behind
+      and last let_go returned made
+      and @diary.throws.last() == made
+  }
+
   check_for_newer_save()
   if @is_behind { return }
 

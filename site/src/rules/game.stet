@@ -111,7 +111,10 @@ fn Game.film(self, launch: Launch) -> List<Frame> { flight.film(lying(@round), l
 // Starts a throw. One that's out of turn, or made while a ball is moving, is refused.
 pub fn Game.throw(edit self, side: Side, launch: Launch) -> Bool {
   claim result == (old @phase() == :aiming(side))
-  claim if result { identical(@frames, (old self).film(launch).reversed()) }
+  claim if result {
+    identical(@frames, flight.film(lying(old @round), launch, old @ground).reversed())
+  }
+
   claim if result { @phase() == :flying(side) }
   claim if not result { identical(self, old self) }
   claim identical(@ground, old @ground) and identical(@round, old @round)
