@@ -39,7 +39,7 @@ fn spots(round: Round) -> Text {
 }
 
 // These figures were recorded, and not worked out. If a change moves them, it also changes the
-// matches that people have saved, so see README.md before you record them again.
+// matches that people have saved, which no change may do. So never record them again.
 test "an old save replays to the spots, the score and the yard that it always had" {
   played = json.decode<Diary>(old_match).replay()
   expect played.scored_rounds.map(spots) == [
