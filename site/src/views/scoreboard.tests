@@ -2,6 +2,8 @@ import test_tabs { BrowserTab, css, wait }
 import vectors { vec2 }
 import ../draw/framing
 import ../helpers { lobs, open_match, three_for_the_player }
+import ../rules/diary { Diary }
+import ../rules/flight { Launch }
 
 with test_tabs
 
@@ -90,4 +92,24 @@ test "the measure shows the opponent's best, and not a ball of the scorer's that
   expect tab.texts(css(".measure h2")) == ["You score 1 point"]
   expect tab.texts(css(".measure .neighbor")) == ["25.4 cm"]
   expect_centimeters(tab.texts(css(".measure .player")), [18.0])
+}
+
+// The first two balls lie 285.8 and 286.5 mm from the jack, and the rest fall far short.
+fn close_call(thrown: Int) -> Diary {
+  aims = [(7.1, 7.3), (0.9, 7.29)] + [-20.0, -12.0, -4.0, 4.0, 12.0, 20.0].map(it => (it, 5.0))
+  throws = aims.map(((direction, speed)) => Launch { direction, speed, loft: 58, backspin: 65 })
+  Diary { seed: 7, throws: throws[..thrown] }
+}
+
+test "a lead that's too small to print is said to be by a hair, until the round is over" {
+  set_time_limit(120s)
+  (thrown, headline) = each((2, "Margot"), (5, "Your throw"), (8, "You score 1 point"))
+  tab = open_match(saved: close_call(thrown))
+  expect tab.texts(css(".standing h2"))[0].starts_with(headline)
+  expect tab.texts(css(".best")) == ["Best 28.6 cm by a hair", "Best 28.6 cm"]
+  if thrown == 8 {
+    expect tab.texts(css(".measure h2")) == ["You score 1 point"]
+    expect tab.texts(css(".measure .player")) == ["28.6 cm by a hair"]
+    expect tab.texts(css(".measure .neighbor")) == ["28.6 cm"]
+  }
 }
