@@ -1,14 +1,27 @@
 // What the page says about the state of the match.
 import ./rules/game { Game }
-import ./rules/round { Round }
+import ./rules/round { Ball, Round }
 import ./rules/yard { Spot }
 
-pub fn length(millimeters: Int) -> Text {
+fn length(millimeters: Int) -> Text {
   if millimeters < 1000 { return "{millimeters / 10}.{millimeters % 10} cm" }
   "{(F64(millimeters) / 1000.0).to_fixed(2)} m"
 }
 
 expect length(107) == "10.7 cm" and length(1234) == "1.23 m"
+
+// All that the page says of how far a ball lies from the jack.
+pub data Reading { length: Text }
+
+pub fn reading(round: Round, ball: Ball) -> Reading {
+  Reading { length: length(round.jack.millimeters_to(ball.spot)) }
+}
+
+// The game never seems to cheat, by counting a ball against one that reads just the same.
+pub proof fn a_lead_never_reads_as_a_tie(round: Round, ball: Ball, rival: Ball) {
+  require round.counts(ball) and round.best(ball.side.other()) == rival
+  claim reading(round, ball) != reading(round, rival)
+}
 
 pub fn direction(degrees: F64) -> Text {
   if degrees == 0.0 { return "straight" }

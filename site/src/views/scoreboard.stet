@@ -1,7 +1,7 @@
 // The score, the balls in hand, and the measure at the end of a round.
 import ../commentary
 import ../play
-import ../rules/round { Side, balls_each }
+import ../rules/round { Ball, Side, balls_each }
 
 fn name_of(side: Side) -> Text {
   if side == :player { "You" } else { play.opponent.label }
@@ -26,12 +26,18 @@ view Tally(side: Side) {
     </div>
     <p class="best">
       if round.best(side) is some(best) {
-        "Best {commentary.length(round.jack.millimeters_to(best.spot))}"
+        "Best " <Length ball={best}/>
       } else {
         "None thrown"
       }
     </p>
   </div>
+}
+
+view Length(ball: Ball) {
+  reading = commentary.reading(play.current.round, ball)
+
+  <span>{reading.length}</span>
 }
 
 // The rounds so far, and who took each.
@@ -58,7 +64,7 @@ pub view Measure() {
       for i, ball in round.measure() key i {
         <li class={ball.side.name} class.counts={round.counts(ball)}>
           <span class="ball" role="img" aria-label={name_of(ball.side)}></span>
-          {commentary.length(round.jack.millimeters_to(ball.spot))}
+          <Length ball={ball}/>
         </li>
       }
     </ol>
