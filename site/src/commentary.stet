@@ -11,16 +11,32 @@ fn length(millimeters: Int) -> Text {
 expect length(107) == "10.7 cm" and length(1234) == "1.23 m"
 
 // All that the page says of how far a ball lies from the jack.
-pub data Reading { length: Text }
+pub data Reading { length: Text, is_by_a_hair: Bool }
 
+fn length_to(round: Round, ball: Ball) -> Text { length(round.jack.millimeters_to(ball.spot)) }
+
+// A ball counts by a hair when it's closer than the opponent's best, and the two print the same.
 pub fn reading(round: Round, ball: Ball) -> Reading {
-  Reading { length: length(round.jack.millimeters_to(ball.spot)) }
+  claim result.length == length_to(round, ball)
+  claim result.is_by_a_hair
+    == (round.best(ball.side.other()) is some(rival)
+      and ball.spot.squared_distance(round.jack) < rival.spot.squared_distance(round.jack)
+      and result.length == length_to(round, rival))
+
+  printed = length_to(round, ball)
+  to_beat = round.best(ball.side.other()).map(rival => length_to(round, rival))
+  Reading { length: printed, is_by_a_hair: round.counts(ball) and to_beat == printed }
 }
 
 // The game never seems to cheat, by counting a ball against one that reads just the same.
 pub proof fn a_lead_never_reads_as_a_tie(round: Round, ball: Ball, rival: Ball) {
-  require round.counts(ball) and round.best(ball.side.other()) == rival
+  require round.balls.has(ball) and round.counts(ball) and round.best(ball.side.other()) == rival
   claim reading(round, ball) != reading(round, rival)
+}
+
+pub proof fn a_dead_heat_is_never_by_a_hair(round: Round, ball: Ball) {
+  require round.is_dead_heat() and round.balls.has(ball)
+  claim not reading(round, ball).is_by_a_hair
 }
 
 pub fn direction(degrees: F64) -> Text {

@@ -18,6 +18,20 @@ expect result(played([200, 150, 400, 500, 600, 160, 700, 800]), "Odile") == "Odi
 expect result(played([200, 300, 400, 500, 600, 700, 800, 900]), "Odile") == "You score 1 point"
 expect result(played([200, 200, 400, 500, 600, 700, 800, 900]), "Odile") == "Nobody scores"
 
+fn hairs(gaps: [Int]) -> List<Bool> {
+  round = played(gaps)
+  round.balls.map(ball => reading(round, ball).is_by_a_hair)
+}
+
+// It's the print that decides, and not the size of the lead.
+expect hairs([1226, 1234]) == [true, false] and hairs([1234, 1236]) == [false, false]
+expect hairs([999, 1000]) == [false, false] and hairs([1004, 1000]) == [false, true]
+expect hairs([300]) == [false]
+
+// The opener's last three balls are inside the opponent's best, level with it and just outside it.
+expect hairs([1100, 1232, 2000, 2000, 2000, 1231, 1232, 1233])
+  == [false, false, false, false, false, true, false, false]
+
 test "the yard is described from the circle" {
   var round = Round(:neighbor, Spot { x: 2000, y: 6500 })
   round.record_throw(round.jack, [], Spot { x: 600, y: 5300 })

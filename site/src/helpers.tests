@@ -60,3 +60,19 @@ pub const jack_at_far_board = Diary {
     Launch { direction: 8.4, speed: 8.675, loft: 28, backspin: 70 },
   ],
 }
+
+// Each of these has a direction, a speed and a backspin.
+fn high_throws(throws: [(F64, F64, Int)]) -> List<Launch> {
+  throws.map(((direction, speed, backspin)) => Launch { direction, speed, loft: 58, backspin })
+}
+
+// A first round with the jack at (2000, 6000).
+pub fn round_the_middle(throws: [(F64, F64, Int)]) -> Diary {
+  Diary { seed: 2388330, throws: high_throws(throws) }
+}
+
+// The jack, and then each ball of the round that a save ends in.
+pub fn spots(saved: Diary) -> List<(Int, Int)> {
+  round = saved.replay().round
+  ([round.jack] + round.balls.map(ball => ball.spot)).map(spot => (Int(spot.x), Int(spot.y)))
+}

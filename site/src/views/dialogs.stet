@@ -59,7 +59,8 @@ pub view Help(on.close) {
     <p>
       "You each have four steel balls to throw at the little yellow jack. The side lying farther "
       "from it throws next, while it has balls left. A round scores a point for each ball that's "
-      "closer than the opponent's best."
+      "closer than the opponent's best. A ball counts “by a hair” when it's closer by so little "
+      "that the two lengths read the same."
     </p>
     <p>
       <strong>"Drag on the yard to aim. "</strong>

@@ -80,6 +80,13 @@ h2, p {
   font-size: 0.8rem;
 }
 
+.hair {
+  color: var(--side);
+  font-family: var(--font-heading);
+  line-height: 1;
+  white-space: nowrap;
+}
+
 .history {
   display: flex;
   flex-wrap: wrap;

@@ -37,7 +37,10 @@ view Tally(side: Side) {
 view Length(ball: Ball) {
   reading = commentary.reading(play.current.round, ball)
 
-  <span>{reading.length}</span>
+  <span>
+    {reading.length}
+    if reading.is_by_a_hair { " " <em class="hair">"by a hair"</em> }
+  </span>
 }
 
 // The rounds so far, and who took each.

@@ -1,7 +1,7 @@
 import test_tabs { BrowserTab, css, wait }
 import vectors { vec2 }
 import ../draw/framing
-import ../helpers { lobs, open_match, three_for_the_player }
+import ../helpers { lobs, open_match, round_the_middle, spots, three_for_the_player }
 import ../rules/diary { Diary }
 import ../rules/flight { Launch }
 
@@ -80,6 +80,7 @@ test "a real dead heat has the last thrower go again, scores nothing, and keeps 
   expect tab.texts(css(".measure h2")) == ["Nobody scores"] and tab.count(css(".counts")) == 0
   expect tab.texts(css(".measure .player")) == ["25.4 cm"]
   expect tab.texts(css(".measure .neighbor")) == ["25.4 cm"]
+  expect tab.texts(css(".best")) == ["Best 25.4 cm", "Best 25.4 cm"]
   tab.click("Next round")
   wait(2s)
   expect tab.texts(css(".points")) == ["0", "0"] and tab.texts(css(".history li")) == ["+0"]
@@ -112,4 +113,38 @@ test "a lead that's too small to print is said to be by a hair, until the round 
     expect tab.texts(css(".measure .player")) == ["28.6 cm by a hair"]
     expect tab.texts(css(".measure .neighbor")) == ["28.6 cm"]
   }
+}
+
+test "neither a dead heat nor a lead that shows is by a hair" {
+  set_time_limit(120s)
+  (reply, x, theirs) =
+    each(((-1.097, 7.3786, 65), 1893, "Best 10.7 cm"), ((-1.101, 7.379, 65), 1892, "Best 10.8 cm"))
+  saved = round_the_middle([(0.991, 7.3666, 65), reply])
+  expect spots(saved) == [(2000, 6000), (2107, 6000), (x, 6000)]
+  expect open_match(saved: saved).texts(css(".best")) == ["Best 10.7 cm", theirs]
+}
+
+test "the neighbor can lead by a hair too, and in meters" {
+  set_time_limit(120s)
+  saved = round_the_middle([(12.608, 7.621, 100), (-12.618, 7.6125, 100)])
+  expect spots(saved) == [(2000, 6000), (3234, 6000), (769, 6000)]
+  expect open_match(saved: saved).texts(css(".best")) == ["Best 1.23 m", "Best 1.23 m by a hair"]
+}
+
+test "a second point by a hair is explained in the measure, and not on the scoreboard" {
+  set_time_limit(120s)
+  saved = round_the_middle([
+    (-0.063, 7.6499, 100), (-3.029, 7.5309, 100), (-10.958, 6.7813, 65), (-8.506, 6.3022, 65),
+    (10.846, 6.9312, 100), (2.841, 7.114, 30), (8.471, 6.4227, 100), (-0.284, 6.0283, 65),
+  ])
+  expect spots(saved)[..3] == [(2000, 6000), (2000, 6200), (1700, 6010)]
+  expect spots(saved)[6] == (2300, 6000)
+  tab = open_match(saved: saved)
+  expect tab.texts(css(".measure h2")) == ["You score 2 points"]
+  expect tab.texts(css(".measure li")) == ["20.0 cm", "30.0 cm by a hair", "30.0 cm"]
+  expect tab.texts(css(".best")) == ["Best 20.0 cm", "Best 30.0 cm"]
+
+  // A screen reader passes over what's hidden from it, and over the inside of a picture.
+  expect tab.count(css(".hair")) == 1
+  expect tab.count(css(":is([aria-hidden], [role=img]) .hair, .hair[aria-hidden]")) == 0
 }
