@@ -135,17 +135,27 @@ canvas.aiming {
   font: italic 1.05rem var(--font-heading);
 }
 
-/* On a phone the yard goes between the score and the controls, and takes what room they leave. */
+/* On an upright phone the yard goes between the score and the controls, in the room they leave. */
 @media (max-width: 56rem) and (orientation: portrait) {
   .game {
     grid-template:
       "masthead" auto
       "score" auto
-      "stage" minmax(17rem, 1fr)
+      "stage" minmax(13rem, 1fr)
       "talk" auto
       "controls" auto / minmax(0, 1fr);
   }
+}
 
+/* Held sideways, it keeps the panel beside the yard. */
+@media (max-width: 60rem) and (max-height: 30rem) and (orientation: landscape) {
+  .game {
+    grid-template-columns: minmax(0, 1fr) clamp(22rem, 48%, 25rem);
+  }
+}
+
+/* Either way, all that a throw needs has to be in view at once. */
+@media (max-width: 56rem) and (orientation: portrait), (max-width: 60rem) and (max-height: 30rem) {
   .masthead {
     padding: 0.4rem 0.75rem 0.2rem;
   }

@@ -9,8 +9,9 @@ import ./rules/game
 import ./rules/aim
 
 // A small window and few frames keep these tests quick.
-pub fn open_match(saved: Diary = Diary { seed: 7 }) -> BrowserTab {
+pub fn open_match(saved: Diary = Diary { seed: 7 }, has_touch: Bool = false) -> BrowserTab {
   tab = open_blank_tab()
+  if has_touch { tab.add_touch_screen() }
   tab.store(:local, "match", json.encode(saved))
   tab.resize(960, 720)
   tab.set_frame_rate(4)
@@ -75,4 +76,15 @@ pub fn round_the_middle(throws: [(F64, F64, Int)]) -> Diary {
 pub fn spots(saved: Diary) -> List<(Int, Int)> {
   round = saved.replay().round
   ([round.jack] + round.balls.map(ball => ball.spot)).map(spot => (Int(spot.x), Int(spot.y)))
+}
+
+// Nine rounds of short lobs leave Margot 8 to 2 ahead. In the tenth, each of her balls is closer
+// than the player's first by a hair. It's the player's turn after 2, 3 or 4 throws.
+pub fn tenth_round(thrown: Int) -> Diary {
+  earlier = List.filled_by(72, i => (F64(i * 13 % 41 - 20), 4.0 + F64(i % 7) / 10.0, 65))
+  tenth = high_throws([
+    (-1.65, 7.5608, 100), (-7.558, 7.4304, 65), (-16.241, 7.0434, 100), (5.373, 6.9184, 100),
+    (-6.288, 6.6935, 100), (-6.175, 7.7428, 100), (-4.967, 7.3623, 100),
+  ]) + [Launch { direction: -4.405, speed: 8.5068, loft: 65, backspin: 100 }]
+  Diary { seed: 7, goal: 13, throws: high_throws(earlier) + tenth[..thrown] }
 }

@@ -65,7 +65,7 @@
   font-size: 1.1rem;
 }
 
-@media (max-width: 56rem) and (orientation: portrait) {
+@media (max-width: 56rem) and (orientation: portrait), (max-width: 60rem) and (max-height: 30rem) {
   .controls {
     grid-template-columns: 1fr 1fr;
     gap: 0.2rem 1rem;
@@ -98,5 +98,29 @@
     grid-area: 2 / 1 / 3 / 3;
     height: 1.6rem;
     min-height: 0;
+  }
+}
+
+@media (max-width: 56rem) and (max-height: 44rem) and (orientation: portrait) {
+  .advice {
+    display: none;
+  }
+}
+
+/* On a phone that's held sideways, Throw stands beside the sliders. */
+@media (max-width: 60rem) and (max-height: 30rem) and (orientation: landscape) {
+  .controls {
+    grid-template-columns: 1fr 1fr auto;
+    gap: 0.3rem 0.75rem;
+  }
+
+  .advice {
+    display: none;
+  }
+
+  .throw {
+    grid-area: 2 / 3 / 4 / 4;
+    height: auto;
+    padding-inline: 0.6rem;
   }
 }

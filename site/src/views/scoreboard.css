@@ -146,14 +146,14 @@ h2, p {
   font-weight: 700;
 }
 
-@media (max-width: 56rem) and (orientation: portrait) {
+@media (max-width: 56rem) and (orientation: portrait), (max-width: 60rem) and (max-height: 30rem) {
   .scoreboard {
     row-gap: 0.2rem;
     padding: 0 0.75rem 0.5rem;
   }
 
   .tally {
-    grid-template: "name rack points" "best best points" / auto 1fr auto;
+    grid-template: "name rack points" "best best best" / auto 1fr auto;
     align-items: center;
     gap: 0 0.3rem;
     padding: 0.25rem 0.5rem;
@@ -164,7 +164,7 @@ h2, p {
   }
 
   .points {
-    font-size: 1.8rem;
+    font-size: 1.5rem;
   }
 
   .rack .ball {
@@ -172,14 +172,21 @@ h2, p {
     height: 0.65rem;
   }
 
+  /* The button goes beside the heading, which keeps the measure low enough to clear the jack. */
   .measure {
     bottom: 0.4rem;
-    gap: 0.3rem;
+    grid-template-columns: 1fr auto;
+    align-items: center;
+    gap: 0.3rem 0.75rem;
     padding: 0.5rem 0.75rem;
     font-size: 0.8rem;
   }
 
   .measure h2 {
     font-size: 1.1rem;
+  }
+
+  .measure ol {
+    grid-area: 2 / 1 / 3 / 3;
   }
 }

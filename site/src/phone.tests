@@ -1,0 +1,57 @@
+// That each screen fits a phone, whichever way it's held. A touch screen has larger controls, so
+// every test tries one, and a window of the same size.
+import test_tabs { BrowserTab, css, wait }
+import vectors { vec2 }
+import ./draw/framing
+import ./helpers { open_match, tenth_round }
+
+with test_tabs
+
+const phones = [(844, 390), (390, 664), (390, 800)]
+
+// Turns the phone, and checks that just `count` things match, each wholly inside the window and
+// clear of the others, and that there's nothing to scroll to.
+fn expect_in_view(tab: BrowserTab, size: (Int, Int), selector: Str, count: Int) {
+  (width, height) = size
+  tab.resize(width, height)
+  wait(1s)
+  expect tab.bounding_box(css("main")).height <= F64(height)
+  expect not tab.overflows_horizontally(css("html"))
+  boxes = tab.bounding_boxes(css(selector))
+  expect boxes.size == count
+  for i, box in boxes {
+    expect 0.0 <= box.x and box.x + box.width <= F64(width)
+    expect 0.0 <= box.y and box.y + box.height <= F64(height)
+    for other in boxes[..i] { expect not box.overlaps(other) }
+  }
+}
+
+const scores = ".tally h2, .points, .rack, .best"
+
+test "all that a throw needs is in view at once" {
+  set_time_limit(120s)
+  tab = open_match(saved: tenth_round(2), has_touch: each(false, true))
+  expect tab.texts(css(".progress"))[0].equals_no_case_ascii("Round 10 · first to 13")
+  expect tab.texts(css(".best")) == ["Best 30.0 cm", "Best 30.0 cm by a hair"]
+  expect tab.is_enabled("Throw")
+  tab.type("Direction", "30")  // This has the longest reading.
+  for phone in phones {
+    expect_in_view(tab, phone, ".yard, {scores}, .standing, .controls button, .dial > *", 27)
+    expect tab.bounding_box(css(".yard")).height > 250.0
+    expect not tab.overflows_horizontally(css(".neighbor .best"))
+  }
+}
+
+test "the longest measure is in view, and doesn't cover the jack" {
+  set_time_limit(120s)
+  tab = open_match(saved: tenth_round(8), has_touch: each(false, true))
+  game = tenth_round(8).replay()
+  expect tab.count(css(".measure .hair")) == 4 and tab.is_visible("Next round")
+  for phone in phones {
+    expect_in_view(tab, phone, "{scores}, .measure :is(h2, li, button)", 15)
+    (yard, measure) = (tab.bounding_box(css(".yard")), tab.bounding_box(css(".measure")))
+    camera = framing.on_the_head(vec2(yard.width, yard.height), game)
+    expect yard.y + camera.project(game.round.jack.point() - vec2(0.0, 0.2)).y < measure.y
+    expect measure.y + measure.height < yard.y + yard.height
+  }
+}
