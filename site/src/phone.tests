@@ -55,3 +55,16 @@ test "the longest measure is in view, and doesn't cover the jack" {
     expect measure.y + measure.height < yard.y + yard.height
   }
 }
+
+test "all of New match is in view, with its warning" {
+  set_time_limit(120s)
+  tab = open_match(saved: tenth_round(2), has_touch: each(false, true))
+  tab.click("New match")
+  for phone in phones {
+    expect_in_view(tab, phone, "dialog :is(h2, button, .warning)", 10)
+
+    // A dialog scrolls by itself, so being inside the window isn't enough.
+    (dialog, start) = (tab.bounding_box(css("dialog")), tab.bounding_box("Start"))
+    expect start.y + start.height < dialog.y + dialog.height
+  }
+}

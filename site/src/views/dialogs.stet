@@ -13,7 +13,7 @@ pub view NewMatch(on.close) {
   var opponent = play.opponent
   var goal: Goal = play.current.goal
 
-  <Dialog aria-label="A new match" on.close={on.close()}>
+  <Dialog class="new-match" aria-label="A new match" on.close={on.close()}>
     <form
       on.submit={
         play.start(@opponent, @goal)
