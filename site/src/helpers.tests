@@ -88,3 +88,10 @@ pub fn tenth_round(thrown: Int) -> Diary {
   ]) + [Launch { direction: -4.405, speed: 8.5068, loft: 65, backspin: 100 }]
   Diary { seed: 7, goal: 13, throws: high_throws(earlier) + tenth[..thrown] }
 }
+
+// The picture at the end of a match of one round.
+pub fn open_picture(has_touch: Bool = false) -> BrowserTab {
+  tab = open_match(saved: lobs(three_for_the_player, goal: 3), has_touch: has_touch)
+  tab.click("See the yard")
+  tab
+}

@@ -3,7 +3,7 @@
 import test_tabs { BrowserTab, css, wait }
 import vectors { vec2 }
 import ./draw/framing
-import ./helpers { open_match, tenth_round }
+import ./helpers { open_picture, open_match, tenth_round }
 
 with test_tabs
 
@@ -66,5 +66,14 @@ test "all of New match is in view, with its warning" {
     // A dialog scrolls by itself, so being inside the window isn't enough.
     (dialog, start) = (tab.bounding_box(css("dialog")), tab.bounding_box("Start"))
     expect start.y + start.height < dialog.y + dialog.height
+  }
+}
+
+test "the closing screen is in view, with no button on the picture, on a phone or anything larger" {
+  set_time_limit(120s)
+  tab = open_picture(has_touch: each(false, true))
+  larger = [(820, 1180), (863, 695), (864, 696), (1024, 768), (1280, 800), (1366, 650), (900, 880)]
+  for size in phones[..] + larger {
+    expect_in_view(tab, size, "hgroup, #print, input, button", 8)
   }
 }

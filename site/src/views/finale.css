@@ -22,8 +22,27 @@ h1 {
 
 /* The picture is as large as it can be while the heading and the buttons still fit. */
 .frame {
-  width: min(100%, max(30rem, (100dvh - 13.5rem) * 1600 / 920));
+  --room: 100% - 3rem;
+  width: min(var(--room), max(30rem, (100dvh - 13.5rem) * 1600 / 920));
   box-shadow: 0 18px 60px rgb(0 0 0 / 0.55);
+}
+
+/* The zoom buttons stand beside the picture, which leaves them that room. */
+.frame :global(.zoomable-buttons) {
+  inset: auto auto 0 calc(100% + 0.25rem);
+  flex-direction: column;
+}
+
+/* Under a picture that's much wider than the footer, there's a corner free for them. */
+@media (min-width: 54rem) and (min-height: 43.5rem) and (orientation: landscape) {
+  .frame {
+    --room: 100%;
+  }
+
+  .frame :global(.zoomable-buttons) {
+    inset: calc(100% + 0.5rem) 0 auto auto;
+    flex-direction: row;
+  }
 }
 
 canvas {
@@ -43,6 +62,36 @@ footer {
 footer label {
   width: 18rem;
   margin-inline: 1rem;
+}
+
+/* On a phone that's held sideways, the heading and the footer go beside the picture. */
+@media (max-width: 60rem) and (max-height: 30rem) and (orientation: landscape) {
+  .finale {
+    grid-template-columns: minmax(0, 1fr) 13rem;
+    gap: 0.75rem 3.25rem;
+    padding-block: 0.75rem;
+  }
+
+  h1 {
+    font-size: 1.5rem;
+  }
+
+  .frame {
+    grid-area: 1 / 1 / 3;
+    align-self: center;
+    width: min(100%, (100dvh - 1.5rem) * 1600 / 920);
+  }
+
+  footer {
+    display: grid;
+    grid-template-columns: 13rem;
+    align-content: end;
+  }
+
+  footer label {
+    width: auto;
+    margin: 0;
+  }
 }
 
 @media (prefers-reduced-motion: no-preference) {
