@@ -10,19 +10,29 @@ import ./earth { Earth }
 import ./pen { Pen, line, oval, spoke }
 import ./relief { Light }
 
-pub const width = 1600
-pub const height = 920
-
 const margin = 40.0
 const pixels_a_meter = 190.0
 const serif = `"Iowan Old Style", "Palatino Linotype", Georgia, "Liberation Serif", serif`
 
 pub data Caption { title: Text, detail: Text }
 
-// The yard lies on its side, with the circle at the left.
-pub fn pixel_of(place: Point) -> Pixel { vec2(place.y, place.x) * pixels_a_meter + margin }
+// The yard lies on its side with the circle at the left, or upright with it at the bottom.
+pub table Layout | width: Int | height: Int {
+  sideways | 1600 | 920
+  upright | 840 | 1680
+}
 
-// `bearing` is where the sun is, in degrees clockwise from the top of the picture.
+// Which way something on the ground points in the picture.
+fn Layout.turned(self, way: Point) -> Pixel {
+  if self == :upright { vec2(way.x, -way.y) } else { vec2(way.y, way.x) }
+}
+
+fn Layout.pixel_of(self, place: Point) -> Pixel {
+  top_left = vec2(0.0, if self == :upright { yard.length } else { 0.0 })
+  @turned(place - top_left) * pixels_a_meter + margin
+}
+
+// `bearing` is where the sun is, in degrees clockwise from the yard's left in either layout.
 fn raking_light(bearing: Int) -> Light {
   Light {
     toward: spoke(F64(180 - bearing).to_radians()),
@@ -32,55 +42,61 @@ fn raking_light(bearing: Int) -> Light {
   }
 }
 
-pub fn paint(pen: Pen, earth: Earth, game: Game, bearing: Int, caption: Caption) {
+pub fn paint(pen: Pen, layout: Layout, earth: Earth, game: Game, bearing: Int, caption: Caption) {
   light = raking_light(bearing)
   earth.relight(game.ground, ground.whole_yard, light)
-  pen.set_transform(0, pixels_a_meter, pixels_a_meter, 0, margin, margin)
+  across = layout.turned(vec2(pixels_a_meter, 0.0))
+  along = layout.turned(vec2(0.0, pixels_a_meter))
+  origin = layout.pixel_of(vec2(0.0, 0.0))
+  pen.set_transform(across.x, across.y, along.x, along.y, origin.x, origin.y)
   earth.draw_flat(pen)
   pen.reset_transform()
   circle = List.filled_by(61, i => yard.circle + spoke(F64(6 * i).to_radians()) * 0.26)
-  line(pen, circle.map(pixel_of), 3.0, "rgb(255 240 210 / 0.45)")
-  paint_balls(pen, balls.pieces(game), light)
-  paint_dusk(pen, light)
-  paint_mount(pen, caption)
+  line(pen, circle.map(place => layout.pixel_of(place)), 3.0, "rgb(255 240 210 / 0.45)")
+  paint_balls(pen, layout, balls.pieces(game), light)
+  paint_dusk(pen, layout, light)
+  paint_mount(pen, layout, caption)
 }
 
-fn paint_balls(pen: Pen, pieces: [Piece], light: Light) {
-  tilt = light.toward.x.atan2(light.toward.y)
+fn paint_balls(pen: Pen, layout: Layout, pieces: [Piece], light: Light) {
+  sunward = layout.turned(light.toward)
+  tilt = sunward.y.atan2(sunward.x)
   for piece in pieces {
     radius = piece.body.radius * pixels_a_meter
-    middle = pixel_of(piece.body.place - light.toward * (4.0 * piece.body.radius))
+    middle = layout.pixel_of(piece.body.place - light.toward * (4.0 * piece.body.radius))
     oval(pen, middle, 4.8 * radius, radius, "rgb(25 16 30 / 0.6)", tilt: tilt)
   }
 
   for piece in pieces {
-    balls.draw(pen, piece, pixel_of(piece.body.place), piece.body.radius * pixels_a_meter)
+    balls.draw(pen, piece, layout.pixel_of(piece.body.place), piece.body.radius * pixels_a_meter)
   }
 }
 
 // The light fails on the side that's away from the sun.
-fn paint_dusk(pen: Pen, light: Light) {
+fn paint_dusk(pen: Pen, layout: Layout, light: Light) {
   middle = vec2(yard.width, yard.length) / 2.0
-  (near, far) = (pixel_of(middle + light.toward * 4.0), pixel_of(middle - light.toward * 4.0))
+  near = layout.pixel_of(middle + light.toward * 4.0)
+  far = layout.pixel_of(middle - light.toward * 4.0)
   wash = pen.create_linear_gradient(near.x, near.y, far.x, far.y)
   wash.add_color_stop(0, "rgb(255 190 90 / 0.22)")
   wash.add_color_stop(0.45, "rgb(120 70 50 / 0)")
   wash.add_color_stop(1, "rgb(24 14 44 / 0.6)")
   pen.fill_style = wash
-  pen.fill_rect(0, 0, width, height)
+  pen.fill_rect(0, 0, layout.width, layout.height)
 }
 
-fn paint_mount(pen: Pen, caption: Caption) {
+fn paint_mount(pen: Pen, layout: Layout, caption: Caption) {
   pen.fill_style = "#f6eddc"
   pen.begin_path()
-  pen.rect(0, 0, width, height)
-  pen.rect(margin, margin, yard.length * pixels_a_meter, yard.width * pixels_a_meter)
+  pen.rect(0, 0, layout.width, layout.height)
+  opening = layout.turned(vec2(yard.width, yard.length) * pixels_a_meter).map(F64.abs)
+  pen.rect(margin, margin, opening.x, opening.y)
   pen.fill(:evenodd)
 
   pen.fill_style = "#8a2440"
   pen.font = "bold 38px {serif}"
-  pen.fill_text(caption.title, margin, height - 68)
+  pen.fill_text(caption.title, margin, layout.height - 68)
   pen.fill_style = "#5d4c3c"
   pen.font = "italic 28px {serif}"
-  pen.fill_text(caption.detail, margin, height - 30)
+  pen.fill_text(caption.detail, margin, layout.height - 30)
 }

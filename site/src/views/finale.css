@@ -64,6 +64,22 @@ footer label {
   margin-inline: 1rem;
 }
 
+/* On an upright screen the picture is upright too, and gets all the height that can be spared. */
+@media (orientation: portrait) {
+  .finale {
+    gap: 0.75rem;
+    padding-block: 0.75rem;
+  }
+
+  h1 {
+    font-size: 1.6rem;
+  }
+
+  .frame {
+    width: min(var(--room), max(10rem, (100dvh - 15.5rem) * 840 / 1680));
+  }
+}
+
 /* On a phone that's held sideways, the heading and the footer go beside the picture. */
 @media (max-width: 60rem) and (max-height: 30rem) and (orientation: landscape) {
   .finale {

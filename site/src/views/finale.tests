@@ -1,7 +1,8 @@
-import test_tabs { BrowserTab, css, wait }
+import test_tabs { BrowserTab, TestColor, css, wait }
 import vectors { vec2 }
 import ../helpers { color_of_ground, lobs, open_match, three_for_the_player }
 import ../rules/aim
+import ../rules/diary { Diary }
 import ../rules/yard { Point }
 
 with test_tabs
@@ -12,16 +13,34 @@ fn red_at(tab: BrowserTab, place: Point) -> Int {
   tab.color_at(css("#print"), (40.0 + 190.0 * place.y) * zoom, (40.0 + 190.0 * place.x) * zoom).r
 }
 
-test "a match ends with a picture of its dents, which can be relit and saved" {
-  set_time_limit(120s)
+// Upright, it's 1520 of 1680 pixels long, with the circle at the bottom.
+fn upright_color_at(tab: BrowserTab, place: Point) -> TestColor {
+  zoom = tab.bounding_box(css("#print")).height / 1680.0
+  tab.color_at(css("#print"), (40.0 + 190.0 * place.x) * zoom, (1560.0 - 190.0 * place.y) * zoom)
+}
 
-  // The last ball has no backspin, so it runs on and leaves its crater empty.
+// A match whose last ball has no backspin, so it runs on and leaves its crater empty, and the left
+// and right walls of that crater.
+fn with_an_empty_crater() -> (Diary, Point, Point) {
   var saved = lobs(three_for_the_player, goal: 3)
   last = aim.Aim { ..aim.Aim(:lob, vec2(1.0, 4.5)), backspin: 0 }.launch()
   saved.throws[7] = last
   crater = aim.rehearse(last).landing
-  (upper_wall, lower_wall) = (crater - vec2(0.06, 0.0), crater + vec2(0.06, 0.0))
+  (saved, crater - vec2(0.06, 0.0), crater + vec2(0.06, 0.0))
+}
 
+fn save_picture_of(tab: BrowserTab) -> List<u8> {
+  earlier = tab.downloads().size
+  tab.click("Save the picture")
+
+  // The browser encodes in real time, which the test's clock says nothing about.
+  while tab.downloads().size == earlier { wait(250ms) }
+  tab.downloads()[earlier].body
+}
+
+test "a match ends with a picture of its dents, which can be relit and saved" {
+  set_time_limit(120s)
+  (saved, upper_wall, lower_wall) = with_an_empty_crater()
   tab = open_match(saved: saved)
   tab.click("See the yard")
   expect tab.texts(css("h1")) == ["You win, 3 to 0"]
@@ -33,11 +52,8 @@ test "a match ends with a picture of its dents, which can be relit and saved" {
   wait(1s)
   expect red_at(tab, upper_wall) > 120 and red_at(tab, lower_wall) < 70
 
-  // The browser encodes in real time, which the test's clock says nothing about.
-  tab.click("Save the picture")
-  while tab.downloads().is_empty() { wait(250ms) }
+  expect save_picture_of(tab)[1..4] == "PNG".bytes
   expect tab.downloads().map(file => file.name) == ["boules-in-the-vineyard.png"]
-  expect tab.downloads()[0].body[1..4] == "PNG".bytes
 
   tab.click("Play again")
   tab.click("Start")
@@ -45,4 +61,54 @@ test "a match ends with a picture of its dents, which can be relit and saved" {
   expect tab.texts(css(".points")) == ["0", "0"]
   (one, other) = (color_of_ground(tab, upper_wall), color_of_ground(tab, lower_wall))
   expect one.r > 110 and one.r > one.g + 20 and (one.r - other.r).abs() < 35
+}
+
+test "an upright phone shows the yard upright, where it can be relit and zoomed" {
+  set_time_limit(120s)
+  (saved, left_wall, right_wall) = with_an_empty_crater()
+  tab = open_match(saved: saved, has_touch: true)
+  tab.click("See the yard")
+  tab.resize(390, 800)
+  wait(1s)
+  whole = tab.bounding_box(css("#print"))
+  expect whole.height * 1520.0 / 1680.0 >= 450.0
+
+  // The chalk circle and the jack are where they should be, and the mount hides no corner.
+  expect upright_color_at(tab, vec2(2.26, 0.5)).b > upright_color_at(tab, vec2(2.0, 0.5)).b + 30
+  jack = upright_color_at(tab, saved.replay().round.jack.point())
+  expect jack.r > 180 and jack.g > 150 and jack.b < 130
+  for x in [0.02, 3.98] {
+    for y in [0.02, 7.98] { expect upright_color_at(tab, vec2(x, y)).b < 130 }
+  }
+
+  expect upright_color_at(tab, left_wall).r < 70 and upright_color_at(tab, right_wall).r > 120
+  tab.type("Move the sun", "180")
+  wait(1s)
+  expect upright_color_at(tab, left_wall).r > 120 and upright_color_at(tab, right_wall).r < 70
+
+  tab.click("Zoom in")
+  wait(1s)
+  expect tab.bounding_box(css("#print")).height.is_near(2.0 * whole.height, 1.0)
+  tab.click("Show all")
+  wait(1s)
+  expect tab.bounding_box(css("#print")).height.is_near(whole.height, 1.0)
+
+  // Turning the phone turns the picture back, with the sun where it was.
+  tab.resize(844, 390)
+  wait(1s)
+  expect red_at(tab, left_wall) > 120 and red_at(tab, right_wall) < 70
+}
+
+test "an upright phone saves the same picture as a desktop does" {
+  set_time_limit(120s)
+  tab = helpers.open_picture()
+  tab.resize(1280, 800)
+  at_first = save_picture_of(tab)
+  tab.type("Move the sun", "90")
+  relit = save_picture_of(tab)
+  expect (relit.be32(16), relit.be32(20)) == (1600, 920) and relit != at_first
+
+  tab.resize(390, 800)
+  wait(1s)
+  expect save_picture_of(tab) == relit
 }
