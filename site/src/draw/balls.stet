@@ -43,11 +43,51 @@ fn tossed(jack: Body, share: F64) -> Body {
   }
 }
 
+// The jack comes first, as it does from `pieces`.
 pub fn draw_all(pen: Pen, camera: Camera, all: [Piece]) {
   for piece in all { draw_shadow(pen, camera, piece.body) }
-  for piece in all.sorted_by(it => it.body.height - it.body.place.y) {
+  for piece in all.sorted_by(it => nearness(it.body)) {
     draw(pen, piece, center_of(camera, piece.body), radius_of(camera, piece.body))
   }
+
+  jack = all[0].body
+  covering = all[1..].map(it => it.body).filter(ball => covers(camera, ball, jack))
+  draw_outline(pen, camera, jack, covering)
+}
+
+// What's nearer is drawn later.
+fn nearness(body: Body) -> F64 { body.height - body.place.y }
+
+fn covers(camera: Camera, ball: Body, jack: Body) -> Bool {
+  apart = (center_of(camera, ball) - center_of(camera, jack)).length()
+  nearness(ball) >= nearness(jack) and apart < radius_of(camera, ball) + radius_of(camera, jack)
+}
+
+// The jack's edge, where it's hidden by these balls. It's hollow, so the jack still looks to be
+// behind them, and has a dark border to show against bright steel.
+fn draw_outline(pen: Pen, camera: Camera, jack: Body, covering: [Body]) {
+  if covering.is_empty() { return }
+
+  pen.save()
+  pen.begin_path()
+  for ball in covering {
+    trace_disc(pen, center_of(camera, ball), radius_of(camera, ball) + 0.5)
+  }
+
+  pen.clip()
+
+  radius = radius_of(camera, jack)
+  width = (0.2 * radius).clamp(1.0, 2.0)
+  pen.begin_path()
+  trace_disc(pen, center_of(camera, jack), 0.94 * radius)
+  stroke(pen, 1.9 * width, "rgb(40 22 8 / 0.6)")
+  stroke(pen, width, Finish.boxwood.middle)
+  pen.restore()
+}
+
+fn trace_disc(pen: Pen, center: Pixel, radius: F64) {
+  pen.move_to(center.x + radius, center.y)
+  pen.arc(center.x, center.y, radius, 0, tau)
 }
 
 // A ball is drawn a little low, so that it sits in its dent.
