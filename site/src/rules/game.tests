@@ -91,9 +91,10 @@ fn expect_at_rest(bodies: [Body], before: [Body]) {
   }
 }
 
-// Most throws go at the jack, so that the balls crowd into each other's dents.
-fn check_two_rounds(seed: u32, wild: Launch) {
-  var game = Game(seed, 13), rng = random.new(seed)
+// Most throws go at the jack, so that the balls crowd into each other's dents. This returns
+// how many steps the longest throw took.
+fn check_two_rounds(seed: u32, wild: Launch) -> Int {
+  var game = Game(seed, 13), rng = random.new(seed), longest = 0
   for i in 0..16 {
     game.next_round()
     at_jack = Aim(aim.Style.all[rng.below(4)], game.round.jack.point()).launch()
@@ -102,10 +103,13 @@ fn check_two_rounds(seed: u32, wild: Launch) {
     expect_at_rest(foreseen, lying(game.round))
 
     expect game.throw(game.round.turn() else :player, launch)
+    longest = max(longest, game.frames.size)
     finish_throw(edit game)
     expect [game.round.jack] + game.round.balls.map(it => it.spot)
       == foreseen.map(it => Spot.nearest(it.place))
   }
+
+  longest
 }
 
 test "on worn ground, every throw comes to rest where the neighbor would foresee" (
@@ -113,11 +117,11 @@ test "on worn ground, every throw comes to rest where the neighbor would foresee
   wild: Launch,
 ) {
   set_time_limit(120s)
-  check_two_rounds(seed, wild)
+  _ = check_two_rounds(seed, wild)
 }
 
 test "two touching balls that rounding brings a millimeter closer can be left lying" {
-  check_two_rounds(4294967295, Launch {
+  _ = check_two_rounds(4294967295, Launch {
     direction: 0.0,
     speed: 3.4333069870768576,
     loft: 11,
@@ -125,13 +129,15 @@ test "two touching balls that rounding brings a millimeter closer can be left ly
   })
 }
 
-test "a jack that's wedged between balls in a hollow comes to rest" {
-  check_two_rounds(2, Launch {
+test "a jack that's wedged between balls in a hollow comes to rest, after 15 seconds" {
+  longest = check_two_rounds(2, Launch {
     direction: -22.46433330098205,
     speed: 13.598970270628703,
     loft: 51,
     backspin: 0,
   })
+
+  expect longest == 15 * body.steps_a_second
 }
 
 test "the jack is always tossed to where the player can aim" (seed: u32, round_number: u8) {
