@@ -99,8 +99,10 @@ pub fn open_picture(has_touch: Bool = false) -> BrowserTab {
 // The player's first ball stops at (2000, 5893), just in front of the jack, and the rest fall well
 // short. It's the player's turn after 5 throws.
 pub fn hidden_jack(thrown: Int) -> Diary {
-  round_the_middle([
-    (-0.018, 7.3055, 65), (-10.958, 6.7813, 65), (10.846, 6.9312, 100), (-8.506, 6.3022, 65),
-    (8.471, 6.4227, 100), (-0.284, 6.0283, 65), (-17.998, 6.1738, 65), (18.014, 6.2831, 100),
-  ][..thrown])
+  round_the_middle(
+    [
+      (-0.018, 7.3055, 65), (-10.958, 6.7813, 65), (10.846, 6.9312, 100), (-8.506, 6.3022, 65),
+      (8.471, 6.4227, 100), (-0.284, 6.0283, 65), (-17.998, 6.1738, 65), (18.014, 6.2831, 100),
+    ][..thrown]
+  )
 }

@@ -18,8 +18,8 @@ pub data Caption { title: Text, detail: Text }
 
 // The yard lies on its side with the circle at the left, or upright with it at the bottom.
 pub table Layout | width: Int | height: Int {
-  sideways | 1600 | 920
-  upright | 840 | 1680
+  sideways       | 1600       | 920
+  upright        | 840        | 1680
 }
 
 // Which way something on the ground points in the picture.
