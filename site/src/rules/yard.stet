@@ -19,6 +19,8 @@ type Millimeters = Int where 0 <= it <= 8000
 // Where something has come to rest. It's in whole numbers, so that measuring is exact.
 pub data Spot { x: Millimeters, y: Millimeters }
 
+pub const circle_spot = Spot.nearest(circle)
+
 spec fn is_nearest_millimeter(millimeters: Millimeters, meters: F64) -> Bool {
   (F64(millimeters) - meters * 1000.0).abs() <= 0.500001
 }

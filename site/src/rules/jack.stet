@@ -1,0 +1,46 @@
+// The fair ground, where the jack has to lie before a round's first ball is thrown.
+import ./yard { Point, Spot }
+
+// These are in millimeters. The first two are from the circle's center.
+pub const nearest = 4000
+pub const farthest = 7000
+pub const from_board = 500
+
+pub table Miss | label: Str {
+  short        | "Too short"
+  long         | "Too long"
+  near_board   | "Too near the board"
+}
+
+// The rule in the owner's words. Half a centimeter rounds up.
+pub spec fn is_fair(spot: Spot) -> Bool {
+  3995 * 3995 <= squared_reach(spot) < 7005 * 7005 and 500 <= spot.x <= 3500
+}
+
+pub spec fn squared_reach(spot: Spot) -> Int {
+  (spot.x - 2000) * (spot.x - 2000) + (spot.y - 500) * (spot.y - 500)
+}
+
+// Why a jack that lies here isn't fair, or none if it is.
+pub fn miss(spot: Spot) -> Miss? {
+  claim (result is none) == is_fair(spot)
+  claim (result == :short) == (squared_reach(spot) < 3995 * 3995)
+  claim (result == :long) == (squared_reach(spot) >= 7005 * 7005)
+
+  miss_at(spot.x, spot.y)
+}
+
+// The same for a mark that's being aimed, which may be beyond the boards, where there's no Spot.
+pub fn miss_of_mark(mark: Point) -> Miss? {
+  millimeters = (mark * 1000.0).map(F64.round)
+  miss_at(millimeters.x.to_int_clamped(), millimeters.y.to_int_clamped())
+}
+
+fn miss_at(x: Int, y: Int) -> Miss? {
+  (across, along) = (x - yard.circle_spot.x, y - yard.circle_spot.y)
+  squared = across * across + along * along
+  if squared < (nearest - 5) * (nearest - 5) { return :short }
+  if squared >= (farthest + 5) * (farthest + 5) { return :long }
+  if x < from_board or x > 4000 - from_board { return :near_board }
+  none
+}
