@@ -1,5 +1,6 @@
 // What the page says about the state of the match.
 import ./rules/game { Game }
+import ./rules/jack
 import ./rules/round { Ball, Round }
 import ./rules/yard { Spot }
 
@@ -63,6 +64,9 @@ fn bearing(spot: Spot) -> Text {
 // `name` is the neighbor's.
 pub fn headline(game: Game, name: Str) -> Text {
   match game.phase() {
+    :opening(:player) => "Your jack to throw"
+    :opening(:neighbor) => "{name}'s jack to throw"
+    :placing(_) => jack.miss(game.round.jack)?.label else panic("only a miss is placed")
     :aiming(:player) => "Your throw"
     :aiming(:neighbor) => "{name} reads the ground…"
     :flying(:player) => "You throw…"

@@ -15,6 +15,8 @@ const firm_drag = 1.05
 // A ball digs into a steep wall as it climbs, which is how a crater can hold it.
 const wall_drag = 70.0
 
+pub const jack_weight = 0.2
+
 const grip = 0.55
 
 // Friction changes a ball's spin this many times as much as its velocity.
@@ -61,7 +63,7 @@ pub data Body {
   is_moving: Bool = false,
 }
 
-pub fn Body.jack(place: Point) -> Body { Body { place, radius: yard.jack_radius, weight: 0.2 } }
+pub fn Body.jack(place: Point) -> Body { Body { place, radius: yard.jack_radius, weight: jack_weight } }
 
 pub fn Body.center(self) -> Vec3<F64> { Vec3.of(@place, @height + @radius) }
 

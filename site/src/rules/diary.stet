@@ -15,7 +15,8 @@ pub data Diary {
 Diary is Json
 
 pub fn Diary.replay(self) -> Game {
-  var played = Game(@seed, @goal)
+  // A diary can't hold a jack yet, so the page still has every one tossed out.
+  var played = Game(@seed, @goal, tossed_rounds: Size.largest())
   for launch in @throws {
     played.next_round()
     :aiming(side) = played.phase() else break

@@ -5,7 +5,7 @@ import ./round { Round }
 const old_match: Str = embed "golden/old_match.json"
 
 test "a saved match comes back with the same dents, balls and score" (first: Launch, rest: Launch) {
-  var played = Game(5, 13), diary = Diary { seed: 5, goal: 13 }
+  var played = Game(5, 13, tossed_rounds: Size.largest()), diary = Diary { seed: 5, goal: 13 }
   for i in 0..10 {
     if i == 8 { played.next_round() }
     launch = if i == 0 { first } else { rest.varied(0.3 * F64(i), 1.0) }

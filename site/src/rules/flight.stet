@@ -47,6 +47,10 @@ pub fn Launch.ball(self) -> Body {
   }
 }
 
+pub fn Launch.jack(self) -> Body {
+  Body { ..@ball(), radius: yard.jack_radius, weight: body.jack_weight }
+}
+
 // `done` is how many steps came before this one.
 fn step(edit bodies: List<Body>, done: Int, footing_at: fn(Point) -> Footing) -> Traces {
   var traces = Traces {}
@@ -69,7 +73,16 @@ fn step(edit bodies: List<Body>, done: Int, footing_at: fn(Point) -> Footing) ->
 
 // Where everything would end up. The thrown ball comes last, after those that were `lying` there.
 pub fn outcome(lying: [Body], launch: Launch, footing_at: fn(Point) -> Footing) -> List<Body> {
-  var bodies = lying + [launch.ball()]
+  at_rest(lying + [launch.ball()], footing_at)
+}
+
+// Where the jack would stop. It's thrown onto an empty yard.
+pub fn jack_outcome(launch: Launch, footing_at: fn(Point) -> Footing) -> Point {
+  at_rest([launch.jack()], footing_at)[0].place
+}
+
+fn at_rest(take start: List<Body>, footing_at: fn(Point) -> Footing) -> List<Body> {
+  var bodies = start
   for done in 0..most_steps {
     _ = step(edit bodies, done, footing_at)
     if not bodies.any(it => it.is_moving) { break }
@@ -85,7 +98,21 @@ pub fn film(lying: [Body], launch: Launch, ground: Ground) -> List<Frame> {
   claim not result.is_empty()
   claim every frame in result { frame.bodies.size == lying.size + 1 }
 
-  var bodies = lying + [launch.ball()], frames = List<Frame>()
+  film_from(lying + [launch.ball()], ground)
+}
+
+pub fn jack_film(launch: Launch, ground: Ground) -> List<Frame> {
+  claim not result.is_empty()
+  claim every frame in result { frame.bodies.size == 1 }
+
+  film_from([launch.jack()], ground)
+}
+
+fn film_from(take start: List<Body>, ground: Ground) -> List<Frame> {
+  claim not result.is_empty()
+  claim every frame in result { frame.bodies.size == start.size }
+
+  var bodies = start, frames = List<Frame>()
   for done in 0..most_steps {
     traces = step(edit bodies, done, place => ground.footing(place))
     frames.push(Frame { bodies, traces })

@@ -80,3 +80,12 @@ test "the film ends as the outcome foretold" {
   expect film(lying, roll, worn).last()?.bodies
     == outcome(lying, roll, place => worn.footing(place))
 }
+
+test "a groove steers the jack, a crater catches it and a board turns it" {
+  (grooved, cratered) = (marked_by(roll), marked_by(Launch { ..lob, backspin: 100 }))
+  (astray, slow) = (roll.varied(1.2, 0.9), roll.varied(0.0, 0.92))
+  expect jack_outcome(astray, _ => Footing {}).x > 2.09
+  expect jack_outcome(astray, at => grooved.footing(at)).x.is_near(2.0, 0.04)
+  expect cratered.depth(ground.cell_at(jack_outcome(slow, at => cratered.footing(at)))) > 0.015
+  expect jack_outcome(roll.varied(30.0, 1.2), _ => Footing {}).x < 3.8
+}

@@ -3,6 +3,7 @@ import random
 import ./body { Body, Traces }
 import ./flight { Frame, Launch }
 import ./ground { Ground }
+import ./jack { Stage }
 import ./round { Round, Side }
 import ./yard { Spot }
 
@@ -11,13 +12,25 @@ part fairness
 // The points that win the match.
 pub type Goal = Int where 1 <= it <= 13
 
-pub type Phase = aiming(Side) | flying(Side) | round_over | won(Side)
+// In `opening` a side is to throw the jack, in `placing` to place it, and in `aiming` to throw a
+// ball. What's `flying` may be either.
+pub type Phase =
+  | opening(Side)
+  | placing(Side)
+  | aiming(Side)
+  | flying(Side)
+  | round_over
+  | won(Side)
 
 pub type Game {
   pub readonly seed: u32,
   pub readonly goal: Goal,
+  // This many rounds, from the first, were saved before anyone threw the jack.
+  pub readonly tossed_rounds: Size,
   pub readonly ground: Ground,
+  // Its jack is at the circle until that has been thrown, and has stopped.
   pub readonly round: Round,
+  pub readonly jack_stage: Stage,
   pub readonly scored_rounds: List<Round> = [],
   // What's left of the throw that's under way, with its next frame last.
   frames: List<Frame> = [],
@@ -25,28 +38,60 @@ pub type Game {
   // Play stops once a side has reached the goal, so there's never a second winner.
   claim @round.turn() is none or every side: Side { total(@scored_rounds, side) < @goal }
   claim any side: Side { total(@scored_rounds, side) < @goal }
-  // No throw outlasts its round, and each frame has the jack, every earlier ball and the new one.
+  // No throw outlasts its round. Each frame has the jack, every earlier ball and any new one.
   claim @frames.is_empty() or @round.turn() is not none
-  claim every frame in @frames { frame.bodies.size == @round.balls.size + 2 }
+  claim every frame in @frames {
+    frame.bodies.size == if @jack_stage == :rolling { 1 } else { @round.balls.size + 2 }
+  }
+  // No ball is thrown until the jack is in play, and it comes into play on fair ground.
+  claim @jack_stage.is_in_play() or @round.balls.is_empty()
+  claim @jack_stage.is_in_play() or @frames.is_empty() == (@jack_stage != :rolling)
+  claim if @jack_stage is :thrown | :placed and @round.balls.is_empty() {
+    jack.is_fair(@round.jack)
+  }
+  claim if @jack_stage == :missed { not jack.is_fair(@round.jack) }
+  claim (@jack_stage == :tossed) == (number_of(@round, @scored_rounds) <= @tossed_rounds)
+  // Within a round the jack only moves on, so there's no second throw and no second placing.
+  claim every method {
+    @round_number() != old @round_number() or may_follow(old @jack_stage, @jack_stage)
+  }
   // No method rakes the yard, moves the goal or takes a point away, even one that's added later.
   claim every method { @ground.keeps_dents_of(old @ground) }
-  claim every method { @seed == old @seed and @goal == old @goal }
+  claim every method {
+    @seed == old @seed and @goal == old @goal and @tossed_rounds == old @tossed_rounds
+  }
   claim every method {
     every side: Side { @score(side) >= old @score(side) }
   }
 
 fn total(rounds: [Round], side: Side) -> Int { rounds.sum(it => it.points(side)) }
 
-pub fn Game.new(seed: u32, goal: Goal) -> Game {
-  claim result.seed == seed and result.goal == goal and result.phase() == :aiming(:player)
+fn number_of(round: Round, scored: [Round]) -> Int {
+  if round.turn() is none { scored.size } else { scored.size + 1 }
+}
+
+spec fn may_follow(earlier: Stage, later: Stage) -> Bool {
+  later == earlier
+    or (earlier, later) is (:in_hand, :rolling) | (:rolling, :thrown | :missed) | (:missed, :placed)
+}
+
+pub fn Game.new(seed: u32, goal: Goal, tossed_rounds: Size = 0) -> Game {
+  claim result.seed == seed and result.goal == goal and result.tossed_rounds == tossed_rounds
+  claim result.phase() == if tossed_rounds == 0 { :opening(:player) } else { :aiming(:player) }
   claim result.round.balls.is_empty() and result.scored_rounds.is_empty()
   claim every side: Side { result.score(side) == 0 }
   claim every depth in result.ground.depths { depth == 0 }
 
-  Game { seed, goal, ground: Ground(seed), round: Round(:player, jack_spot(seed, 1)) }
+  (jack_stage, spot) = jack_at_start(seed, 1, tossed_rounds)
+  Game { seed, goal, tossed_rounds, ground: Ground(seed), round: Round(:player, spot), jack_stage }
 }
 
-// The jack stays near the middle, so that each round is played over the marks of the last.
+fn jack_at_start(seed: u32, round_number: Int, tossed_rounds: Size) -> (Stage, Spot) {
+  if round_number > tossed_rounds { return (:in_hand, yard.circle_spot) }
+  (:tossed, jack_spot(seed, round_number))
+}
+
+// Where the jack was tossed to, in a round of an older save.
 fn jack_spot(seed: u32, round_number: Int) -> Spot {
   var rng = random.stream(seed, round_number)
   Spot { x: rng.between(1150, 2850), y: rng.between(4900, 6600) }
@@ -54,19 +99,28 @@ fn jack_spot(seed: u32, round_number: Int) -> Spot {
 
 pub fn Game.score(self, side: Side) -> Int { total(@scored_rounds, side) }
 
-pub fn Game.round_number(self) -> Int {
-  if @round.turn() is none { @scored_rounds.size } else { @scored_rounds.size + 1 }
-}
+pub fn Game.round_number(self) -> Int { number_of(@round, @scored_rounds) }
 
 pub fn Game.phase(self) -> Phase {
   claim every side: Side { (result == :won(side)) == (@score(side) >= @goal) }
-  claim if result is :aiming(side) { @round.turn() == side }
+  claim every side: Side {
+    (result == :opening(side)) == (@jack_stage == :in_hand and side == @round.opener)
+  }
+
+  claim every side: Side {
+    (result == :placing(side)) == (@jack_stage == :missed and side != @round.opener)
+  }
+
+  claim if result is :aiming(side) { @round.turn() == side and @jack_stage.is_in_play() }
   claim if result is :flying(side) { @round.turn() == side }
   claim (result is :flying(_)) == not @frames.is_empty()
   claim (result is :round_over | :won(_)) == (@round.turn() is none)
 
   match @round.turn() {
-    some(side) => if @frames.is_empty() { :aiming(side) } else { :flying(side) }
+    some(side) if not @frames.is_empty() => :flying(side)
+    some(side) if @jack_stage == :in_hand => :opening(side)
+    some(side) if @jack_stage == :missed => :placing(side.other())
+    some(side) => :aiming(side)
     none if @score(:player) >= @goal => :won(:player)
     none if @score(:neighbor) >= @goal => :won(:neighbor)
     none => :round_over
@@ -83,8 +137,11 @@ pub fn lying(round: Round) -> List<Body> {
   [Body.jack(round.jack.point())] + round.balls.map(ball => Body { place: ball.spot.point() })
 }
 
-// The same at this moment, with any ball that's on its way.
-pub fn Game.bodies(self) -> List<Body> { @frames.last()?.bodies else lying(@round) }
+// The same at this moment, with any ball that's on its way, and without a jack that's in the hand.
+pub fn Game.bodies(self) -> List<Body> {
+  if @jack_stage == :in_hand { return [] }
+  @frames.last()?.bodies else lying(@round)
+}
 
 // `after` has one more ball than `before`, which belongs to the side whose turn it was. No ball has
 // changed sides, and the jack and the balls lie where these bodies do.
@@ -98,6 +155,19 @@ spec fn is_one_throw_on(after: Round, before: Round, bodies: [Body]) -> Bool {
     and every i in 0..after.balls.size { after.balls[i].spot == Spot.nearest(bodies[i + 1].place) }
 }
 
+// What the end of a throw makes of the round. The jack's throw only moves the jack.
+spec fn Game.has_recorded(self, before: Game, bodies: [Body]) -> Bool {
+  if before.jack_stage == :rolling {
+    @round.opener == before.round.opener
+      and @round.balls.is_empty()
+      and @round.jack == Spot.nearest(bodies[0].place)
+      and @jack_stage == if jack.is_fair(@round.jack) { :thrown } else { :missed }
+      and identical(@scored_rounds, before.scored_rounds)
+  } else {
+    is_one_throw_on(@round, before.round, bodies) and @jack_stage == before.jack_stage
+  }
+}
+
 // Records a throw that left the jack and the balls like this.
 pub fn record(edit round: Round, bodies: [Body]) {
   claim is_one_throw_on(round, old round, bodies)
@@ -108,7 +178,41 @@ pub fn record(edit round: Round, bodies: [Body]) {
 
 fn Game.film(self, launch: Launch) -> List<Frame> { flight.film(lying(@round), launch, @ground) }
 
-// Starts a throw. One that's out of turn, or made while a ball is moving, is refused.
+// Starts the opener's one throw of the jack.
+pub fn Game.throw_jack(edit self, side: Side, launch: Launch) -> Bool {
+  claim result == (old @phase() == :opening(side) and jack.is_rolled(launch))
+  claim if result {
+    identical(@frames, flight.jack_film(launch, old @ground).reversed())
+  }
+
+  claim if result { @phase() == :flying(side) and @jack_stage == :rolling }
+  claim if not result { identical(self, old self) }
+  claim identical(@ground, old @ground) and identical(@round, old @round)
+  claim identical(@scored_rounds, old @scored_rounds)
+
+  if @phase() != :opening(side) or not jack.is_rolled(launch) { return false }
+  @frames = flight.jack_film(launch, @ground).reversed()
+  @jack_stage = :rolling
+  true
+}
+
+// After a miss, the other side puts the jack down by hand.
+pub fn Game.place_jack(edit self, side: Side, spot: Spot) -> Bool {
+  claim result == (old @phase() == :placing(side) and jack.is_fair(spot))
+  claim if result { @round.jack == spot and @jack_stage == :placed }
+  claim if result { @phase() == :aiming(@round.opener) }
+  claim if not result { identical(self, old self) }
+  claim @round.opener == old @round.opener and @round.balls == old @round.balls
+  claim identical(@ground, old @ground) and identical(@scored_rounds, old @scored_rounds)
+
+  if @phase() != :placing(side) or jack.miss(spot) is not none { return false }
+  @round = Round(@round.opener, spot)
+  @jack_stage = :placed
+  true
+}
+
+// Starts a ball's throw. One that's out of turn, made while anything is moving or made before the
+// jack is in play is refused.
 pub fn Game.throw(edit self, side: Side, launch: Launch) -> Bool {
   claim result == (old @phase() == :aiming(side))
   claim if result {
@@ -117,6 +221,7 @@ pub fn Game.throw(edit self, side: Side, launch: Launch) -> Bool {
 
   claim if result { @phase() == :flying(side) }
   claim if not result { identical(self, old self) }
+  claim @jack_stage == old @jack_stage
   claim identical(@ground, old @ground) and identical(@round, old @round)
   claim identical(@scored_rounds, old @scored_rounds)
 
@@ -139,9 +244,9 @@ pub fn Game.advance(edit self) -> Traces {
   // The round stays as it is until the last frame, and then gets that frame's spots.
   claim if old @phase() is :flying(_) and (old @frames).last() is some(played) {
     if @frames.is_empty() {
-      is_one_throw_on(@round, old @round, played.bodies)
+      @has_recorded(old self, played.bodies)
     } else {
-      identical(@round, old @round)
+      identical(@round, old @round) and @jack_stage == old @jack_stage
     }
   }
 
@@ -159,7 +264,10 @@ pub fn Game.advance(edit self) -> Traces {
   if @round.turn() is none { return Traces {} }
   frame = @frames.pop() else return Traces {}
   @ground.press_all(frame.traces.dents)
-  if @frames.is_empty() {
+  if @frames.is_empty() and @jack_stage == :rolling {
+    @round = Round(@round.opener, Spot.nearest(frame.bodies[0].place))
+    @jack_stage = if jack.miss(@round.jack) is none { :thrown } else { :missed }
+  } else if @frames.is_empty() {
     record(edit @round, frame.bodies)
     if @round.turn() is none { @scored_rounds.push(@round) }
   }
@@ -167,11 +275,11 @@ pub fn Game.advance(edit self) -> Traces {
   frame.traces
 }
 
-// Picks up the balls and tosses the jack again. The side that scored opens.
+// Picks up the balls and the jack. The side that scored opens.
 pub fn Game.next_round(edit self) {
   claim identical(@ground, old @ground) and identical(@scored_rounds, old @scored_rounds)
   claim if old @phase() == :round_over {
-    @round.balls.is_empty()
+    @round.balls.is_empty() and @jack_stage is :in_hand | :tossed
   } else {
     identical(self, old self)
   }
@@ -186,7 +294,9 @@ pub fn Game.next_round(edit self) {
   }
 
   if @phase() != :round_over { return }
-  @round = Round(@round.leader() else @round.opener, jack_spot(@seed, @scored_rounds.size + 1))
+  (stage, spot) = jack_at_start(@seed, @scored_rounds.size + 1, @tossed_rounds)
+  @round = Round(@round.leader() else @round.opener, spot)
+  @jack_stage = stage
 }
 
 // The ground once the dents of all these frames have been pressed, starting with the last frame.
@@ -201,7 +311,7 @@ pub fn finish_throw(edit game: Game) {
   claim game.phase() is not :flying(_)
   claim if old game.phase() is :flying(_) {
     identical(game.ground, worn_by(old game.ground, old game.frames))
-      and is_one_throw_on(game.round, old game.round, (old game.frames)[0].bodies)
+      and game.has_recorded(old game, (old game.frames)[0].bodies)
   } else {
     identical(game, old game)
   }
@@ -214,9 +324,12 @@ pub fn finish_throw(edit game: Game) {
     )
     invariant if old game.phase() is :flying(_) {
       if game.frames.is_empty() {
-        is_one_throw_on(game.round, old game.round, (old game.frames)[0].bodies)
+        game.has_recorded(old game, (old game.frames)[0].bodies)
       } else {
-        identical(game.round, old game.round) and identical(game.frames[0], (old game.frames)[0])
+        identical(game.round, old game.round)
+          and game.jack_stage == old game.jack_stage
+          and identical(game.scored_rounds, old game.scored_rounds)
+          and identical(game.frames[0], (old game.frames)[0])
       }
     }
 

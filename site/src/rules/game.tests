@@ -12,7 +12,7 @@ fn play_round(edit game: Game) {
 }
 
 test "rounds add up to a win, and nobody rakes between them" {
-  var game = Game(7, 5)
+  var game = Game(7, 5, tossed_rounds: 2)
   play_round(edit game)
   expect game.phase() == :round_over and game.round_number() == 1
   expect (game.score(:player), game.score(:neighbor)) == (4, 0)
@@ -29,7 +29,7 @@ test "rounds add up to a win, and nobody rakes between them" {
 }
 
 test "nobody throws out of turn, or while a ball is moving" {
-  var game = Game(7, 5)
+  var game = Game(7, 5, tossed_rounds: 2)
   launch = Aim(:roll, vec2(2.0, 4.0)).launch()
   expect not game.throw(:neighbor, launch)
   expect game.throw(:player, launch) and game.phase() == :flying(:player)
@@ -39,7 +39,7 @@ test "nobody throws out of turn, or while a ball is moving" {
 }
 
 test "a throw is shown a frame at a time, and then the balls are shown on their spots" {
-  var game = Game(7, 5)
+  var game = Game(7, 5, tossed_rounds: 2)
   launch = Aim(:toss, game.round.jack.point()).launch()
   frames = game.film(launch)
   expect game.throw(:player, launch)
@@ -53,10 +53,15 @@ test "a throw is shown a frame at a time, and then the balls are shown on their 
 }
 
 test "the same throw on worn ground does the same for either side" (style: aim.Style) {
-  var worn = Game(7, 13)
+  var worn = Game(7, 13, tossed_rounds: 1)
   play_round(edit worn)
   ends = Side.all.map(side => {
-    var game = Game { ..Game(7, 13), ground: worn.ground, round: Round(side, worn.round.jack) }
+    var game = Game {
+      ..Game(7, 13, tossed_rounds: 1),
+      ground: worn.ground,
+      round: Round(side, worn.round.jack),
+    }
+
     expect game.throw(side, Aim(style, worn.round.balls[0].spot.point()).launch())
     finish_throw(edit game)
     (game.bodies(), game.ground)
@@ -72,9 +77,9 @@ test "after a round that ends in a dead heat, nobody has scored and the same sid
     round.record_throw(round.jack, round.balls.map(it => it.spot), Spot { x: 2000, y })
   }
 
-  var game = Game { ..Game(7, 1), round, scored_rounds: [round] }
+  var game = Game { ..Game(7, 1), round, jack_stage: :thrown, scored_rounds: [round] }
   game.next_round()
-  expect game.phase() == :aiming(opener) and game.round_number() == 2
+  expect game.phase() == :opening(opener) and game.round_number() == 2
   expect (game.score(:player), game.score(:neighbor)) == (0, 0)
 }
 
@@ -94,7 +99,7 @@ fn expect_at_rest(bodies: [Body], before: [Body]) {
 // Most throws go at the jack, so that the balls crowd into each other's dents. This returns
 // how many steps the longest throw took.
 fn check_two_rounds(seed: u32, wild: Launch) -> Int {
-  var game = Game(seed, 13), rng = random.new(seed), longest = 0
+  var game = Game(seed, 13, tossed_rounds: 2), rng = random.new(seed), longest = 0
   for i in 0..16 {
     game.next_round()
     at_jack = Aim(aim.Style.all[rng.below(4)], game.round.jack.point()).launch()
@@ -143,4 +148,85 @@ test "a jack that's wedged between balls in a hollow comes to rest, after 15 sec
 test "the jack is always tossed to where the player can aim" (seed: u32, round_number: u8) {
   jack = jack_spot(seed, round_number).point()
   expect (Aim(:roll, jack).target() - jack).length() < 0.01
+}
+
+fn roll_of(meters: F64, degrees: F64 = 0.0) -> Launch {
+  Aim(:roll, vec2(2.0, 6.0)).at(degrees, meters).launch()
+}
+
+fn on_level_ground() -> Game { Game { ..Game(7, 7), ground: Ground.level() } }
+
+fn roll_jack(edit game: Game, launch: Launch) {
+  expect game.throw_jack(game.round.opener, launch)
+  finish_throw(edit game)
+}
+
+test "the opener throws the jack once, low, and then the first ball" {
+  var game = on_level_ground()
+  expect game.phase() == :opening(:player) and game.bodies().is_empty()
+  expect not game.throw(:player, roll_of(5.5)) and not game.throw_jack(:neighbor, roll_of(5.5))
+  expect not game.throw_jack(:player, Aim(:lob, vec2(2.0, 6.0)).launch())
+  expect game.throw_jack(:player, roll_of(5.5)) and game.phase() == :flying(:player)
+  expect not game.throw_jack(:player, roll_of(5.5)) and not game.throw(:player, roll_of(5.5))
+
+  finish_throw(edit game)
+  expect game.round.jack.millimeters_to(Spot { x: 2000, y: 6000 }) <= 20
+  expect game.phase() == :aiming(:player) and not game.throw_jack(:player, roll_of(5.5))
+  for side in Side.all {
+    expect game.round.balls_left(side) == 4 and game.score(side) == 0
+    expect not game.place_jack(side, Spot { x: 2000, y: 5000 })
+  }
+}
+
+test "the jack leaves a track that's a fraction as deep as a ball's groove" {
+  var game = on_level_ground()
+  roll_jack(edit game, roll_of(5.5))
+  track = game.ground.depth(ground.cell_at(vec2(2.0, 4.0)))
+  expect game.throw(:player, roll_of(5.5, degrees: 10.0))
+  finish_throw(edit game)
+  groove = game.ground.depth(ground.cell_at(Aim(:roll, vec2(2.0, 6.0)).at(10.0, 3.5).target()))
+  expect 0.0003 < track < groove / 4.0
+}
+
+test "after a miss the other side places the jack, exactly and once, and the opener throws" {
+  opener = each(Side.player, Side.neighbor)
+  var game = Game { ..Game(7, 7), round: Round(opener, yard.circle_spot) }
+  roll_jack(edit game, roll_of(2.5))
+  expect game.phase() == :placing(opener.other()) and jack.miss(game.round.jack) == :short
+  expect not game.throw_jack(opener, roll_of(5.5))
+  expect Side.all.all(side => not game.throw(side, roll_of(5.5)))
+
+  (marked, spot) = (copy game.ground, Spot { x: 2868, y: 5424 })
+  expect not game.place_jack(opener, spot)
+  expect not game.place_jack(opener.other(), Spot { x: 499, y: 6000 })
+  expect game.place_jack(opener.other(), spot)
+  expect not game.place_jack(opener.other(), Spot { x: 2000, y: 6000 })
+  expect game.round.jack == spot and game.ground == marked and game.phase() == :aiming(opener)
+}
+
+test "a jack that's knocked off the fair ground stays in play, and the round scores" {
+  var game = on_level_ground()
+  roll_jack(edit game, roll_of(5.5))
+  expect game.throw(:player, roll_of(5.5).varied(0.0, 1.4))
+  finish_throw(edit game)
+  expect game.round.jack.y > 7800 and game.phase() == :aiming(:neighbor)
+  play_round(edit game)
+  expect game.phase() == :round_over and game.score(:player) == 4
+}
+
+test "on worn ground, the same throw of the jack does the same for either side" (
+  direction: flight.Direction,
+  speed: flight.Speed,
+) {
+  var worn = Game(7, 13, tossed_rounds: 1)
+  play_round(edit worn)
+  launch = Launch { ..roll_of(5.5), direction, speed }
+  ends = Side.all.map(side => {
+    var game = Game { ..Game(7, 13), ground: worn.ground, round: Round(side, yard.circle_spot) }
+    roll_jack(edit game, launch)
+    (game.round.jack, game.ground)
+  })
+
+  expect ends[0] == ends[1]
+  expect ends[0].0 == Spot.nearest(flight.jack_outcome(launch, at => worn.ground.footing(at)))
 }

@@ -1,5 +1,14 @@
-// The fair ground, where the jack has to lie before a round's first ball is thrown.
+// How the jack comes into play, and the fair ground where it has to lie before the first ball.
+import ./flight { Launch }
 import ./yard { Point, Spot }
+
+// The last three are in play. Only a round of an older save has a jack that was tossed out for it.
+pub type Stage = in_hand | rolling | missed | thrown | placed | tossed
+
+pub fn Stage.is_in_play(self) -> Bool { self is :thrown | :placed | :tossed }
+
+// The jack leaves the hand as a Roll does. Saved matches depend on these figures.
+pub fn is_rolled(launch: Launch) -> Bool { launch.loft == 12 and launch.backspin == 0 }
 
 // These are in millimeters. The first two are from the circle's center.
 pub const nearest = 4000

@@ -36,7 +36,7 @@ test "on an open yard, a neighbor throws in their favorite style" {
 }
 
 test "a plan is made on the match's own ground, dents and all" {
-  var played = Game(3, 7)
+  var played = Game(3, 7, tossed_rounds: 1)
   expect played.throw(:player, Aim(:roll, played.round.jack.point()).launch().varied(1.5, 1.1))
   game.finish_throw(edit played)
   plans = [played.ground, Ground(3)].map(on => choose(played.round, on, 1.2, favorite: :shoot))
@@ -45,7 +45,7 @@ test "a plan is made on the match's own ground, dents and all" {
 
 // Both sides choose as the neighbor does, and every throw has to come to rest by itself.
 fn winner(seed: u32, player: Neighbor, neighbor: Neighbor) -> Side {
-  var played = Game(seed, 7), rng = random.new(seed)
+  var played = Game(seed, 7, tossed_rounds: 99), rng = random.new(seed)
   loop {
     match played.phase() {
       :aiming(side) => {
@@ -54,6 +54,7 @@ fn winner(seed: u32, player: Neighbor, neighbor: Neighbor) -> Side {
         expect flight.film(played.bodies(), launch, played.ground).size < 8 * 240
         expect played.throw(side, launch)
       }
+      :opening(_) | :placing(_) => panic("every jack here is tossed")
       :flying(_) => game.finish_throw(edit played)
       :round_over => played.next_round()
       :won(side) => return side
