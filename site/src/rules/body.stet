@@ -63,7 +63,9 @@ pub data Body {
   is_moving: Bool = false,
 }
 
-pub fn Body.jack(place: Point) -> Body { Body { place, radius: yard.jack_radius, weight: jack_weight } }
+pub fn Body.jack(place: Point) -> Body {
+  Body { place, radius: yard.jack_radius, weight: jack_weight }
+}
 
 pub fn Body.center(self) -> Vec3<F64> { Vec3.of(@place, @height + @radius) }
 

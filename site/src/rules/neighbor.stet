@@ -20,7 +20,7 @@ Neighbor is Json
 const fondness = 250
 
 // How many slips of the hand each plan on the shortlist is tried with.
-const trials = 10
+pub const trials = 10
 
 pub data Plan { style: Style, launch: Launch }
 
