@@ -14,7 +14,10 @@ import ./sounds
 const save_key = "match"
 
 live saved = storage.slot<Diary?>(save_key, none)
-var diary = saved_or_fresh()
+
+// The match that the page opens with.
+var opened = resume()
+var diary = @opened.0
 
 // What was saved when this tab last loaded or saved the match.
 var last_seen = saved_text()
@@ -22,7 +25,7 @@ var last_seen = saved_text()
 // Another tab has thrown or started a match since, so a throw here would save over that.
 pub var is_behind = false
 
-pub var current = resume()
+pub var current = @opened.1
 pub live opponent = @diary.opponent
 
 // The throw that the neighbor is lining up.
@@ -45,16 +48,21 @@ pub live is_watching = @phase is :flying(_) or linger.running
 
 fn fresh_seed() -> u32 { u32(Random.below(1_000_000_000)) }
 
-fn saved_or_fresh() -> Diary { @saved.value else Diary { seed: fresh_seed() } }
-
 // This is up to date even in a tab that was frozen, and never heard of another's save.
 fn saved_text() -> Text? { Storage.get(:local, save_key) }
 
-// The match that the page opens with.
-fn resume() -> Game { @diary.replay() }
+// Only replaying a save shows whether it keeps to the rules, so this gives the game too.
+fn resume() -> (Diary, Game) {
+  found = @saved.value else return begin(Diary { seed: fresh_seed() })
+  (found, found.replay()) catch _ { begin(Diary { seed: fresh_seed() }) }
+}
+
+fn begin(take blank: Diary) -> (Diary, Game) {
+  (blank, blank.replay() catch _ { panic("a new match has broken no rule") })
+}
 
 pub fn start(against: Neighbor, goal: Goal) {
-  take_up(Diary { seed: fresh_seed(), opponent: against, goal })
+  take_up(begin(Diary { seed: fresh_seed(), opponent: against, goal }))
   save()
   toss_jack()
 }
@@ -63,13 +71,14 @@ pub fn start(against: Neighbor, goal: Goal) {
 pub fn catch_up() {
   if not @is_behind { return }
   @saved.read_again()
-  take_up(saved_or_fresh())
+  take_up(resume())
   mark_as_seen()
 }
 
-fn take_up(take next: Diary) {
-  @diary = next
-  @current = @diary.replay()
+fn take_up(take next: (Diary, Game)) {
+  (next_diary, next_game) = take next
+  @diary = next_diary
+  @current = next_game
   @changed = ground.whole_yard
   @plan = none
   @shows_picture = false

@@ -1,28 +1,67 @@
-// What's saved of a match. The physics is repeatable, so its throws are enough to rebuild it, down
-// to the last dent.
+// What's saved of a match. The physics is repeatable, so its throws and placings are enough to
+// rebuild it, down to the last dent.
 import json { Json }
 import ./flight { Launch }
 import ./game { Game, Goal }
 import ./neighbor { Neighbor }
+import ./yard { Spot }
+
+// A round's one throw of the jack, and where the other side put it after a miss.
+pub data Opening { launch: Launch, placed: Spot? = none }
+Opening is Json
 
 pub data Diary {
   seed: u32,
   opponent: Neighbor = :margot,
   goal: Goal = 7,
+  // The balls.
   throws: List<Launch> = [],
+  // How many rounds had the jack tossed out for them. A save from when all did has none here.
+  tossed_rounds: Size? = none,
+  // One for each later round whose jack has been thrown.
+  openings: List<Opening> = [],
 }
 
 Diary is Json
 
+// The diary holds something that the rules don't allow.
+pub data Broken {}
+
+pub fn Diary.new(seed: u32, opponent: Neighbor = :margot, goal: Goal = 7) -> Diary {
+  Diary { seed, opponent, goal, tossed_rounds: 0 }
+}
+
+pub fn Diary.add_jack_throw(edit self, launch: Launch) { @openings.push(Opening { launch }) }
+
+pub fn Diary.add_placing(edit self, spot: Spot) { @openings[@openings.size - 1].placed = spot }
+
 pub fn Diary.replay(self) -> Game {
-  // A diary can't hold a jack yet, so the page still has every one tossed out.
-  var played = Game(@seed, @goal, tossed_rounds: Size.largest())
+  var played = Game(@seed, @goal, tossed_rounds: @tossed_rounds else Size.largest()), opened = 0
   for launch in @throws {
     played.next_round()
-    :aiming(side) = played.phase() else break
+    if played.phase() is :opening(_) {
+      replay_opening(edit played, @openings.get(opened) else fail Broken {})
+      opened += 1
+    }
+
+    if played.phase() is :won(_) { break }
+    :aiming(side) = played.phase() else fail Broken {}
     _ = played.throw(side, launch)
     game.finish_throw(edit played)
   }
 
+  // The last round may have its jack, and no ball yet.
+  for opening in @openings[opened..] {
+    played.next_round()
+    replay_opening(edit played, opening)
+  }
+
   played
+}
+
+fn replay_opening(edit played: Game, opening: Opening) {
+  opener = played.round.opener
+  if not played.throw_jack(opener, opening.launch) { fail Broken {} }
+  game.finish_throw(edit played)
+  if opening.placed is some(spot) and not played.place_jack(opener.other(), spot) { fail Broken {} }
 }

@@ -1,4 +1,7 @@
 import fnv
+import random
+import vectors { vec2 }
+import ./aim { Aim }
 import ./ground
 import ./round { Round }
 
@@ -77,4 +80,65 @@ test "every kind of saved throw is still read, and ends when and where it always
   }
 
   expect fnv.hash_32(ends) == 68546288
+}
+
+const spot = Spot { x: 2868, y: 5424 }
+
+fn roll_of(meters: F64) -> Launch { Aim(:roll, vec2(2.0, 0.5 + meters)).launch() }
+
+test "a save made at any point of a match with thrown jacks comes back as it was played" (
+  seed: u32,
+) {
+  set_time_limit(120s)
+  var played = Game(seed, 13), diary = Diary(seed, goal: 13), rng = random.new(seed)
+  for _ in 0..1 + rng.below(22) {
+    played.next_round()
+    launch = aim.wobbled(roll_of(2.5 + 5.0 * rng.float()), 7.0, edit rng)
+    match played.phase() {
+      :opening(side) => {
+        expect played.throw_jack(side, launch)
+        diary.add_jack_throw(launch)
+      }
+      :placing(side) => {
+        expect played.place_jack(side, spot)
+        diary.add_placing(spot)
+      }
+      :aiming(side) => {
+        expect played.throw(side, launch)
+        diary.throws.push(launch)
+      }
+      else => panic("nobody can have won yet")
+    }
+
+    game.finish_throw(edit played)
+  }
+
+  expect json.decode<Diary>(json.encode(diary)).replay() == played
+}
+
+fn with_moves(openings: [Opening], balls: Int = 0, goal: Goal = 7) -> Diary {
+  throws = List.filled_by(balls, i => roll_of(3.0 + F64(i) / 2.0))
+  Diary { ..Diary(7, goal: goal), openings, throws }
+}
+
+test "a save that breaks the jack's rules is refused" {
+  (fair, missed) = (Opening { launch: roll_of(5.5) }, Opening { launch: roll_of(2.5) })
+  placed = Opening { ..missed, placed: spot }
+  expect with_moves([missed]).replay().phase() == :placing(:neighbor)
+  expect with_moves([placed], balls: 1).replay().round.balls.size == 1
+  expect with_moves([fair, fair], balls: 9).replay().round_number() == 2
+
+  for broken in [
+    with_moves([Opening { ..missed, placed: Spot { x: 499, y: 6000 } }]),
+    with_moves([Opening { ..fair, placed: spot }]),
+    with_moves([Opening { launch: Aim(:lob, vec2(2.0, 6.0)).launch() }]),
+    with_moves([], balls: 1),
+    with_moves([missed], balls: 1),
+    with_moves([fair], balls: 9),
+    with_moves([missed, fair]),
+    with_moves([fair, fair], balls: 7),
+    with_moves([fair, fair], balls: 8, goal: 1),
+  ] {
+    expect broken.replay() fails Broken {}
+  }
 }

@@ -1,4 +1,5 @@
 // The yard's measurements. x runs across it from the left board, and y runs away from the thrower.
+import json { Json }
 import vectors { vec2 }
 
 // A place or a velocity on the ground, in meters.
@@ -18,6 +19,7 @@ type Millimeters = Int where 0 <= it <= 8000
 
 // Where something has come to rest. It's in whole numbers, so that measuring is exact.
 pub data Spot { x: Millimeters, y: Millimeters }
+Spot is Json
 
 pub const circle_spot = Spot.nearest(circle)
 
