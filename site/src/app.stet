@@ -20,6 +20,10 @@ import ./views/yard_view { YardView }
 // No handler or task throws for the other side, or gets round a hand's shake.
 claim never uses play.throw except [hand.throw, play.play_for_neighbor]
 claim never uses Game.throw except [play.throw, Diary.replay]
+claim never uses play.throw_jack except [hand.throw_jack, play.open_for_neighbor]
+claim never uses Game.throw_jack except [play.throw_jack, Diary.replay]
+claim never uses play.place_jack except [hand.place_jack, play.place_for_neighbor]
+claim never uses Game.place_jack except [play.place_jack, Diary.replay]
 
 // Once the page has loaded, only the New match dialog or another tab's save can bring a new yard.
 claim never uses Game.new except [play.resume, play.start, play.catch_up]
@@ -47,7 +51,7 @@ view Match() {
         <Behind/>
       } else if play.is_round_over {
         <Measure/>
-      } else if not play.has_begun {
+      } else if play.is_jack_in_play and not play.has_thrown_ball {
         <p class="hint">"Drag the ring up to the jack, then throw."</p>
       }
     </div>

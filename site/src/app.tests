@@ -78,7 +78,7 @@ test "a saved match that's been damaged gives way to a new one" {
   )
   tab.reload()
   wait(2s)
-  expect tab.is_enabled("Throw")
+  expect tab.is_enabled("Throw the jack")
 }
 
 test "the jack and each side's balls are drawn where they lie, in their own colors" {

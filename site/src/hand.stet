@@ -1,31 +1,76 @@
-// The throw that the player is lining up.
+// The throw that the player is lining up, or the place that they're choosing for the jack.
 import vectors { vec2 }
 import ./play
 import ./rules/aim { Aim }
+import ./rules/jack
+import ./rules/yard { Spot }
 import ./sounds
 
-pub var current = Aim(:roll, vec2(2.3, 4.5))
+const first_jack_aim = Aim(:roll, vec2(2.0, 6.0))
+
+// The jack has an aim of its own, so the ball's stays as the player left it.
+var for_ball = Aim(:roll, vec2(2.3, 4.5))
+var for_jack = first_jack_aim
+
+pub live current = if play.is_jack_in_play { @for_ball } else { @for_jack }
 pub live launch = @current.launch()
+
+// Why the jack wouldn't be fair where it's aimed.
+pub live miss = jack.miss_of_mark(@for_jack.target())
+
+pub live is_placing = play.phase == :placing(:player)
+pub live can_go = play.is_players_turn and not (@is_placing and @miss is not none)
 
 // Whether the player has gone up to the jack, to read the ground there.
 pub var is_walked_up = false
 
-pub fn throw() {
-  claim before play.throw(side, intended) { side == :player and intended == @launch }
+task straighten_for_each_round {
+  restart on play.current.seed, play.current.round_number()
 
-  if not play.is_players_turn { return }
+  @for_jack = first_jack_aim
+}
+
+// Throws or places, as the game calls for.
+pub fn go() {
+  if not @can_go { return }
   sounds.wake()
-  play.throw(:player, @launch)
+  match play.phase {
+    :opening(_) => throw_jack()
+    :placing(_) => place_jack()
+    else => throw()
+  }
+
   @is_walked_up = false
 }
 
-pub fn walk() { @is_walked_up = not @is_walked_up }
+pub fn throw() {
+  claim before play.throw(side, intended) { side == :player and intended == @launch }
 
-pub fn set(wanted: Aim) { @current = wanted }
-
-pub fn nudge(degrees: F64 = 0.0, meters: F64 = 0.0) {
-  @current = @current.at(@current.direction + degrees, @current.distance + meters)
+  play.throw(:player, @launch)
 }
 
-pub fn set_loft(degrees: Int) { @current.loft = degrees.clamp(5, 70) }
-pub fn set_backspin(percent: Int) { @current.backspin = percent.clamp(0, 100) }
+pub fn throw_jack() {
+  claim before play.throw_jack(side, intended) { side == :player and intended == @launch }
+
+  play.throw_jack(:player, @launch)
+}
+
+pub fn place_jack() { play.place_jack(:player, Spot.nearest(@for_jack.target())) }
+
+pub fn walk() { @is_walked_up = not @is_walked_up }
+
+// The jack takes only a direction and a distance.
+pub fn set(wanted: Aim) {
+  if play.is_jack_in_play {
+    @for_ball = wanted
+  } else {
+    @for_jack = @for_jack.at(wanted.direction, wanted.distance)
+  }
+}
+
+pub fn nudge(degrees: F64 = 0.0, meters: F64 = 0.0) {
+  set(@current.at(@current.direction + degrees, @current.distance + meters))
+}
+
+pub fn set_loft(degrees: Int) { set(Aim { ..@current, loft: degrees.clamp(5, 70) }) }
+pub fn set_backspin(percent: Int) { set(Aim { ..@current, backspin: percent.clamp(0, 100) }) }

@@ -2,7 +2,7 @@ import json
 import test_tabs { BrowserTab, TestColor, becomes_true, css, open_blank_tab, wait }
 import vectors { vec2 }
 import ./draw/camera { Camera, Pixel }
-import ./rules/diary { Diary }
+import ./rules/diary { Diary, Opening }
 import ./rules/flight { Launch }
 import ./rules/yard { Point }
 import ./rules/game
@@ -21,6 +21,10 @@ pub fn open_match(saved: Diary = Diary { seed: 7 }, has_touch: Bool = false) -> 
 }
 
 pub fn wait_for_turn(tab: BrowserTab) { expect becomes_true(60s, () => tab.is_enabled("Throw")) }
+
+pub fn saved_in(tab: BrowserTab) -> Diary {
+  json.decode<Diary>(tab.stored(:local, "match") else "")
+}
 
 // Where a place is on the canvas, while the whole yard is in view.
 pub fn pixel_of(tab: BrowserTab, place: Point, height: F64 = 0.0) -> Pixel {
@@ -105,4 +109,19 @@ pub fn hidden_jack(thrown: Int) -> Diary {
       (8.471, 6.4227, 100), (-0.284, 6.0283, 65), (-17.998, 6.1738, 65), (18.014, 6.2831, 100),
     ][..thrown]
   )
+}
+
+// Lucien has taken the first round, and opens the second.
+pub fn luciens_round() -> Diary {
+  first = lobs([
+    (0.6, -0.6), (0.3, 0.0), (-0.6, 0.0), (0.0, 0.9), (0.0, -1.2), (0.5, 0.7), (0.0, 0.4),
+    (0.0, -0.5),
+  ])
+  Diary { ..first, opponent: :lucien, tossed_rounds: 1 }
+}
+
+// His jack has stopped at (2000, 7700), so it's the player's to place.
+pub fn luciens_miss() -> Diary {
+  launch = Launch { direction: 0.25, speed: 6.1007, loft: 12, backspin: 0 }
+  Diary { ..luciens_round(), openings: [Opening { launch }] }
 }

@@ -8,7 +8,7 @@ import ./rules/aim { Style }
 pub type Move = go | walk | turn(F64) | reach(F64) | loft(Int) | backspin(Int) | style(Style)
 
 pub const commands: List<Command<Move>> = [
-  Command { id: :go, label: "Throw, or go on", keys: "space" },
+  Command { id: :go, label: "Throw, place, or go on", keys: "space" },
   Command { id: :walk, label: "Walk up, or back", keys: "z" },
   Command { id: :turn(-0.3), label: "Aim left", keys: "left" },
   Command { id: :turn(0.3), label: "Aim right", keys: "right" },
@@ -57,6 +57,6 @@ fn go() {
   } else if play.is_round_over {
     play.go_on()
   } else {
-    hand.throw()
+    hand.go()
   }
 }

@@ -3,12 +3,14 @@ import random
 import storage
 import ./rules/aim
 import ./rules/body
-import ./rules/diary { Diary }
+import ./rules/diary { Diary, Opening }
 import ./rules/flight { Launch }
 import ./rules/game { Game, Goal }
 import ./rules/ground { Patch }
+import ./rules/jack_plan
 import ./rules/neighbor { Neighbor, Plan }
 import ./rules/round { Side }
+import ./rules/yard { Spot }
 import ./sounds
 
 const save_key = "match"
@@ -40,11 +42,13 @@ pub var shows_picture = false
 var changed: Patch? = ground.whole_yard
 
 pub live phase = @current.phase()
-pub live has_begun = not @diary.throws.is_empty()
+pub live has_thrown_ball = not @diary.throws.is_empty()
+pub live has_begun = @has_thrown_ball or not @diary.openings.is_empty()
+pub live is_jack_in_play = @current.jack_stage.is_in_play()
 pub live is_round_over = @phase is :round_over | :won(_)
-live can_throw = @jack_toss is none and not @is_behind
-pub live is_players_turn = @phase == :aiming(:player) and @can_throw
-pub live is_watching = @phase is :flying(_) or linger.running
+live can_throw = @jack_toss is none and not pause.running and not @is_behind
+pub live is_players_turn = @current.next_to_play() == :player and @can_throw
+pub live is_watching = @is_jack_in_play and (@phase is :flying(_) or linger.running)
 
 fn fresh_seed() -> u32 { u32(Random.below(1_000_000_000)) }
 
@@ -53,8 +57,8 @@ fn saved_text() -> Text? { Storage.get(:local, save_key) }
 
 // Only replaying a save shows whether it keeps to the rules, so this gives the game too.
 fn resume() -> (Diary, Game) {
-  found = @saved.value else return begin(Diary { seed: fresh_seed() })
-  (found, found.replay()) catch _ { begin(Diary { seed: fresh_seed() }) }
+  found = @saved.value else return begin(Diary(fresh_seed()))
+  (found, found.replay()) catch _ { begin(Diary(fresh_seed())) }
 }
 
 fn begin(take blank: Diary) -> (Diary, Game) {
@@ -62,9 +66,9 @@ fn begin(take blank: Diary) -> (Diary, Game) {
 }
 
 pub fn start(against: Neighbor, goal: Goal) {
-  take_up(begin(Diary { seed: fresh_seed(), opponent: against, goal }))
+  take_up(begin(Diary(fresh_seed(), opponent: against, goal: goal)))
   save()
-  toss_jack()
+  pause(1s)
 }
 
 // Goes on from where the other tab has got to.
@@ -130,11 +134,61 @@ pub fn throw(side: Side, intended: Launch) {
   check_for_newer_save()
   if @is_behind { return }
 
-  launch = let_go(intended, if side == :player { 1.0 } else { @diary.opponent.shake })
+  launch = let_go(intended, shake_of(side))
   if not @current.throw(side, launch) { return }
 
   @diary.throws.push(launch)
   save()
+}
+
+// The same for the jack.
+pub fn throw_jack(side: Side, intended: Launch) {
+  claim before let_go(_, shake) {
+    match side {
+      :player => shake == 1.0
+      :neighbor => shake == @diary.opponent.shake
+    }
+  }
+
+  claim before Game.throw_jack(_, thrower, launch) {
+    thrower == side and last let_go(intended, _) returned launch
+  }
+
+  claim before save() {
+    check_for_newer_save called
+      and not @is_behind
+      and last let_go returned made
+      and @diary.openings.last() == Opening { launch: made }
+  }
+
+  check_for_newer_save()
+  if @is_behind { return }
+
+  launch = let_go(intended, shake_of(side))
+  if not @current.throw_jack(side, launch) { return }
+
+  @diary.add_jack_throw(launch)
+  save()
+}
+
+pub fn place_jack(side: Side, spot: Spot) {
+  claim before Game.place_jack(_, placer, chosen) { placer == side and chosen == spot }
+  claim before save() {
+    check_for_newer_save called
+      and not @is_behind
+      and last Game.place_jack returned true
+      and @diary.openings.last()?.placed == spot
+  }
+
+  check_for_newer_save()
+  if @is_behind or not @current.place_jack(side, spot) { return }
+
+  @diary.add_placing(spot)
+  save()
+}
+
+fn shake_of(side: Side) -> F64 {
+  if side == :player { 1.0 } else { @diary.opponent.shake }
 }
 
 fn let_go(intended: Launch, shake: F64) -> Launch {
@@ -149,8 +203,15 @@ pub fn go_on() {
   if @phase is :won(_) { @shows_picture = true }
   if @phase == :round_over {
     @current.next_round()
-    toss_jack()
+    if @is_jack_in_play { toss_jack() } else { pause(1s) }
   }
+}
+
+// Nobody throws or places meanwhile, so one press of Space too many does no harm.
+action pause(time: Duration) {
+  restart if running
+
+  await sleep(time)
 }
 
 // Nobody throws meanwhile, so one press of Space too many doesn't waste a ball.
@@ -184,10 +245,15 @@ task move_balls {
 }
 
 fn advance() {
+  if @phase is not :flying(_) { return }
   traces = @current.advance()
   for dent in traces.dents { @changed = dent.patch().joined(@changed else dent.patch()) }
   for knock in traces.knocks { sounds.play(knock) }
-  if @phase is not :flying(_) { linger() }
+  if @phase is :flying(_) { return }
+
+  // A jack that has missed is left in view for a moment.
+  if @phase is :placing(_) { pause(1500ms) }
+  if not @current.round.balls.is_empty() { linger() }
 }
 
 // Everyone looks a moment longer at where the ball has stopped.
@@ -198,9 +264,35 @@ action linger() {
 }
 
 task take_neighbors_turn {
-  run while @phase == :aiming(:neighbor) and @can_throw
+  run while @current.next_to_play() == :neighbor and @can_throw
 
-  await play_for_neighbor()
+  match @phase {
+    :opening(_) => await open_for_neighbor()
+    :placing(_) => await place_for_neighbor()
+    else => await play_for_neighbor()
+  }
+}
+
+fn open_for_neighbor() {
+  claim before throw_jack(side, launch) {
+    side == :neighbor and last jack_plan.throw_for returned launch
+  }
+
+  await sleep(650ms)
+  chosen = jack_plan.throw_for(@opponent, @current)
+  @plan = Plan { style: :roll, launch: chosen }
+  await sleep(1200ms)
+  @plan = none
+  throw_jack(:neighbor, chosen)
+}
+
+fn place_for_neighbor() {
+  claim before place_jack(side, spot) {
+    side == :neighbor and last jack_plan.place_for returned spot
+  }
+
+  await sleep(1500ms)
+  place_jack(:neighbor, jack_plan.place_for(@opponent, @current))
 }
 
 fn play_for_neighbor() {

@@ -1,11 +1,9 @@
 import json
-import test_tabs { BrowserTab, css, wait }
+import test_tabs { css, wait }
 import vectors { vec2 }
-import ./helpers { open_match }
+import ./helpers { open_match, saved_in }
 
 with test_tabs
-
-fn saved_in(tab: BrowserTab) -> Diary { json.decode<Diary>(tab.stored(:local, "match") else "") }
 
 // The steadiest hand that could have made this of the throw, where the player's is 1.
 fn shake_shown(intended: Launch, thrown: Launch) -> F64 {
@@ -117,6 +115,8 @@ test "a tab that can't save plays on, and isn't taken to be behind its own old s
     tab.click("New match")
     tab.click("Start")
     wait(2s)
+    tab.click("Throw the jack")
+    helpers.wait_for_turn(tab)
   }
 
   tab.click("Throw")

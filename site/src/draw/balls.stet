@@ -3,7 +3,6 @@ import browser
 import math { pi, tau }
 import vectors { vec2 }
 import ../rules/body { Body }
-import ../rules/flight { Launch }
 import ../rules/game { Game }
 import ../rules/round { Side }
 import ./camera { Camera, Pixel }
@@ -24,11 +23,11 @@ fn finish_of(side: Side) -> Finish {
 }
 
 // The jack and every ball in play, with any that's about to be thrown.
-pub fn pieces(game: Game, in_hand: Launch? = none, jack_toss: F64? = none) -> List<Piece> {
+pub fn pieces(game: Game, in_hand: Body? = none, jack_toss: F64? = none) -> List<Piece> {
   var finishes = [Finish.boxwood] + game.round.balls.map(ball => finish_of(ball.side))
   if game.round.turn() is some(side) { finishes.push(finish_of(side)) }
   var bodies = game.bodies()
-  if in_hand is some(launch) { bodies.push(launch.ball()) }
+  if in_hand is some(body) { bodies.push(body) }
   if jack_toss is some(share) { bodies[0] = tossed(bodies[0], share) }
   List.filled_by(bodies.size, i => Piece { body: bodies[i], finish: finishes[i] })
 }
@@ -50,7 +49,7 @@ pub fn draw_all(pen: Pen, camera: Camera, all: [Piece]) {
     draw(pen, piece, center_of(camera, piece.body), radius_of(camera, piece.body))
   }
 
-  jack = all[0].body
+  jack = all.first()?.body else return
   covering = all[1..].map(it => it.body).filter(ball => covers(camera, ball, jack))
   draw_outline(pen, camera, jack, covering)
 }

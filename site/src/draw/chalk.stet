@@ -4,7 +4,7 @@ import vectors { vec2 }
 import ../rules/aim { Rehearsal }
 import ../rules/body { Body }
 import ../rules/round { Round }
-import ../rules/yard
+import ../rules/yard { Point }
 import ./camera { Camera }
 import ./pen { Pen, line, polygon, ring }
 
@@ -38,11 +38,17 @@ pub fn draw_guide(pen: Pen, camera: Camera, throw: Rehearsal) {
   }
 
   pen.shadow_blur = 0
-  arc = throw.arc.map(center => camera.project(center.xy(), height: center.z - yard.ball_radius))
+  arc = throw.arc.map(point => camera.project(point.xy(), height: point.z))
   line(pen, arc, 2.0, "rgb(255 250 240 / 0.6)")
   pen.set_line_dash([0.1, 7.0])
   line(pen, throw.track.map(place => camera.project(place)), 3.0, white)
   pen.restore()
+}
+
+// Where the jack would be placed.
+pub fn draw_mark(pen: Pen, camera: Camera, mark: Point) {
+  ring(pen, camera, mark, 0.1, 4.5, "rgb(30 15 5 / 0.3)")
+  ring(pen, camera, mark, 0.1, 2.5, white)
 }
 
 // A string to each ball that scores, and a circle through the best ball that they had to beat.

@@ -1,8 +1,9 @@
 // Puts the whole picture together, from the back to the front.
 import browser
 import ../rules/aim
-import ../rules/flight { Launch }
+import ../rules/body { Body }
 import ../rules/round { Round }
+import ../rules/yard { Point }
 import ./balls { Piece }
 import ./camera { Camera, Pixel }
 import ./chalk
@@ -16,7 +17,9 @@ pub data Scene {
   pixel_ratio: F64,
   camera: Camera,
   pieces: List<Piece>,
-  lined_up: Launch?,
+  lined_up: Body?,
+  // Where the player would place the jack.
+  mark: Point?,
   measured: Round?,
 }
 
@@ -32,7 +35,8 @@ pub fn Painter.paint(self, scene: Scene) {
   @earth.draw(@pen, scene.camera, scene.pixel_ratio)
   @vineyard.draw_borders(@pen, scene.camera)
   chalk.draw_circle(@pen, scene.camera)
-  if scene.lined_up is some(launch) { chalk.draw_guide(@pen, scene.camera, aim.rehearse(launch)) }
+  if scene.lined_up is some(body) { chalk.draw_guide(@pen, scene.camera, aim.rehearse(body)) }
+  if scene.mark is some(mark) { chalk.draw_mark(@pen, scene.camera, mark) }
   if scene.measured is some(round) { chalk.draw_measure(@pen, scene.camera, round) }
   balls.draw_all(@pen, scene.camera, scene.pieces)
   if scene.lined_up is not none {

@@ -2,7 +2,7 @@
 // fresh, level ground, so allowing for the real yard is up to the thrower.
 import random { Rng }
 import vectors { Vec3 }
-import ./body { Traces }
+import ./body { Body, Traces }
 import ./flight { Direction, Launch, Loft, Percent }
 import ./ground { Footing }
 import ./yard { Point }
@@ -82,14 +82,16 @@ fn Aim.is_reached_by(self, launch: Launch) -> Bool {
 
 fn Aim.reach_of(self, place: Point) -> F64 { (place - yard.circle).dot(flight.heading(@direction)) }
 
-// A throw on fresh, level and empty ground. `track` is the way from `landing` to `stop`.
+// A throw on fresh, level and empty ground. `arc` has the heights of its underside, and `track` is
+// the way from `landing` to `stop`.
 pub data Rehearsal { arc: List<Vec3<F64>>, landing: Point, track: List<Point>, stop: Point }
 
-pub fn rehearse(launch: Launch) -> Rehearsal {
-  var ball = launch.ball(), arc = List<Vec3<F64>>(), traces = Traces {}
+// `thrown` is a ball or the jack, as it leaves the hand.
+pub fn rehearse(thrown: Body) -> Rehearsal {
+  var ball = thrown, arc = List<Vec3<F64>>(), traces = Traces {}
   while not traces.has_knock(:earth) {
     ball.advance(Footing {}, edit traces)
-    arc.push(ball.center())
+    arc.push(Vec3.of(ball.place, ball.height))
   }
 
   var track: List<Point> = [ball.place]

@@ -11,7 +11,7 @@ test "on fresh ground a ball stops where it's aimed" (loft: Loft, backspin: Perc
 
 test "a shot lands where it's aimed, and clears a ball that lies there" {
   launch = Aim(:shoot, target).launch()
-  expect (rehearse(launch).landing - target).length() < 0.03
+  expect (rehearse(launch.ball()).landing - target).length() < 0.03
   after = flight.outcome([Body { place: target }], launch, _ => Footing {})
   expect (after[0].place - target).length() > 1.0
 }
@@ -19,12 +19,12 @@ test "a shot lands where it's aimed, and clears a ball that lies there" {
 test "the ring shows where a shot stops after it has come back off a board" {
   launch = Aim(:shoot, vec2(3.5, 7.5)).launch()
   stop = flight.outcome([], launch, _ => Footing {})[0].place
-  expect (rehearse(launch).stop - stop).length() < 0.001
+  expect (rehearse(launch.ball()).stop - stop).length() < 0.001
 }
 
 test "on level ground, any throw digs in at the cross and stops in the ring" (launch: Launch) {
   frames = flight.film([], launch, Ground.level())
-  shown = rehearse(launch)
+  shown = rehearse(launch.ball())
   expect shown.landing == frames.flat_map(frame => frame.traces.dents)[0].center
   expect shown.stop == frames[frames.size - 1].bodies[0].place
 }
@@ -45,7 +45,8 @@ test "every kind of throw can be sent to any place in the far half" (
   place = vec2(0.075 + 0.0385 * F64(across), 7.925 - 0.03925 * F64(along))
   launch = Aim(style, place).launch()
   stop = flight.outcome([], launch, _ => Footing {})[0].place
-  expect ((if style.is_shot { rehearse(launch).landing } else { stop }) - place).length() < 0.05
+  expect ((if style.is_shot { rehearse(launch.ball()).landing } else { stop }) - place).length()
+    < 0.05
 }
 
 test "a ball that's aimed beyond a board just reaches it" {

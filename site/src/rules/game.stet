@@ -127,6 +127,14 @@ pub fn Game.phase(self) -> Phase {
   }
 }
 
+// The side that the game is waiting for, to throw or to place.
+pub fn Game.next_to_play(self) -> Side? {
+  match @phase() {
+    :opening(side) | :placing(side) | :aiming(side) => side
+    else => none
+  }
+}
+
 // The jack, and then the balls in the order that they were thrown.
 pub fn lying(round: Round) -> List<Body> {
   claim result.size == round.balls.size + 1 and identical(result[0], Body.jack(round.jack.point()))

@@ -41,6 +41,17 @@
   text-align: center;
 }
 
+.jack-advice {
+  min-height: 1lh;
+  margin: 0;
+  color: var(--muted-foreground);
+  text-align: center;
+}
+
+.jack-advice:has(strong) {
+  color: var(--wine);
+}
+
 .dial {
   display: grid;
   grid-template-columns: 4.2rem minmax(0, 1fr) 4.6rem;

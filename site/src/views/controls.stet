@@ -23,23 +23,8 @@ table sketch(style: Style) -> Literal {
 pub view Controls() {
   wanted = hand.current
 
-  <section class="controls" aria-label="Your throw">
-    <div class="styles" role="group" aria-label="Kind of throw">
-      for style in Style.all {
-        <button
-          aria-pressed={style == wanted.style}
-          on.keydown={keys.keep_space(event)}
-          on.click={
-            hand.set(hand.current.in_style(style))
-            keys.give_back_space(event)
-          }
-        >
-          <svg viewBox="0 0 44 22" aria-hidden="true"><path d={sketch(style)}/></svg>
-          {style.label}
-        </button>
-      }
-    </div>
-    <p class="advice muted">{advice(wanted.style)}</p>
+  <section class="controls" class.for-jack={not play.is_jack_in_play} aria-label="Your throw">
+    if play.is_jack_in_play { <Styles/> } else { <JackAdvice/> }
     <Dial label="Direction" reading={commentary.direction(wanted.direction)}>
       <input
         type="range"
@@ -62,30 +47,84 @@ pub view Controls() {
         on.input={hand.set(hand.current.at(hand.current.direction, value))}
       />
     </Dial>
-    <Dial label="Loft" reading="{wanted.loft}°">
-      <input
-        type="range"
-        aria-label="Loft"
-        min="5"
-        max="70"
-        value={Int(wanted.loft)}
-        on.input={hand.set_loft(value)}
-      />
-    </Dial>
-    <Dial label="Backspin" reading="{wanted.backspin}%">
-      <input
-        type="range"
-        aria-label="Backspin"
-        min="0"
-        max="100"
-        value={Int(wanted.backspin)}
-        on.input={hand.set_backspin(value)}
-      />
-    </Dial>
-    <button class="primary throw" disabled={not play.is_players_turn} on.click={hand.throw()}>
-      "Throw"
+    if play.is_jack_in_play { <LoftAndBackspin/> }
+    <button
+      class="primary throw"
+      disabled={not hand.can_go}
+      aria-describedby={if play.is_jack_in_play { none } else { "jack-advice" }}
+      on.click={hand.go()}
+    >
+      if play.is_jack_in_play {
+        "Throw"
+      } else if hand.is_placing {
+        "Place the jack"
+      } else {
+        "Throw the jack"
+      }
     </button>
   </section>
+}
+
+view Styles() {
+  wanted = hand.current
+
+  <div class="styles" role="group" aria-label="Kind of throw">
+    for style in Style.all {
+      <button
+        aria-pressed={style == wanted.style}
+        on.keydown={keys.keep_space(event)}
+        on.click={
+          hand.set(hand.current.in_style(style))
+          keys.give_back_space(event)
+        }
+      >
+        <svg viewBox="0 0 44 22" aria-hidden="true"><path d={sketch(style)}/></svg>
+        {style.label}
+      </button>
+    }
+  </div>
+  <p class="advice muted">{advice(wanted.style)}</p>
+}
+
+view LoftAndBackspin() {
+  wanted = hand.current
+
+  <Dial label="Loft" reading="{wanted.loft}°">
+    <input
+      type="range"
+      aria-label="Loft"
+      min="5"
+      max="70"
+      value={Int(wanted.loft)}
+      on.input={hand.set_loft(value)}
+    />
+  </Dial>
+  <Dial label="Backspin" reading="{wanted.backspin}%">
+    <input
+      type="range"
+      aria-label="Backspin"
+      min="0"
+      max="100"
+      value={Int(wanted.backspin)}
+      on.input={hand.set_backspin(value)}
+    />
+  </Dial>
+}
+
+// This always takes up its line, or the yard would move under the pointer as a warning came.
+view JackAdvice() {
+  is_ours = play.current.next_to_play() == :player
+
+  <p id="jack-advice" class="jack-advice" role="status">
+    if is_ours and hand.miss is some(miss) {
+      <strong>{miss.label}</strong>
+      if hand.is_placing { ": move the ring inside the chalk." } else { ": it's likely to miss." }
+    } else if is_ours and hand.is_placing {
+      "It will lie exactly in the ring."
+    } else if is_ours {
+      "It rolls low, and follows every groove."
+    }
+  </p>
 }
 
 // A slider that has the focus keeps the arrow keys from the page's shortcuts.

@@ -33,7 +33,8 @@ test "a new match drops a throw that's in the air or being lined up, and is save
   tab.click("First to 3")
   tab.click("Start")
   wait(5s)
-  expect tab.texts(css(".best")) == ["None thrown", "None thrown"] and tab.is_enabled("Throw")
+  expect tab.texts(css(".best")) == ["None thrown", "None thrown"]
+  expect tab.is_enabled("Throw the jack")
   tab.reload()
   expect tab.texts(css(".tally h2")) == ["You", "Lucien"]
     and tab.texts(css("q")) == ["Hold my glass."]

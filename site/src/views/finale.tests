@@ -25,7 +25,7 @@ fn with_an_empty_crater() -> (Diary, Point, Point) {
   var saved = lobs(three_for_the_player, goal: 3)
   last = aim.Aim { ..aim.Aim(:lob, vec2(1.0, 4.5)), backspin: 0 }.launch()
   saved.throws[7] = last
-  crater = aim.rehearse(last).landing
+  crater = aim.rehearse(last.ball()).landing
   (saved, crater - vec2(0.06, 0.0), crater + vec2(0.06, 0.0))
 }
 

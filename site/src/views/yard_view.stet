@@ -12,12 +12,22 @@ import ../hand
 import ../keys
 import ../play
 import ../rules/aim { Aim }
-import ../rules/flight { Launch }
+import ../rules/body { Body }
 
 // What was last painted.
 var shown: Scene? = none
 
-live lined_up: Launch? = if play.is_players_turn { hand.launch } else { play.plan?.launch }
+live lined_up = in_hand()
+
+// The ball or the jack that's about to be thrown.
+fn in_hand() -> Body? {
+  launch = if play.is_players_turn { hand.launch } else { try play.plan?.launch }
+  match play.phase {
+    :opening(_) => launch.jack()
+    :aiming(_) => launch.ball()
+    else => none
+  }
+}
 
 // This paints only when something has changed, so a yard at rest costs next to nothing.
 fn animate(canvas: HTMLCanvasElement) {
@@ -48,6 +58,7 @@ fn next_scene(canvas: HTMLCanvasElement, seconds: F64) -> Scene {
     camera: next_camera(size, seconds),
     pieces: balls.pieces(play.current, in_hand: @lined_up, jack_toss: play.jack_toss),
     lined_up: @lined_up,
+    mark: if play.is_players_turn and hand.is_placing { hand.current.target() } else { none },
     measured: if play.is_round_over { play.current.round } else { none },
   }
 }
@@ -69,14 +80,14 @@ fn next_camera(size: Pixel, seconds: F64) -> Camera {
 }
 
 // The pointer that's aiming, and the aim to go back to if it's interrupted.
-type Drag { pointer: Int, before: Aim }
+type Drag { pointer: Int, before: Aim, is_for_ball: Bool }
 
 pub view YardView() {
   var drag: Drag? = none
 
   fn grab(event: PointerEvent) {
     if event.button != 0 or @drag is not none or not play.is_players_turn { return }
-    @drag = Drag { pointer: event.id, before: hand.current }
+    @drag = Drag { pointer: event.id, before: hand.current, is_for_ball: play.is_jack_in_play }
     follow(event)
   }
 
@@ -94,7 +105,9 @@ pub view YardView() {
   }
 
   fn cancel(event: PointerEvent) {
-    if @drag?.pointer == event.id and @drag.take() is some(dropped) { hand.set(dropped.before) }
+    if @drag?.pointer != event.id { return }
+    dropped = @drag.take() else return
+    if dropped.is_for_ball == play.is_jack_in_play { hand.set(dropped.before) }
   }
 
   <canvas

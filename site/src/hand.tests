@@ -1,0 +1,133 @@
+// Throwing and placing the jack, on the page.
+import json
+import test_tabs { BrowserTab, becomes_true, css, wait }
+import ./helpers { luciens_miss, open_match, saved_in, wait_for_turn }
+import ./rules/diary { Diary, Opening }
+
+with test_tabs
+
+fn headline(tab: BrowserTab) -> Text { tab.texts(css(".standing h2"))[0] }
+fn warnings(tab: BrowserTab) -> List<Text> { tab.texts(css("[role=status].jack-advice strong")) }
+fn readings(tab: BrowserTab) -> List<Text> { tab.texts(css(".reading")) }
+
+fn aim_at(tab: BrowserTab, degrees: Str, meters: Str) {
+  tab.type("Direction", degrees)
+  tab.type("Distance", meters)
+}
+
+fn expect_no_ball_thrown(tab: BrowserTab) {
+  expect tab.texts(css(".best")) == ["None thrown", "None thrown"]
+  expect tab.count(css(".rack .ball:not(.thrown)")) == 8
+}
+
+test "a new match begins with my jack, and a fair throw of it costs no ball" {
+  set_time_limit(120s)
+  tab = open_match()
+  tab.click("Lob")
+  tab.press("w")
+  ball_aim = readings(tab)
+  tab.click("New match")
+  tab.click("Start")
+  wait(2s)
+  expect headline(tab) == "Your jack to throw" and warnings(tab).is_empty()
+
+  // The keys for a ball's loft, backspin and kind do nothing to either aim.
+  for key in ["4", "s", "d", "right", "left", "up", "down"] { tab.press(key) }
+  expect readings(tab) == ["straight", "5.50 m"]
+  tab.click("Throw the jack")
+  expect tab.is_disabled("Throw the jack")
+  wait_for_turn(tab)
+  expect headline(tab) == "Your throw" and tab.texts(css(".points")) == ["0", "0"]
+  expect_no_ball_thrown(tab)
+  expect saved_in(tab).replay().jack_stage == :thrown
+  expect readings(tab) == ball_aim and tab.attribute("Lob", "aria-pressed") == "true"
+}
+
+test "I'm warned of a short jack but may throw it, and Odile then places it over 6 m" {
+  set_time_limit(120s)
+  tab = open_match(saved: Diary(7, opponent: :odile))
+  aim_at(tab, "0", "2.5")
+  expect warnings(tab) == ["Too short"]
+  tab.press("space")
+  expect becomes_true(10s, () => headline(tab) == "Too short")
+  wait(2s)
+  tab.press("space")
+  expect headline(tab) == "Too short" and saved_in(tab).openings[0].placed is none
+
+  wait_for_turn(tab)
+  placed = saved_in(tab).openings[0].placed else panic("she hasn't placed it")
+  expect jack.miss(placed) is none and placed.millimeters_to(Spot { x: 2000, y: 500 }) > 6005
+  expect_no_ball_thrown(tab)
+}
+
+test "after Lucien's miss I can place the jack only on fair ground, and he throws first" {
+  set_time_limit(120s)
+  expect helpers.spots(luciens_miss()) == [(2000, 7700)]
+  tab = open_match(saved: luciens_miss())
+  expect headline(tab) == "Too long"
+  for (degrees, meters, reason) in [
+    ("0", "3.99", "Too short"), ("20", "5", "Too near the board"), ("-30", "7.75", "Too long"),
+  ] {
+    aim_at(tab, degrees, meters)
+    tab.press("space")
+    expect tab.is_disabled("Place the jack") and warnings(tab) == [reason]
+    expect saved_in(tab) == luciens_miss()
+  }
+
+  aim_at(tab, "10", "5")
+  expect warnings(tab).is_empty()
+  if each(false, true) { tab.press("space") } else { tab.click("Place the jack") }
+  expect helpers.spots(saved_in(tab)) == [(2868, 5424)]
+  expect saved_in(tab).replay().ground == luciens_miss().replay().ground
+  expect becomes_true(5s, () => headline(tab) == "Lucien throws…")
+}
+
+test "a reload while the jack rolls gives no second throw" {
+  set_time_limit(120s)
+  tab = open_match(saved: Diary(7, opponent: :odile))
+  aim_at(tab, "0", "2.5")
+  tab.click("Throw the jack")
+  thrown = saved_in(tab)
+  tab.reload()
+  expect headline(tab) == "Too short" and tab.is_disabled("Throw the jack")
+  wait_for_turn(tab)
+  expect saved_in(tab).openings.map(it => it.launch) == [thrown.openings[0].launch]
+  expect saved_in(tab).replay().ground == thrown.replay().ground
+}
+
+test "a placing survives a reload, and a second tab that was waiting to place can't" {
+  set_time_limit(120s)
+  second = open_match(saved: luciens_miss())
+  first = open_match(saved: luciens_miss())
+  first.reload()
+  expect first.is_enabled("Place the jack") and second.is_enabled("Place the jack")
+  aim_at(first, "10", "5")
+  first.click("Place the jack")
+  first.reload()
+  expect first.name_of(css(".yard")) == "The yard. The jack: 5.00 m, 10.0° right."
+  expect second.is_disabled("Place the jack")
+  second.click("Carry on here")
+  expect second.name_of(css(".yard")) == first.name_of(css(".yard"))
+}
+
+test "a frozen tab, which didn't hear of a save, neither throws the jack nor places it" {
+  set_time_limit(120s)
+  (saved, button) = each((Diary(7), "Throw the jack"), (luciens_miss(), "Place the jack"))
+  tab = open_match(saved: saved)
+  tab.store(:local, "match", json.encode(Diary(8)), is_heard: false)
+  tab.click(button)
+  expect saved_in(tab) == Diary(8) and tab.is_visible("Carry on here")
+}
+
+test "a save whose jack was placed unfairly, or after a fair throw, gives way to a new match" {
+  set_time_limit(120s)
+  var broken = luciens_miss()
+  broken.openings[0] = each(
+    Opening { ..broken.openings[0], placed: Spot { x: 499, y: 6000 } },
+    Opening { launch: first_jack_aim.launch(), placed: Spot { x: 2868, y: 5424 } },
+  )
+  tab = open_match(saved: broken)
+  expect tab.texts(css(".points")) == ["0", "0"]
+  tab.click("Throw the jack")
+  expect saved_in(tab).throws.is_empty() and saved_in(tab).replay().round_number() == 1
+}
