@@ -21,8 +21,11 @@ pub live miss = jack.miss_of_mark(@for_jack.target())
 pub live is_placing = play.phase == :placing(:player)
 pub live can_go = play.is_players_turn and not (@is_placing and @miss is not none)
 
-// Whether the player has gone up to the jack, to read the ground there.
+// Whether the player has gone up to the jack or the fair ground, to read the ground there.
 pub var is_walked_up = false
+
+// Anyone may look over the fair ground, but not while a jack is rolling or has just missed.
+pub live can_walk = play.is_players_turn or (play.is_waiting and not play.is_jack_in_play)
 
 task straighten_for_each_round {
   restart on play.current.seed, play.current.round_number()

@@ -47,6 +47,7 @@ pub live has_begun = @has_thrown_ball or not @diary.openings.is_empty()
 pub live is_jack_in_play = @current.jack_stage.is_in_play()
 pub live is_round_over = @phase is :round_over | :won(_)
 live can_throw = @jack_toss is none and not pause.running and not @is_behind
+pub live is_waiting = @current.next_to_play() is not none and @can_throw
 pub live is_players_turn = @current.next_to_play() == :player and @can_throw
 pub live is_watching = @is_jack_in_play and (@phase is :flying(_) or linger.running)
 

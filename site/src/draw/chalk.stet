@@ -3,6 +3,7 @@ import browser
 import vectors { vec2 }
 import ../rules/aim { Rehearsal }
 import ../rules/body { Body }
+import ../rules/jack { edge }
 import ../rules/round { Round }
 import ../rules/yard { Point }
 import ./camera { Camera }
@@ -12,6 +13,12 @@ const white = "#fffaf0"
 
 pub fn draw_circle(pen: Pen, camera: Camera) {
   ring(pen, camera, yard.circle, 0.26, 3.0, "rgb(255 250 240 / 0.55)")
+}
+
+pub fn draw_fair_ground(pen: Pen, camera: Camera) {
+  corners = edge().map(place => camera.project(place))
+  polygon(pen, corners, "rgb(255 250 240 / 0.07)")
+  line(pen, corners, 2.5, "rgb(255 250 240 / 0.75)")
 }
 
 // A pointer over the jack, which is hard to find on a small screen.

@@ -1,4 +1,5 @@
 // Where the camera wants to be at each moment of a match.
+import vectors { vec2 }
 import ../rules/game { Game }
 import ../rules/yard { Point }
 import ./camera { Camera, Pixel }
@@ -12,6 +13,11 @@ fn around(size: Pixel, jack: Point, reach: F64) -> Camera {
 
 // The ground by the jack, for a player who has walked up to read it.
 pub fn on_the_jack(size: Pixel, jack: Point) -> Camera { around(size, jack, 0.0) }
+
+// All of the fair ground, for one who has walked up before the jack lies on it.
+pub fn on_the_fair_ground(size: Pixel) -> Camera {
+  Camera { ..Camera.close(size, vec2(2.0, 5.7)), scale: min(size.x / 3.8, size.y / 3.2) }
+}
 
 // The jack, and the balls that decide who leads.
 pub fn on_the_head(size: Pixel, game: Game) -> Camera {

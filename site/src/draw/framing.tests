@@ -1,6 +1,6 @@
-import vectors { vec2 }
 import ../rules/diary { Diary }
 import ../rules/flight { Launch, Percent }
+import ../rules/jack { edge }
 import ../rules/yard { Spot }
 
 test "a closer look keeps the jack and a ball in the far half in view" (launch: Launch) {
@@ -33,4 +33,13 @@ test "a glide ends exactly on its goal" {
   var camera = Camera.close(size, vec2(1.0, 6.0))
   for _ in 0..180 { camera = eased(camera, Camera.wide(size), 1.0 / 60.0) }
   expect camera == Camera.wide(size)
+}
+
+test "the whole fair ground is in view from the circle, and larger after walking up" {
+  size = each(vec2(940.0, 800.0), vec2(390.0, 300.0), vec2(390.0, 520.0), vec2(2200.0, 900.0))
+  (wide, close) = (Camera.wide(size), on_the_fair_ground(size))
+  expect close.scale_at(6.0) > 1.2 * wide.scale_at(6.0)
+  for pixel in edge().flat_map(place => [wide.project(place), close.project(place)]) {
+    expect 0.0 < pixel.x < size.x and 0.0 < pixel.y < size.y
+  }
 }

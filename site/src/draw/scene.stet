@@ -17,6 +17,7 @@ pub data Scene {
   pixel_ratio: F64,
   camera: Camera,
   pieces: List<Piece>,
+  shows_fair_ground: Bool,
   lined_up: Body?,
   // Where the player would place the jack.
   mark: Point?,
@@ -35,12 +36,14 @@ pub fn Painter.paint(self, scene: Scene) {
   @earth.draw(@pen, scene.camera, scene.pixel_ratio)
   @vineyard.draw_borders(@pen, scene.camera)
   chalk.draw_circle(@pen, scene.camera)
+  if scene.shows_fair_ground { chalk.draw_fair_ground(@pen, scene.camera) }
   if scene.lined_up is some(body) { chalk.draw_guide(@pen, scene.camera, aim.rehearse(body)) }
   if scene.mark is some(mark) { chalk.draw_mark(@pen, scene.camera, mark) }
   if scene.measured is some(round) { chalk.draw_measure(@pen, scene.camera, round) }
   balls.draw_all(@pen, scene.camera, scene.pieces)
-  if scene.lined_up is not none {
-    chalk.draw_jack_pointer(@pen, scene.camera, scene.pieces[0].body)
+  if (scene.lined_up is not none or scene.shows_fair_ground)
+      and scene.pieces.first() is some(jack) {
+    chalk.draw_jack_pointer(@pen, scene.camera, jack.body)
   }
 }
 

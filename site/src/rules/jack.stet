@@ -1,4 +1,5 @@
 // How the jack comes into play, and the fair ground where it has to lie before the first ball.
+import vectors { vec2 }
 import ./flight { Launch }
 import ./yard { Point, Spot }
 
@@ -52,4 +53,15 @@ fn miss_at(x: Int, y: Int) -> Miss? {
   if squared >= (farthest + 5) * (farthest + 5) { return :long }
   if x < from_board or x > 4000 - from_board { return :near_board }
   none
+}
+
+// The way round the fair ground: along its near arc, back along its far one, and home.
+pub fn edge() -> List<Point> { arc(nearest) + arc(farthest).reversed() + [arc(nearest)[0]] }
+
+fn arc(millimeters: Int) -> List<Point> {
+  (radius, widest) = (F64(millimeters) / 1000.0, yard.circle.x - F64(from_board) / 1000.0)
+  List.filled_by(25, i => {
+    across = widest * F64(i - 12) / 12.0
+    yard.circle + vec2(across, (radius * radius - across * across).sqrt())
+  })
 }

@@ -1,4 +1,3 @@
-import vectors { vec2 }
 import ./aim { Aim }
 
 test "a jack is fair from 4.00 to 7.00 m, to the nearest centimeter, and 500 mm from each board" {
@@ -43,4 +42,13 @@ test "every mark that can be aimed is judged as its sliders read, even one beyon
       if expected is none { expect miss(Spot.nearest(mark)) is none }
     }
   }
+}
+
+test "the edge is fair, and runs round the limits" {
+  for point in edge() {
+    expect miss_of_mark(point) is none
+    expect [4.0, 7.0].any(limit => (point - vec2(2.0, 0.5)).length().is_near(limit, 1e-9))
+  }
+
+  expect edge().map(it => it.x).min() == 0.5 and edge().map(it => it.x).max() == 3.5
 }

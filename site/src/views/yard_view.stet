@@ -57,6 +57,7 @@ fn next_scene(canvas: HTMLCanvasElement, seconds: F64) -> Scene {
     pixel_ratio: min(window.device_pixel_ratio, 2.0),
     camera: next_camera(size, seconds),
     pieces: balls.pieces(play.current, in_hand: @lined_up, jack_toss: play.jack_toss),
+    shows_fair_ground: not play.is_jack_in_play,
     lined_up: @lined_up,
     mark: if play.is_players_turn and hand.is_placing { hand.current.target() } else { none },
     measured: if play.is_round_over { play.current.round } else { none },
@@ -67,7 +68,13 @@ fn next_camera(size: Pixel, seconds: F64) -> Camera {
   may_glide = not Window.matches_media("(prefers-reduced-motion: reduce)")
   goal = if play.is_round_over {
     framing.on_the_head(size, play.current)
-  } else if play.is_players_turn and hand.is_walked_up {
+  } else if not play.is_jack_in_play {
+    if hand.can_walk and hand.is_walked_up {
+      framing.on_the_fair_ground(size)
+    } else {
+      Camera.wide(size)
+    }
+  } else if hand.can_walk and hand.is_walked_up {
     framing.on_the_jack(size, play.current.round.jack.point())
   } else if play.is_watching and may_glide {
     framing.on_the_throw(size, play.current)
@@ -123,7 +130,7 @@ pub view YardView() {
     on.pointerup={if @drag?.pointer == event.id { @drag = none }}
     on.pointercancel={cancel(event)}
   ></canvas>
-  if play.is_players_turn {
+  if hand.can_walk {
     <button
       class="walk small"
       on.keydown={keys.keep_space(event)}

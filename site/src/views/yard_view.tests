@@ -1,8 +1,10 @@
 import math { tau }
-import test_tabs { css, wait }
+import test_tabs { BrowserTab, css, wait }
 import vectors { vec2 }
 import ../draw/pen { spoke }
-import ../helpers { hidden_jack, jack_at_far_board, open_match }
+import ../helpers { color_of_ground, hidden_jack, jack_at_far_board, open_match }
+import ../rules/diary { Diary }
+import ../rules/yard { Point }
 
 with test_tabs
 
@@ -50,4 +52,55 @@ test "a jack that's behind a ball has its whole outline drawn, with the ball sho
     inside = tab.color_at(css(".yard"), center.x, center.y)
     expect inside.b >= inside.r
   }
+}
+
+// The middle of each of the fair ground's four sides, clear of the guide.
+const fair_edges: List<Point> = [
+  vec2(0.5, 6.0), vec2(3.5, 6.0), vec2(2.695, 4.439), vec2(2.61, 7.473),
+]
+
+fn is_chalked(tab: BrowserTab, place: Point) -> Bool { color_of_ground(tab, place).b > 160 }
+
+fn shows_jack_at(tab: BrowserTab, place: Point) -> Bool {
+  color = color_of_ground(tab, place, height: 0.025)
+  color.r > 200 and color.g > 160 and color.b < 170
+}
+
+test "the fair ground is chalked until the jack lies on it" {
+  set_time_limit(120s)
+  tab = open_match(saved: Diary(7))
+  expect fair_edges.all(place => is_chalked(tab, place))
+  expect is_chalked(tab, vec2(1.9, 6.0)) and not is_chalked(tab, vec2(1.8, 6.0))
+  expect not shows_jack_at(tab, yard.circle) and not shows_jack_at(tab, vec2(2.0, 6.0))
+  tab.click("Throw the jack")
+  helpers.wait_for_turn(tab)
+  wait(1s)
+  expect not fair_edges.any(place => is_chalked(tab, place))
+  expect shows_jack_at(tab, helpers.saved_in(tab).replay().round.jack.point())
+}
+
+test "a jack that has missed is drawn where it stopped, with the chalk, and a ring at my mark" {
+  set_time_limit(120s)
+  tab = open_match(saved: helpers.luciens_miss())
+  expect shows_jack_at(tab, vec2(2.0, 7.7)) and fair_edges.all(place => is_chalked(tab, place))
+  expect is_chalked(tab, vec2(1.9, 6.0))
+}
+
+test "until the jack is fair, Walk up shows all of the fair ground, which can be aimed at" {
+  set_time_limit(120s)
+  tab = open_match(saved: each(Diary(7), helpers.luciens_miss()))
+  tab.set_reduced_motion(true)
+  tab.click("Walk up")
+  wait(1s)
+  box = tab.bounding_box(css(".yard"))
+  camera = framing.on_the_fair_ground(vec2(box.width, box.height))
+  for pixel in fair_edges.map(place => camera.project(place)) {
+    expect tab.color_at(css(".yard"), pixel.x, pixel.y).b > 160
+  }
+
+  pixel = camera.project(vec2(0.6, 5.3))
+  tab.point_at(css(".yard"), pixel.x, pixel.y)
+  tab.pointer_down()
+  tab.pointer_up()
+  expect tab.texts(css(".reading")) == ["16.3° left", "5.00 m"]
 }
