@@ -51,6 +51,8 @@ view Match() {
         <Behind/>
       } else if play.is_round_over {
         <Measure/>
+      } else if not play.has_begun and not play.is_jack_in_play {
+        <p class="hint">"Drag the ring to where you want the jack."</p>
       } else if play.is_jack_in_play and not play.has_thrown_ball {
         <p class="hint">"Drag the ring up to the jack, then throw."</p>
       }
@@ -88,7 +90,7 @@ view Talk() {
   <div class="talk">
     <div class="standing" role="status">
       <h2>{commentary.headline(play.current, play.opponent.label)}</h2>
-      <p class="muted">{commentary.reason(play.current.round, play.opponent.label)}</p>
+      <p class="muted">{commentary.detail(play.current, play.opponent.label)}</p>
     </div>
     <History/>
     <p class="banter">

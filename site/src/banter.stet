@@ -5,6 +5,8 @@ import ./rules/neighbor { Neighbor }
 table Occasion | lucien: Str                  | margot: Str                 | odile: Str {
   greeting     | "Hold my glass."             | "After you, neighbor."      | "Show me, child."
   new_round    | "Rake? What rake?"           | "Mind the old grooves."     | "I know every rut."
+  own_miss | "Who moved the chalk?" | "Oh, bother. You place it." | "Tell no one of this."
+  your_miss | "And you haven't even had any!" | "Never mind. I know a spot." | "Give it here, child."
   took_lead    | "Did I do that?"             | "There. Beat that."         | "Naturally."
   missed       | "The yard moved."            | "Hm. Damper than it looks." | "That one was to dig a road."
   lost_lead    | "I'll drink to that!"        | "Oh, nicely done."          | "Who taught you that?"
@@ -16,6 +18,10 @@ table Occasion | lucien: Str                  | margot: Str                 | od
 
 fn occasion(game: Game) -> Occasion {
   last = game.round.balls.last() else {
+    if game.jack_stage is :missed | :placed {
+      return if game.round.opener == :neighbor { :own_miss } else { :your_miss }
+    }
+
     return if game.scored_rounds.is_empty() { :greeting } else { :new_round }
   }
 

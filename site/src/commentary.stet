@@ -1,7 +1,7 @@
 // What the page says about the state of the match.
 import ./rules/game { Game }
 import ./rules/jack
-import ./rules/round { Ball, Round }
+import ./rules/round { Ball, Round, Side }
 import ./rules/yard { Spot }
 
 fn length(millimeters: Int) -> Text {
@@ -46,11 +46,26 @@ pub fn direction(degrees: F64) -> Text {
 }
 
 // What the canvas shows, for someone who can't see it, in the terms that the sliders use.
-pub fn positions(round: Round, name: Str) -> Text {
+pub fn scene(game: Game, name: Str) -> Text {
+  owner = owner_of(game.round.opener, name)
+  match game.jack_stage {
+    :in_hand => "{owner} jack is in hand. {fair_ground}"
+    :rolling => "{owner} jack is rolling. {fair_ground}"
+    :missed => "{positions(game.round, name)} {fair_ground}"
+    else => positions(game.round, name)
+  }
+}
+
+const fair_ground = "The chalked ground is 4 to 7 m out, and 50 cm in from each side board."
+
+fn owner_of(side: Side, name: Str) -> Text {
+  if side == :player { "Your" } else { "{name}'s" }
+}
+
+fn positions(round: Round, name: Str) -> Text {
   var words = "The jack: {bearing(round.jack)}."
   for ball in round.ranking() {
-    owner = if ball.side == :player { "Your" } else { "{name}'s" }
-    words.add(" {owner} ball: {bearing(ball.spot)}.")
+    words.add(" {owner_of(ball.side, name)} ball: {bearing(ball.spot)}.")
   }
 
   words
@@ -58,14 +73,26 @@ pub fn positions(round: Round, name: Str) -> Text {
 
 fn bearing(spot: Spot) -> Text {
   way = spot.point() - yard.circle
-  "{way.length().to_fixed(2)} m, {direction(way.x.atan2(way.y).to_degrees().round_to(1))}"
+
+  // This rounds as the fair ground does, so a jack that's too long never reads 7.00 m.
+  centimeters = (F64(spot.squared_distance(yard.circle_spot)).sqrt() / 10.0).round()
+  "{(centimeters / 100.0).to_fixed(2)} m, {direction(way.x.atan2(way.y).to_degrees().round_to(1))}"
+}
+
+// Who has the jack, or brought it into play. One that was tossed out is nobody's.
+pub fn whose_jack(game: Game, name: Str) -> Text? {
+  match game.jack_stage {
+    :in_hand | :rolling | :thrown => "{owner_of(game.round.opener, name)} jack"
+    :missed | :placed => "{owner_of(game.round.opener.other(), name)} jack"
+    :tossed => none
+  }
 }
 
 // `name` is the neighbor's.
 pub fn headline(game: Game, name: Str) -> Text {
   match game.phase() {
-    :opening(:player) => "Your jack to throw"
-    :opening(:neighbor) => "{name}'s jack to throw"
+    :opening(side) => "{owner_of(side, name)} jack to throw"
+    :flying(side) if game.jack_stage == :rolling => "{owner_of(side, name)} jack rolls…"
     :placing(_) => jack.miss(game.round.jack)?.label else panic("only a miss is placed")
     :aiming(:player) => "Your throw"
     :aiming(:neighbor) => "{name} reads the ground…"
@@ -83,8 +110,23 @@ pub fn result(round: Round, name: Str) -> Text {
   if side == :player { "You score {points}" } else { "{name} scores {points}" }
 }
 
+// What goes under the headline. Until the first ball has stopped, that's news of the jack.
+pub fn detail(game: Game, name: Str) -> Text {
+  round = game.round
+  if not round.balls.is_empty() { return reason(round, name) }
+  (place, is_ours) = (bearing(round.jack), round.opener == :player)
+  match game.jack_stage {
+    :in_hand | :rolling => "It has to stop on the chalked ground."
+    :missed if is_ours => "Your jack stopped at {place}. It's {name}'s to place."
+    :missed => "{name}'s jack stopped at {place}. It's yours to place."
+    :thrown => "{owner_of(round.opener, name)} jack is fair, at {place}."
+    :placed => "{if is_ours { name } else { "You" }} placed the jack at {place}."
+    :tossed => reason(round, name)
+  }
+}
+
 // Why it's the turn that it is.
-pub fn reason(round: Round, name: Str) -> Text {
+fn reason(round: Round, name: Str) -> Text {
   if round.turn() is none { return "Every ball has been thrown." }
   if round.balls.is_empty() { return "Get close to the little yellow jack." }
   if round.balls_left(:player) == 0 { return "You have no balls left." }

@@ -38,3 +38,8 @@ test "the yard is described from the circle" {
   expect positions(round, "Odile")
     == "The jack: 6.00 m, straight. Odile's ball: 5.00 m, 16.3° left."
 }
+
+test "a jack's distance reads as it's judged, even at half a centimeter" {
+  readings = [4494, 4495, 7504, 7505].map(y => bearing(Spot { x: 2000, y }))
+  expect readings == ["3.99", "4.00", "7.00", "7.01"].map(meters => "{meters} m, straight")
+}

@@ -63,6 +63,13 @@ pub view Help(on.close) {
       "that the two lengths read the same."
     </p>
     <p>
+      <strong>"Whoever opens throws the jack. "</strong>
+      "You open the first round, and whoever scores opens the next. The jack is rolled once, and has "
+      "to stop on the chalked ground: 4 to 7 m from the circle, and at least 50 cm from each side "
+      "board. If it misses, the other side places it by hand, anywhere inside the chalk. Either way "
+      "the opener throws the first ball, and the jack then stays in play wherever it's knocked."
+    </p>
+    <p>
       <strong>"Drag on the yard to aim. "</strong>
       "The cross is where your ball will land, and the ring is where it would stop on fresh, level "
       "ground. Loft and backspin bring the two together, but a high throw is harder to place."

@@ -10,12 +10,17 @@ h2, p {
   margin: 0;
 }
 
-.progress {
-  grid-column: 1 / -1;
+.progress, .whose {
+  grid-area: 1 / 1 / 2 / -1;
+  justify-self: start;
   color: var(--muted-foreground);
   font-size: 0.75rem;
   letter-spacing: 0.08em;
   text-transform: uppercase;
+}
+
+.whose {
+  justify-self: end;
 }
 
 .player {

@@ -10,6 +10,9 @@ fn name_of(side: Side) -> Text {
 pub view Scoreboard() {
   <section class="scoreboard" aria-label="Score">
     <p class="progress">"Round {play.current.round_number()} · first to {play.current.goal}"</p>
+    if commentary.whose_jack(play.current, play.opponent.label) is some(words) {
+      <p class="whose">{words}</p>
+    }
     for side in Side.all { <Tally side={side}/> }
   </section>
 }
@@ -18,7 +21,7 @@ view Tally(side: Side) {
   round = play.current.round
   left = round.balls_left(side)
 
-  <div class="tally {side.name}" class.up={round.turn() == side}>
+  <div class="tally {side.name}" class.up={(play.current.next_to_play() else round.turn()) == side}>
     <h2>{name_of(side)}</h2>
     <p class="points">"{play.current.score(side)}"</p>
     <div class="rack" role="img" aria-label="{left.with_noun("ball", "balls")} left">

@@ -123,7 +123,7 @@ pub view YardView() {
     class="yard"
     class.aiming={play.is_players_turn}
     role="img"
-    aria-label="The yard. {commentary.positions(play.current.round, play.opponent.label)}"
+    aria-label="The yard. {commentary.scene(play.current, play.opponent.label)}"
     on.mount={await animate(element)}
     on.pointerdown={grab(event)}
     on.pointermove={follow(event)}
