@@ -2,18 +2,18 @@
 import ./rules/game { Game }
 import ./rules/neighbor { Neighbor }
 
-table Occasion | lucien: Str                  | margot: Str                 | odile: Str {
-  greeting     | "Hold my glass."             | "After you, neighbor."      | "Show me, child."
-  new_round    | "Rake? What rake?"           | "Mind the old grooves."     | "I know every rut."
-  own_miss | "Who moved the chalk?" | "Oh, bother. You place it." | "Tell no one of this."
-  your_miss | "And you haven't even had any!" | "Never mind. I know a spot." | "Give it here, child."
-  took_lead    | "Did I do that?"             | "There. Beat that."         | "Naturally."
-  missed       | "The yard moved."            | "Hm. Damper than it looks." | "That one was to dig a road."
-  lost_lead    | "I'll drink to that!"        | "Oh, nicely done."          | "Who taught you that?"
-  kept_lead    | "Have some wine. It helps."  | "Not quite."                | "Read the ground, child."
-  won_round    | "Measure it again, slowly!"  | "Mine, I think."            | "No need for the string."
-  lost_round   | "That string has stretched." | "Yours, fair and square."   | "Enjoy it while it lasts."
-  dead_heat    | "Am I seeing double?"        | "Not a hair between them."  | "How very odd."
+table Occasion | lucien: Str                     | margot: Str                  | odile: Str {
+  greeting     | "Hold my glass."                | "After you, neighbor."       | "Show me, child."
+  new_round    | "Rake? What rake?"              | "Mind the old grooves."      | "I know every rut."
+  own_miss     | "Who moved the chalk?"          | "Oh, bother. You place it."  | "Tell no one of this."
+  your_miss    | "And you haven't even had any!" | "Never mind. I know a spot." | "Give it here, child."
+  took_lead    | "Did I do that?"                | "There. Beat that."          | "Naturally."
+  missed       | "The yard moved."               | "Hm. Damper than it looks."  | "That one was to dig a road."
+  lost_lead    | "I'll drink to that!"           | "Oh, nicely done."           | "Who taught you that?"
+  kept_lead    | "Have some wine. It helps."     | "Not quite."                 | "Read the ground, child."
+  won_round    | "Measure it again, slowly!"     | "Mine, I think."             | "No need for the string."
+  lost_round   | "That string has stretched."    | "Yours, fair and square."    | "Enjoy it while it lasts."
+  dead_heat    | "Am I seeing double?"           | "Not a hair between them."   | "How very odd."
 }
 
 fn occasion(game: Game) -> Occasion {

@@ -146,3 +146,18 @@ test "a save whose jack was placed unfairly, or after a fair throw, gives way to
   tab.click("Throw the jack")
   expect saved_in(tab).throws.is_empty() and saved_in(tab).replay().round_number() == 1
 }
+
+test "each round's jack starts from straight and 5.50 m" {
+  set_time_limit(120s)
+  tab = open_match(saved: Diary(7))
+  aim_at(tab, "-8", "4.5")
+  tab.store(:local, "match", json.encode(helpers.lobs(helpers.three_for_the_player)))
+  tab.click("Carry on here")
+  tab.click("Next round")
+  expect readings(tab) == ["straight", "5.50 m"]
+
+  aim_at(tab, "-8", "4.5")
+  tab.click("New match")
+  tab.click("Start")
+  expect readings(tab) == ["straight", "5.50 m"]
+}

@@ -111,17 +111,21 @@ pub fn hidden_jack(thrown: Int) -> Diary {
   )
 }
 
-// Lucien has taken the first round, and opens the second.
-pub fn luciens_round() -> Diary {
-  first = lobs([
+pub fn three_for_the_neighbor() -> Diary {
+  lobs([
     (0.6, -0.6), (0.3, 0.0), (-0.6, 0.0), (0.0, 0.9), (0.0, -1.2), (0.5, 0.7), (0.0, 0.4),
     (0.0, -0.5),
   ])
-  Diary { ..first, opponent: :lucien, tossed_rounds: 1 }
 }
 
-// His jack has stopped at (2000, 7700), so it's the player's to place.
+// Lucien has opened the second round, and his jack has stopped at (2000, 7700), so it's the
+// player's to place.
 pub fn luciens_miss() -> Diary {
   launch = Launch { direction: 0.25, speed: 6.1007, loft: 12, backspin: 0 }
-  Diary { ..luciens_round(), openings: [Opening { launch }] }
+  Diary {
+    ..three_for_the_neighbor(),
+    opponent: :lucien,
+    tossed_rounds: 1,
+    openings: [Opening { launch }],
+  }
 }

@@ -33,9 +33,6 @@ pub live opponent = @diary.opponent
 // The throw that the neighbor is lining up.
 pub var plan: Plan? = none
 
-// While the jack is being tossed out, how far along it is, from 0 to 1.
-pub var jack_toss: F64? = none
-
 pub var shows_picture = false
 
 // The ground that has changed since it was last drawn.
@@ -46,7 +43,7 @@ pub live has_thrown_ball = not @diary.throws.is_empty()
 pub live has_begun = @has_thrown_ball or not @diary.openings.is_empty()
 pub live is_jack_in_play = @current.jack_stage.is_in_play()
 pub live is_round_over = @phase is :round_over | :won(_)
-live can_throw = @jack_toss is none and not pause.running and not @is_behind
+live can_throw = not pause.running and not @is_behind
 pub live is_waiting = @current.next_to_play() is not none and @can_throw
 pub live is_players_turn = @current.next_to_play() == :player and @can_throw
 pub live is_watching = @is_jack_in_play and (@phase is :flying(_) or linger.running)
@@ -204,7 +201,7 @@ pub fn go_on() {
   if @phase is :won(_) { @shows_picture = true }
   if @phase == :round_over {
     @current.next_round()
-    if @is_jack_in_play { toss_jack() } else { pause(1s) }
+    pause(1s)
   }
 }
 
@@ -213,18 +210,6 @@ action pause(time: Duration) {
   restart if running
 
   await sleep(time)
-}
-
-// Nobody throws meanwhile, so one press of Space too many doesn't waste a ball.
-action toss_jack() {
-  restart if running
-
-  @jack_toss = 0.0
-  began = await Window.next_frame()
-  while @jack_toss is not none {
-    share = (await Window.next_frame() - began) / 1000.0
-    @jack_toss = if share < 1.0 { share } else { none }
-  }
 }
 
 // Frame times are in milliseconds. A hidden tab gets no frames, so the gap is limited.

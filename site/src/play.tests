@@ -1,5 +1,5 @@
 import json
-import test_tabs { css, wait }
+import test_tabs { becomes_true, css, wait }
 import vectors { vec2 }
 import ./helpers { open_match, saved_in }
 
@@ -38,19 +38,42 @@ test "each side throws what it meant to, as well as its own hand can" {
   expect ours[0] != ours[1] and theirs[0] != theirs[1]
 }
 
+test "each side rolls the jack with the shake of its own Roll" {
+  set_time_limit(5m)
+  (side, least, most) = each((Side.player, 0.3, 1.0), (Side.neighbor, 3.4, 7.0))
+  lost = Diary { ..helpers.three_for_the_neighbor(), opponent: :lucien }
+  var before = lost.replay(), shakes = List<F64>()
+  before.next_round()
+  tab = open_match()
+  for _ in 0..4 {
+    tab.store(:local, "match", json.encode(if side == :player { Diary(7) } else { lost }))
+    tab.click("Carry on here")
+    tab.click(if side == :player { "Throw the jack" } else { "Next round" })
+    expect becomes_true(5s, () => not saved_in(tab).openings.is_empty())
+    intended = match side {
+      :player => aim.Aim(:roll, vec2(2.0, 6.0)).launch()
+      :neighbor => jack_plan.throw_for(:lucien, before)
+    }
+
+    shakes.push(shake_shown(intended, saved_in(tab).openings[0].launch))
+  }
+
+  expect least < (shakes.max() else 0.0) < most + 0.001
+}
+
 test "a neighbor who has scored opens the next round, and the player can't throw first" {
   set_time_limit(120s)
-  tab = open_match(saved: helpers.lobs([
-    (0.6, -0.6), (0.3, 0.0), (-0.6, 0.0), (0.0, 0.9), (0.0, -1.2), (0.5, 0.7), (0.0, 0.4),
-    (0.0, -0.5),
-  ]))
+  tab = open_match(saved: helpers.three_for_the_neighbor())
   expect tab.texts(css(".points")) == ["0", "3"]
   tab.click("Next round")
   wait(2s)
   tab.press("space")
-  expect saved_in(tab).throws.size == 8
+  expect tab.is_visible("Margot's jack to throw") and saved_in(tab).openings.is_empty()
   wait(2s)
-  expect tab.is_visible("Margot throws…") and saved_in(tab).throws.size == 9
+  tab.press("space")
+  expect tab.is_visible("Margot's jack rolls…") and saved_in(tab).throws.size == 8
+  expect becomes_true(10s, () => tab.is_visible("Margot throws…"))
+  expect saved_in(tab).throws.size == 9 and saved_in(tab).openings.size == 1
 }
 
 test "a new match is played in another yard" {

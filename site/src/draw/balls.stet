@@ -23,23 +23,12 @@ fn finish_of(side: Side) -> Finish {
 }
 
 // The jack and every ball in play, with any that's about to be thrown.
-pub fn pieces(game: Game, in_hand: Body? = none, jack_toss: F64? = none) -> List<Piece> {
+pub fn pieces(game: Game, in_hand: Body? = none) -> List<Piece> {
   var finishes = [Finish.boxwood] + game.round.balls.map(ball => finish_of(ball.side))
   if game.round.turn() is some(side) { finishes.push(finish_of(side)) }
   var bodies = game.bodies()
   if in_hand is some(body) { bodies.push(body) }
-  if jack_toss is some(share) { bodies[0] = tossed(bodies[0], share) }
   List.filled_by(bodies.size, i => Piece { body: bodies[i], finish: finishes[i] })
-}
-
-// The jack on its way out to its spot, in three hops that die away.
-fn tossed(jack: Body, share: F64) -> Body {
-  left = (1.0 - share) * (1.0 - share)
-  Body {
-    ..jack,
-    place: jack.place.mix(yard.circle, left),
-    height: left * (3.0 * pi * share).sin().abs(),
-  }
 }
 
 // The jack comes first, as it does from `pieces`.

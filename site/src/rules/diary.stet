@@ -4,6 +4,7 @@ import json { Json }
 import ./flight { Launch }
 import ./game { Game, Goal }
 import ./neighbor { Neighbor }
+import ./round
 import ./yard { Spot }
 
 // A round's one throw of the jack, and where the other side put it after a miss.
@@ -31,12 +32,25 @@ pub fn Diary.new(seed: u32, opponent: Neighbor = :margot, goal: Goal = 7) -> Dia
   Diary { seed, opponent, goal, tossed_rounds: 0 }
 }
 
-pub fn Diary.add_jack_throw(edit self, launch: Launch) { @openings.push(Opening { launch }) }
+// How many rounds the throws reach into. Every match has its first.
+fn Diary.rounds_begun(self) -> Size { max(@throws.size.ceil_div(2 * round.balls_each), 1) }
+
+// An older save keeps the tossed jack of the round that it's in, and of no later one.
+fn Diary.rounds_tossed(self) -> Size { @tossed_rounds else @rounds_begun() }
+
+pub fn Diary.add_jack_throw(edit self, launch: Launch) {
+  // From here on, more throws mustn't be read as more tossed rounds.
+  @tossed_rounds = @rounds_tossed()
+  @openings.push(Opening { launch })
+}
 
 pub fn Diary.add_placing(edit self, spot: Spot) { @openings[@openings.size - 1].placed = spot }
 
 pub fn Diary.replay(self) -> Game {
-  var played = Game(@seed, @goal, tossed_rounds: @tossed_rounds else Size.largest()), opened = 0
+  if @rounds_tossed() > @rounds_begun() { fail Broken {} }
+  if @tossed_rounds is none and not @openings.is_empty() { fail Broken {} }
+
+  var played = Game(@seed, @goal, tossed_rounds: @rounds_tossed()), opened = 0
   for launch in @throws {
     played.next_round()
     if played.phase() is :opening(_) {

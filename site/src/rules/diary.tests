@@ -8,7 +8,7 @@ import ./round { Round }
 const old_match: Str = embed "golden/old_match.json"
 
 test "a saved match comes back with the same dents, balls and score" (first: Launch, rest: Launch) {
-  var played = Game(5, 13, tossed_rounds: Size.largest()), diary = Diary { seed: 5, goal: 13 }
+  var played = Game(5, 13, tossed_rounds: 2), diary = Diary { seed: 5, goal: 13 }
   for i in 0..10 {
     if i == 8 { played.next_round() }
     launch = if i == 0 { first } else { rest.varied(0.3 * F64(i), 1.0) }
@@ -138,7 +138,32 @@ test "a save that breaks the jack's rules is refused" {
     with_moves([missed, fair]),
     with_moves([fair, fair], balls: 7),
     with_moves([fair, fair], balls: 8, goal: 1),
+    Diary { ..with_moves([], balls: 8), tossed_rounds: 2 },
+    Diary { ..with_moves([fair], balls: 8), tossed_rounds: none },
   ] {
     expect broken.replay() fails Broken {}
+  }
+}
+
+test "an older save keeps the jack of the round that it's in, and the opener throws the next" {
+  set_time_limit(120s)
+  (thrown, rounds) = each((0, 1), (7, 1), (8, 1), (9, 2), (16, 2))
+  whole = json.decode<Diary>(old_match)
+  var diary = Diary { ..whole, throws: whole.throws[..thrown] }
+  var played = diary.replay()
+  expect played.jack_stage == :tossed and played.round_number() == rounds
+
+  for i, launch in whole.throws[thrown..8 * rounds + 1] {
+    if thrown + i == 8 * rounds {
+      played.next_round()
+      expect played.throw_jack(played.round.opener, roll_of(5.5))
+      game.finish_throw(edit played)
+      diary.add_jack_throw(roll_of(5.5))
+    }
+
+    expect played.throw(played.round.turn() else :player, launch)
+    game.finish_throw(edit played)
+    diary.throws.push(launch)
+    expect json.decode<Diary>(json.encode(diary)).replay() == played
   }
 }

@@ -1,4 +1,4 @@
-import test_tabs { BrowserTab, css, wait }
+import test_tabs { BrowserTab, becomes_true, css, wait }
 import vectors { vec2 }
 import ../draw/framing
 import ../helpers { lobs, open_match, round_the_middle, spots, three_for_the_player }
@@ -44,7 +44,7 @@ test "a round is measured and scored once, and hurrying on wastes no ball" {
   expect tab.texts(css(".progress"))[0].equals_no_case_ascii("Round 2 · first to 7")
   expect tab.texts(css(".history .player")) == ["+3"]
   expect tab.name_of(css(".history li")) == "Round 1: You score 3 points"
-  expect racks(tab) == ("4 balls left", "4 balls left") and tab.is_enabled("Throw")
+  expect racks(tab) == ("4 balls left", "4 balls left") and tab.is_enabled("Throw the jack")
 }
 
 test "the measure's dashed circle passes through the losing side's best ball" {
@@ -84,7 +84,7 @@ test "a real dead heat has the last thrower go again, scores nothing, and keeps 
   tab.click("Next round")
   wait(2s)
   expect tab.texts(css(".points")) == ["0", "0"] and tab.texts(css(".history li")) == ["+0"]
-  expect tab.is_enabled("Throw")
+  expect tab.is_enabled("Throw the jack")
 }
 
 test "the measure shows the opponent's best, and not a ball of the scorer's that ties with it" {
@@ -113,6 +113,28 @@ test "a lead that's too small to print is said to be by a hair, until the round 
     expect tab.texts(css(".measure .player")) == ["28.6 cm by a hair"]
     expect tab.texts(css(".measure .neighbor")) == ["28.6 cm"]
   }
+}
+
+test "an older save opens as it did, and goes on with a jack that's mine to throw" {
+  set_time_limit(120s)
+  expect spots(close_call(2)) == [(2384, 5874), (2668, 5842), (2099, 5845)]
+  tab = open_match(saved: close_call(8))
+  expect tab.texts(css(".measure h2")) == ["You score 1 point"] and tab.count(css(".whose")) == 0
+  tab.press("space")
+  wait(300ms)
+  tab.press("space")
+  wait(2s)
+  expect tab.texts(css(".progress"))[0].equals_no_case_ascii("Round 2 · first to 7")
+  expect tab.is_visible("Your jack to throw") and helpers.saved_in(tab) == close_call(8)
+
+  tab.press("space")
+  helpers.wait_for_turn(tab)
+  tab.press("space")
+  expect becomes_true(10s, () => tab.is_visible("Margot reads the ground…"))
+  played = (tab.name_of(css(".yard")), tab.texts(css(".tally, .history")))
+  tab.reload()
+  expect (tab.name_of(css(".yard")), tab.texts(css(".tally, .history"))) == played
+  expect helpers.saved_in(tab).replay().scored_rounds == close_call(8).replay().scored_rounds
 }
 
 test "neither a dead heat nor a lead that shows is by a hair" {

@@ -56,7 +56,7 @@ fn next_scene(canvas: HTMLCanvasElement, seconds: F64) -> Scene {
     size,
     pixel_ratio: min(window.device_pixel_ratio, 2.0),
     camera: next_camera(size, seconds),
-    pieces: balls.pieces(play.current, in_hand: @lined_up, jack_toss: play.jack_toss),
+    pieces: balls.pieces(play.current, in_hand: @lined_up),
     shows_fair_ground: not play.is_jack_in_play,
     lined_up: @lined_up,
     mark: if play.is_players_turn and hand.is_placing { hand.current.target() } else { none },
