@@ -51,7 +51,7 @@ view Match() {
         <Behind/>
       } else if play.is_round_over {
         <Measure/>
-      } else if not play.has_begun and not play.is_jack_in_play {
+      } else if not (play.has_begun or play.is_jack_in_play or hand.is_walked_up) {
         <p class="hint">"Drag the ring to where you want the jack."</p>
       } else if play.is_jack_in_play and not play.has_thrown_ball {
         <p class="hint">"Drag the ring up to the jack, then throw."</p>

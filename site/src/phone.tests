@@ -3,7 +3,10 @@
 import test_tabs { BrowserTab, css, wait }
 import vectors { vec2 }
 import ./draw/framing
+import ./draw/camera { Camera }
 import ./helpers { open_picture, open_match, tenth_round }
+import ./rules/diary { Diary }
+import ./rules/jack
 
 with test_tabs
 
@@ -39,6 +42,54 @@ test "all that a throw needs is in view at once" {
     expect_in_view(tab, phone, ".yard, {scores}, .standing, .controls button, .dial > *", 27)
     expect tab.bounding_box(css(".yard")).height > 250.0
     expect not tab.overflows_horizontally(css(".neighbor .best"))
+  }
+}
+
+// No part of the fair ground is off the canvas, or under something that stands on it.
+fn expect_fair_ground_in_view(tab: BrowserTab, is_walked_up: Bool) {
+  yard = tab.bounding_box(css(".yard"))
+  size = vec2(yard.width, yard.height)
+  camera = if is_walked_up { framing.on_the_fair_ground(size) } else { Camera.wide(size) }
+  covers = tab.bounding_boxes(css(".walk, .hint"))
+  for pixel in jack.edge().map(place => camera.project(place)) {
+    expect 0.0 < pixel.x < size.x and 0.0 < pixel.y < size.y
+    (x, y) = (yard.x + pixel.x, yard.y + pixel.y)
+    expect not covers.any(it => it.x <= x <= it.x + it.width and it.y <= y <= it.y + it.height)
+  }
+}
+
+test "all that throwing or placing the jack needs is in view, and a warning moves nothing" {
+  set_time_limit(120s)
+  saved = each(Diary(7), helpers.luciens_miss())
+  tab = open_match(saved: saved, has_touch: each(false, true))
+  needed = ".yard, .progress, .whose, {scores}, .standing, .jack-advice, .throw, .dial > *"
+  for phone in phones {
+    tab.type("Direction", "0")
+    expect_in_view(tab, phone, needed, 20)
+    yard = tab.bounding_box(css(".yard"))
+    tab.type("Direction", "30")
+    expect tab.is_visible("Too near the board") and tab.bounding_box(css(".yard")) == yard
+    expect_in_view(tab, phone, needed, 20)
+    expect_fair_ground_in_view(tab, false)
+    tab.click("Walk up")
+    expect_fair_ground_in_view(tab, true)
+    tab.click("Walk back")
+  }
+}
+
+test "the first ball's throw is in view too, with the news of who placed the jack" {
+  set_time_limit(120s)
+  tab = open_match(saved: Diary(7), has_touch: each(false, true))
+  tab.type("Distance", "2.5")
+  tab.click("Throw the jack")
+  helpers.wait_for_turn(tab)
+  for phone in phones {
+    expect_in_view(
+      tab,
+      phone,
+      ".yard, .whose, {scores}, .standing, .controls button, .dial > *",
+      28,
+    )
   }
 }
 

@@ -16,7 +16,8 @@ pub fn on_the_jack(size: Pixel, jack: Point) -> Camera { around(size, jack, 0.0)
 
 // All of the fair ground, for one who has walked up before the jack lies on it.
 pub fn on_the_fair_ground(size: Pixel) -> Camera {
-  Camera { ..Camera.close(size, vec2(2.0, 5.7)), scale: min(size.x / 3.8, size.y / 3.2) }
+  // It's drawn low enough to clear the Walk back button on a phone.
+  Camera { ..Camera.close(size, vec2(2.0, 6.0)), scale: min(size.x / 4.0, size.y / 3.5) }
 }
 
 // The jack, and the balls that decide who leads.

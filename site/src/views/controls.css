@@ -83,7 +83,7 @@
     padding: 0.5rem 0.75rem 0.75rem;
   }
 
-  .styles, .advice, .throw {
+  .styles, .advice, .jack-advice, .throw {
     grid-column: 1 / -1;
   }
 
@@ -94,6 +94,10 @@
 
   .styles svg {
     width: 1.6rem;
+  }
+
+  .jack-advice {
+    font-size: 0.9rem;
   }
 
   .advice, .dial {
@@ -133,5 +137,15 @@
     grid-area: 2 / 3 / 4 / 4;
     height: auto;
     padding-inline: 0.6rem;
+  }
+
+  /* The jack has only one row of them, which leaves room below. */
+  .for-jack {
+    grid-template-columns: 1fr 1fr;
+  }
+
+  .for-jack .throw {
+    grid-area: auto / 1 / auto / -1;
+    height: 3rem;
   }
 }

@@ -118,7 +118,7 @@ view JackAdvice() {
   <p id="jack-advice" class="jack-advice" role="status">
     if is_ours and hand.miss is some(miss) {
       <strong>{miss.label}</strong>
-      if hand.is_placing { ": move the ring inside the chalk." } else { ": it's likely to miss." }
+      if hand.is_placing { ": aim inside the chalk." } else { ": it's likely to miss." }
     } else if is_ours and hand.is_placing {
       "It will lie exactly in the ring."
     } else if is_ours {
