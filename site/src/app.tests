@@ -2,12 +2,14 @@ import json
 import test_tabs { BrowserTab, becomes_true, css, wait }
 import vectors { vec2 }
 import ./helpers { color_of_ground, open_match }
-import ./rules/diary { Diary }
-import ./rules/yard { Point }
+import ./rules/aim { Aim }
+import ./rules/diary { Diary, Opening }
+import ./rules/yard { Point, Spot }
 
 with test_tabs
 
 const old_match: Str = embed "rules/golden/old_match.json"
+const jack_match: Str = embed "rules/golden/jack_match.json"
 
 // The darkest red on a short line that runs to the right from `left`.
 fn darkest_from(tab: BrowserTab, left: Point) -> Int {
@@ -66,6 +68,14 @@ test "an old save comes back on the page with the rounds and the measure that it
   expect tab.texts(css(".history .neighbor")) == ["+2", "+4", "+3"]
   expect tab.texts(css(".measure .neighbor.counts")) == ["12.8 cm", "16.7 cm", "21.0 cm"]
   expect tab.texts(css(".measure .player")) == ["23.4 cm"]
+}
+
+test "a save with thrown jacks comes back on the page just as the rules replay it" {
+  set_time_limit(120s)
+  saved = json.decode<Diary>(jack_match)
+  tab = open_match(saved: saved)
+  expect tab.texts(css(".points")) == ["1", "4"]
+  expect tab.name_of(css(".yard")) == "The yard. {commentary.scene(saved.replay(), "Odile")}"
 }
 
 test "a saved match that's been damaged gives way to a new one" {
@@ -133,6 +143,15 @@ test "a whole round can be played from the keyboard, and a reload measures it th
   expect tab.name_of(css("#print")).ends_with("8 throws in 1 round")
 }
 
+test "a match of one round with a missed jack closes with 8 throws" {
+  set_time_limit(120s)
+  miss = Opening { launch: Aim(:roll, vec2(2.0, 3.0)).launch(), placed: Spot { x: 2384, y: 5874 } }
+  tossed = helpers.lobs(helpers.three_for_the_player, goal: 3)
+  tab = open_match(saved: Diary { ..tossed, tossed_rounds: 0, openings: [miss] })
+  tab.click("See the yard")
+  expect tab.name_of(css("#print")) == "You 3, Margot 0 · 8 throws in 1 round"
+}
+
 test "a tab that another has got ahead of says so, and can carry on from there" {
   set_time_limit(120s)
   first = open_match()
@@ -154,5 +173,5 @@ test "a tab that another has got ahead of says so, and can carry on from there" 
 
 test "random clicks and keys don't break the page" {
   set_time_limit(5m)
-  open_match().run_random_steps(40)
+  open_match(saved: each(Diary { seed: 7 }, Diary(7), helpers.luciens_miss())).run_random_steps(40)
 }

@@ -98,7 +98,8 @@ test "a glance at a tab that was left in mid-throw doesn't wipe out the match th
 
 test "whatever is done in several tabs, no saved throw is ever lost or taken back" {
   set_time_limit(5m)
-  tabs = [open_match(), open_match(), open_match()]
+  first = each(Diary { seed: 7 }, Diary(7), helpers.luciens_miss())
+  tabs = [open_match(saved: first), open_match(saved: first), open_match(saved: first)]
   for tab in tabs { tab.resize(480, 320) }
   var rng = random.new(1), kept = saved_in(tabs[0])
   for _ in 0..30 {
@@ -112,11 +113,16 @@ test "whatever is done in several tabs, no saved throw is ever lost or taken bac
     now = saved_in(tab)
     expect now.seed == kept.seed and now.throws.size >= kept.throws.size
     expect now.throws[..kept.throws.size] == kept.throws
+    for i, earlier in kept.openings {
+      expect now.openings[i].launch == earlier.launch
+      expect earlier.placed is none or now.openings[i] == earlier
+    }
+
     kept = now
   }
 
   // Tabs that refused every throw would lose nothing too.
-  expect kept.throws.size >= 4
+  expect kept.throws.size + kept.openings.size >= first.throws.size + 4
 }
 
 test "a frozen tab, which didn't hear of a save, still doesn't throw over it" {

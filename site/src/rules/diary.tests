@@ -6,6 +6,7 @@ import ./ground
 import ./round { Round }
 
 const old_match: Str = embed "golden/old_match.json"
+const jack_match: Str = embed "golden/jack_match.json"
 
 test "a saved match comes back with the same dents, balls and score" (first: Launch, rest: Launch) {
   var played = Game(5, 13, tossed_rounds: 2), diary = Diary { seed: 5, goal: 13 }
@@ -55,6 +56,19 @@ test "an old save replays to the spots, the score and the yard that it always ha
   expect fingerprint(cell => played.ground.swell(cell)) == 1087586094
   expect fingerprint(cell => played.ground.depth(cell)) == 3504693512
   expect fingerprint(cell => played.ground.lip(cell)) == 655984347
+}
+
+// The same goes for these. After a tossed round, this save has a jack that's fair, one that comes
+// off a board and is placed, and one that's fair on worn ground.
+test "a save with thrown jacks replays to the spots and the yard that it always had" {
+  played = json.decode<Diary>(jack_match).replay()
+  expect played.scored_rounds[1..].map(spots) == [
+    "1248,5785 n1354,5668 p1277,5450 p1318,5288 p767,7236 p2274,7810 n1345,7267 n3081,6642 n2433,6094",
+    "848,6691 n505,6771 p2579,5924 p559,3685 p1569,7825 p467,6537 n1175,6196 n1373,5820 n873,5841",
+    "2190,6112 n2891,5976 p2775,5728 p3275,6238 p3003,6148 p3164,5960 n2755,5568 n3078,5802 n2915,5490",
+  ]
+  expect fingerprint(cell => played.ground.depth(cell)) == 1664260170
+  expect fingerprint(cell => played.ground.lip(cell)) == 2991124142
 }
 
 // One match doesn't come near every threshold in the physics. These throws go to the limits of what
