@@ -58,7 +58,13 @@ pub fn throw_jack() {
   play.throw_jack(:player, @launch)
 }
 
-pub fn place_jack() { play.place_jack(:player, Spot.nearest(@for_jack.target())) }
+pub fn place_jack() {
+  claim before play.place_jack(side, spot) {
+    side == :player and spot == Spot.nearest(@for_jack.target())
+  }
+
+  play.place_jack(:player, Spot.nearest(@for_jack.target()))
+}
 
 pub fn walk() { @is_walked_up = not @is_walked_up }
 

@@ -161,3 +161,14 @@ test "each round's jack starts from straight and 5.50 m" {
   tab.click("Start")
   expect readings(tab) == ["straight", "5.50 m"]
 }
+
+test "a touch that aimed the jack, and is interrupted once that's fair, leaves the ball's aim alone" {
+  set_time_limit(120s)
+  tab = open_match(saved: luciens_miss())
+  pixel = helpers.pixel_of(tab, vec2(2.0, 5.5))
+  tab.finger_down(css(".yard"), pixel.x, pixel.y)
+  expect readings(tab) == ["straight", "5.00 m"]
+  tab.press("space")
+  tab.cancel_touch()
+  expect readings(tab) == ["4.3° right", "4.01 m", "12°", "0%"]
+}

@@ -29,6 +29,11 @@ test "on level ground, any throw digs in at the cross and stops in the ring" (la
   expect shown.stop == frames[frames.size - 1].bodies[0].place
 }
 
+test "on level ground, any throw of the jack stops in the ring" (launch: Launch) {
+  frames = flight.jack_film(launch, Ground.level())
+  expect rehearse(launch.jack()).stop == frames[frames.size - 1].bodies[0].place
+}
+
 test "an aim is measured from the circle, and kept within reach" {
   to_the_left = Aim(:roll, vec2(0.6, 5.3))
   expect (to_the_left.direction, to_the_left.distance) == (-16.3, 5.0)

@@ -47,3 +47,34 @@ pub fn both_sides_leave_the_same_yard(ours: Game, theirs: Game, launch: Launch) 
 
   proof_only(lie_alike(our_end, their_end))
 }
+
+// The game once its opener has thrown the jack, and that has stopped. It's cost nobody anything.
+fn Game.after_jack_throw(self, launch: Launch) -> Game {
+  require @phase() is :opening(_) and jack.is_rolled(launch)
+  spec frames = flight.jack_film(launch, @ground)
+  claim identical(result.ground, worn_by(@ground, frames.reversed()))
+  claim result.round.jack == Spot.nearest(frames[frames.size - 1].bodies[0].place)
+  claim result.round.opener == @round.opener
+  claim every side: Side {
+    result.score(side) == @score(side) and result.round.balls_left(side) == 4
+  }
+
+  var after = copy self
+  _ = after.throw_jack(@round.opener, launch)
+  finish_throw(edit after)
+  after
+}
+
+// The same throw of the jack stops at the same spot and leaves the same track, whoever opens.
+pub fn both_sides_roll_the_jack_alike(ours: Game, theirs: Game, launch: Launch) -> ProofOnly<Bool> {
+  proved require identical(ours.ground, theirs.ground)
+    and ours.phase() is :opening(_)
+    and theirs.phase() is :opening(_)
+    and jack.is_rolled(launch)
+  claim result
+
+  (our_end, their_end) = (ours.after_jack_throw(launch), theirs.after_jack_throw(launch))
+  proof_only(
+    identical(our_end.ground, their_end.ground) and our_end.round.jack == their_end.round.jack
+  )
+}
