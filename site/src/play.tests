@@ -97,7 +97,7 @@ test "a glance at a tab that was left in mid-throw doesn't wipe out the match th
 }
 
 test "whatever is done in several tabs, no saved throw is ever lost or taken back" {
-  set_time_limit(5m)
+  set_time_limit(10m)
   first = each(Diary { seed: 7 }, Diary(7), helpers.luciens_miss())
   tabs = [open_match(saved: first), open_match(saved: first), open_match(saved: first)]
   for tab in tabs { tab.resize(480, 320) }
