@@ -129,3 +129,16 @@ pub fn luciens_miss() -> Diary {
     openings: [Opening { launch }],
   }
 }
+
+// The jack stops at (2381, 5931), and the player's first ball holds against all four of Margot's.
+// The player's next two count as well, and the last falls far short.
+pub fn holding(thrown: Int, goal: game.Goal = 7) -> Diary {
+  aims = [
+    (4.0, 7.1), (-4.0, 7.3), (12.0, 7.3), (-12.0, 6.0), (20.0, 6.0), (6.0, 7.4), (2.0, 7.4), (0.0, 5.0),
+  ]
+  Diary {
+    ..Diary(7, goal: goal),
+    openings: [Opening { launch: Launch { direction: 4.0, speed: 5.2, loft: 12, backspin: 0 } }],
+    throws: high_throws(aims[..thrown].map(((direction, speed)) => (direction, speed, 65))),
+  }
+}

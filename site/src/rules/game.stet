@@ -155,6 +155,7 @@ pub fn Game.bodies(self) -> List<Body> {
 // changed sides, and the jack and the balls lie where these bodies do.
 spec fn is_one_throw_on(after: Round, before: Round, bodies: [Body]) -> Bool {
   after.opener == before.opener
+    and not after.is_ended_early
     and after.balls.size == before.balls.size + 1
     and bodies.size == after.balls.size + 1
     and after.balls[before.balls.size].side == before.turn()
@@ -281,6 +282,33 @@ pub fn Game.advance(edit self) -> Traces {
   }
 
   frame.traces
+}
+
+pub fn Game.can_end_round(self) -> Bool {
+  claim result == (@phase() == :aiming(:player) and @round.balls_left(:neighbor) == 0)
+
+  @frames.is_empty() and @round.can_end_early()
+}
+
+// The player keeps the balls that they have left, and the round is scored as it lies.
+pub fn Game.end_round(edit self) -> Bool {
+  claim result == (old @phase() == :aiming(:player) and old @round.balls_left(:neighbor) == 0)
+  claim if not result { identical(self, old self) }
+  claim if result { @round.is_ended_early and @phase() is :round_over | :won(_) }
+  claim if result { identical(@scored_rounds, old @scored_rounds + [@round]) }
+  claim every side: Side {
+    @score(side) == old @score(side) + (if result { old @round.points(side) } else { 0 })
+  }
+
+  // Nothing is moved or marked, and the points can't be taken a second time.
+  claim identical(@ground, old @ground) and @jack_stage == old @jack_stage
+  claim @round.jack == old @round.jack and identical(@round.balls, old @round.balls)
+  claim @round.opener == old @round.opener and not @can_end_round()
+
+  if not @can_end_round() { return false }
+  @round.end_early()
+  @scored_rounds.push(@round)
+  true
 }
 
 // Picks up the balls and the jack. The side that scored opens.

@@ -1,4 +1,5 @@
 import vectors { vec2 }
+import ../helpers { holding }
 import ./aim { Aim }
 
 // The player lobs at the jack, and the neighbor always falls far short.
@@ -229,4 +230,34 @@ test "on worn ground, the same throw of the jack does the same for either side" 
 
   expect ends[0] == ends[1]
   expect ends[0].0 == Spot.nearest(flight.jack_outcome(launch, at => worn.ground.footing(at)))
+}
+
+test "ending a round scores what lies there, once, and the next opens with four balls each" {
+  (thrown, points) = each((5, 1), (6, 2), (7, 3))
+  before = holding(thrown).replay()
+  var game = copy before
+  expect game.round.jack == Spot { x: 2381, y: 5931 }
+  expect game.end_round() and game.phase() == :round_over and game.round_number() == 1
+  expect not game.end_round() and not game.throw(:player, roll_of(5.5))
+  expect (game.score(:player), game.score(:neighbor)) == (points, 0)
+  expect game.bodies() == before.bodies() and game.ground == before.ground
+  expect game.round.balls_left(:player) == 8 - thrown
+
+  game.next_round()
+  expect game.phase() == :opening(:player) and game.round_number() == 2 and not game.end_round()
+  expect Side.all.all(side => game.round.balls_left(side) == 4) and game.score(:player) == points
+}
+
+test "a round can't be ended while the neighbor has a ball, while one moves, or once it's over" {
+  for thrown in [0, 4, 8] { expect not holding(thrown).replay().can_end_round() }
+  var game = holding(5).replay()
+  expect game.throw(:player, roll_of(3.0)) and not game.end_round()
+  finish_throw(edit game)
+  expect game.end_round()
+}
+
+test "holding enough to win only wins once the round is ended" {
+  var game = holding(7, goal: 3).replay()
+  expect game.phase() == :aiming(:player) and game.score(:player) == 0
+  expect game.end_round() and game.phase() == :won(:player) and game.score(:player) == 3
 }

@@ -18,12 +18,20 @@ pub type Round {
   pub readonly opener: Side,
   pub readonly jack: Spot,
   pub readonly balls: List<Ball> = [],
+  // The player has ended it, and kept the balls that they had left.
+  pub readonly is_ended_early: Bool = false,
 }
   // Nobody ever throws more balls than they have.
   claim every side: Side { @balls.count(ball => ball.side == side) <= balls_each }
+  // Ending early never costs the neighbor a throw, and always leaves the player a ball to keep.
+  claim if @is_ended_early {
+    @balls.count(ball => ball.side == :neighbor) == 4
+      and @balls.count(ball => ball.side == :player) < 4
+  }
 
 pub fn Round.new(opener: Side, jack: Spot) -> Round {
   claim result.opener == opener and result.jack == jack and result.balls.is_empty()
+  claim not result.is_ended_early
 
   Round { opener, jack }
 }
@@ -91,21 +99,23 @@ pub fn Round.leader(self) -> Side? {
 
 // Who throws next, or none once the round is over.
 pub fn Round.turn(self) -> Side? {
-  claim (result is none) == (every side: Side { @balls_left(side) == 0 })
-  claim (result is none) == (@balls.size == 8)
+  claim (result is none) == (@is_ended_early or every side: Side { @balls_left(side) == 0 })
+  claim (result is none) == (@is_ended_early or @balls.size == 8)
+  claim if result is none { @balls_left(:neighbor) == 0 }
   claim if result is some(side) { @balls_left(side) > 0 }
   claim if @balls.is_empty() { result == @opener }
 
   // The side lying farther from the jack throws next while it has balls left.
   claim every side: Side {
-    if @lies_closer(side.other()) and @balls_left(side) > 0 { result == side }
+    if @lies_closer(side.other()) and @balls_left(side) > 0 { @is_ended_early or result == side }
   }
 
   // In a dead heat the last thrower hasn't taken the lead, and so goes again.
   claim if @balls.last() is some(last) and @is_dead_heat() and @balls_left(last.side) > 0 {
-    result == last.side
+    @is_ended_early or result == last.side
   }
 
+  if @is_ended_early { return none }
   due = @leader()?.other() else @balls.last()?.side else @opener
   if @balls_left(due) > 0 { return due }
   if @balls_left(due.other()) > 0 { return due.other() }
@@ -119,11 +129,22 @@ pub fn Round.record_throw(edit self, jack: Spot, earlier: [Spot], thrown: Spot) 
   claim @opener == old @opener and @jack == jack and @balls.size == earlier.size + 1
   claim @balls[earlier.size].side == old @turn() and @balls[earlier.size].spot == thrown
   claim every i in 0..earlier.size { @balls[i] == Ball { ..(old @balls)[i], spot: earlier[i] } }
+  claim not @is_ended_early
 
   side = @turn() else panic("the round is over")
   for i, spot in earlier { @balls[i].spot = spot }
   @balls.push(Ball { side, spot: thrown })
   @jack = jack
+}
+
+// Whether only the player has balls left to throw.
+pub fn Round.can_end_early(self) -> Bool { @turn() == :player and @balls_left(:neighbor) == 0 }
+
+pub fn Round.end_early(edit self) {
+  require @can_end_early()
+  claim identical(self, Round { ..old self, is_ended_early: true })
+
+  @is_ended_early = true
 }
 
 // The balls from the nearest to the farthest.
