@@ -1,5 +1,5 @@
-// What's saved of a match. The physics is repeatable, so its throws and placings are enough to
-// rebuild it, down to the last dent.
+// What's saved of a match. The physics is repeatable, so its throws, placings and endings are
+// enough to rebuild it, down to the last dent.
 import json { Json }
 import ./flight { Launch }
 import ./game { Game, Goal }
@@ -21,6 +21,8 @@ pub data Diary {
   tossed_rounds: Size? = none,
   // One for each later round whose jack has been thrown.
   openings: List<Opening> = [],
+  // For each round that the player ended early, how many balls the match had seen by then.
+  endings: List<Size> = [],
 }
 
 Diary is Json
@@ -32,11 +34,14 @@ pub fn Diary.new(seed: u32, opponent: Neighbor = :margot, goal: Goal = 7) -> Dia
   Diary { seed, opponent, goal, tossed_rounds: 0 }
 }
 
-// How many rounds the throws reach into. Every match has its first.
-fn Diary.rounds_begun(self) -> Size { max(@throws.size.ceil_div(2 * round.balls_each), 1) }
+// How many rounds the throws reach into, up to the first that was ended early, since no jack is
+// tossed after that. Every match has its first.
+fn Diary.most_rounds_tossed(self) -> Size {
+  max((@endings.first() else @throws.size).ceil_div(2 * round.balls_each), 1)
+}
 
 // An older save keeps the tossed jack of the round that it's in, and of no later one.
-fn Diary.rounds_tossed(self) -> Size { @tossed_rounds else @rounds_begun() }
+fn Diary.rounds_tossed(self) -> Size { @tossed_rounds else @most_rounds_tossed() }
 
 pub fn Diary.add_jack_throw(edit self, launch: Launch) {
   // From here on, more throws mustn't be read as more tossed rounds.
@@ -46,12 +51,14 @@ pub fn Diary.add_jack_throw(edit self, launch: Launch) {
 
 pub fn Diary.add_placing(edit self, spot: Spot) { @openings[@openings.size - 1].placed = spot }
 
+pub fn Diary.add_ending(edit self) { @endings.push(@throws.size) }
+
 pub fn Diary.replay(self) -> Game {
-  if @rounds_tossed() > @rounds_begun() { fail Broken {} }
+  if @rounds_tossed() > @most_rounds_tossed() { fail Broken {} }
   if @tossed_rounds is none and not @openings.is_empty() { fail Broken {} }
 
-  var played = Game(@seed, @goal, tossed_rounds: @rounds_tossed()), opened = 0
-  for launch in @throws {
+  var played = Game(@seed, @goal, tossed_rounds: @rounds_tossed()), opened = 0, ended = 0
+  for i, launch in @throws {
     played.next_round()
     if played.phase() is :opening(_) {
       replay_opening(edit played, @openings.get(opened) else fail Broken {})
@@ -62,7 +69,11 @@ pub fn Diary.replay(self) -> Game {
     :aiming(side) = played.phase() else fail Broken {}
     _ = played.throw(side, launch)
     game.finish_throw(edit played)
+    if @endings.get(ended) == i + 1 and played.end_round() { ended += 1 }
   }
+
+  // One that was refused, or is out of order, is still waiting.
+  if ended < @endings.size { fail Broken {} }
 
   // The last round may have its jack, and no ball yet.
   for opening in @openings[opened..] {

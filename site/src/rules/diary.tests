@@ -1,6 +1,7 @@
 import fnv
 import random
 import vectors { vec2 }
+import ../helpers { holding }
 import ./aim { Aim }
 import ./ground
 import ./round { Round }
@@ -179,5 +180,73 @@ test "an older save keeps the jack of the round that it's in, and the opener thr
     game.finish_throw(edit played)
     diary.throws.push(launch)
     expect json.decode<Diary>(json.encode(diary)).replay() == played
+  }
+}
+
+test "a save with a round that was ended when that wasn't allowed is refused" {
+  expect Diary { ..holding(5), endings: [5] }.replay().phase() == :round_over
+  won = Diary { ..holding(5, goal: 1), endings: [5] }
+  expect won.replay().phase() == :won(:player)
+  older = Diary { seed: 7, throws: holding(5).throws + holding(4).throws, tossed_rounds: 2 }
+  expect older.replay().round_number() == 2
+
+  for broken in [
+    Diary { ..holding(4), endings: [4] },
+    Diary { ..holding(8), endings: [4] },
+    Diary { ..holding(8), endings: [8] },
+    Diary { ..holding(5), endings: [0] },
+    Diary { ..holding(5), endings: [6] },
+    Diary { ..holding(5), endings: [5, 5] },
+    Diary { ..holding(6), endings: [6, 5] },
+    Diary { ..holding(5), endings: [Size.largest()] },
+    // A kept ball is thrown after all.
+    Diary { ..holding(6), endings: [5] },
+    Diary { ..holding(6, goal: 1), endings: [5, 6] },
+    // The next round's jack is tossed out.
+    Diary { ..older, endings: [5] },
+    Diary { ..older, tossed_rounds: none, endings: [5] },
+  ] {
+    expect broken.replay() fails Broken {}
+  }
+}
+
+// The neighbor always falls short, and so runs out first. The match starts as a new one does, or
+// from an older save that's in its first or second round.
+test "a match with rounds that were ended early comes back as it was played, at every step" {
+  set_time_limit(120s)
+  (first, kept) = each(
+    (Diary(7, goal: 13), [3, 0, 1]),
+    (Diary { seed: 7, goal: 13 }, [2, 3, 3]),
+    (Diary { ..holding(8, goal: 13), tossed_rounds: none, openings: [] }, [3, 1, 0]),
+  )
+  var diary = copy first, played = first.replay()
+  if not diary.throws.is_empty() {
+    diary.throws.push(roll_of(5.0))
+    played = diary.replay()
+  }
+
+  for balls in kept {
+    played.next_round()
+    if played.phase() is :opening(side) {
+      expect played.throw_jack(side, roll_of(5.5))
+      game.finish_throw(edit played)
+      diary.add_jack_throw(roll_of(5.5))
+    }
+
+    while played.phase() is :aiming(side) {
+      if played.round.balls_left(:player) == balls and played.end_round() {
+        diary.add_ending()
+      } else {
+        launch =
+          roll_of(if side == :player { 5.0 } else { 2.5 }).varied(F64(diary.throws.size % 5), 1.0)
+        expect played.throw(side, launch)
+        game.finish_throw(edit played)
+        diary.throws.push(launch)
+      }
+
+      expect json.decode<Diary>(json.encode(diary)).replay() == played
+    }
+
+    expect played.round.balls_left(:player) == balls
   }
 }
