@@ -80,8 +80,8 @@ canvas.aiming {
 .talk {
   grid-area: talk;
   display: grid;
-  grid-template-rows: auto 1fr auto;
-  gap: 0.5rem;
+  grid-template: auto 1fr auto / auto 1fr;
+  gap: 0.5rem 0;
   padding: 0.9rem 1.25rem;
 }
 
@@ -92,6 +92,10 @@ canvas.aiming {
 
 .talk p {
   margin: 0;
+}
+
+.talk .history, .talk .banter {
+  grid-column: 1 / -1;
 }
 
 .walk {
@@ -169,7 +173,8 @@ canvas.aiming {
   }
 
   .talk {
-    display: block;
+    grid-template-rows: auto;
+    align-content: start;
     padding: 0.4rem 0.75rem;
   }
 

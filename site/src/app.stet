@@ -10,7 +10,7 @@ import ./play
 import ./rules/diary { Diary }
 import ./rules/game { Game }
 import ./sounds
-import ./views/controls { Controls }
+import ./views/controls { Controls, Ending }
 import ./views/dialogs { Help, NewMatch }
 import ./views/finale { Finale }
 import ./views/portrait { Portrait }
@@ -92,6 +92,7 @@ view Talk() {
       <h2>{commentary.headline(play.current, play.opponent.label)}</h2>
       <p class="muted">{commentary.detail(play.current, play.opponent.label)}</p>
     </div>
+    <Ending/>
     <History/>
     <p class="banter">
       <Portrait who={play.opponent}/>

@@ -110,6 +110,13 @@ pub fn result(round: Round, name: Str) -> Text {
   if side == :player { "You score {points}" } else { "{name} scores {points}" }
 }
 
+// What the round would score if it were ended now.
+pub fn holding(round: Round, name: Str) -> Text {
+  side = round.leader() else return "Nobody holds a point"
+  points = round.points(side).with_noun("point", "points")
+  if side == :player { "You hold {points}" } else { "{name} holds {points}" }
+}
+
 // What goes under the headline. Until the first ball has stopped, that's news of the jack.
 pub fn detail(game: Game, name: Str) -> Text {
   round = game.round
@@ -127,6 +134,10 @@ pub fn detail(game: Game, name: Str) -> Text {
 
 // Why it's the turn that it is.
 fn reason(round: Round, name: Str) -> Text {
+  if round.is_ended_early {
+    return "You kept {round.balls_left(:player).with_noun("ball", "balls")}."
+  }
+
   if round.turn() is none { return "Every ball has been thrown." }
   if round.balls.is_empty() { return "Get close to the little yellow jack." }
   if round.balls_left(:player) == 0 { return "You have no balls left." }

@@ -66,6 +66,11 @@ pub fn place_jack() {
   play.place_jack(:player, Spot.nearest(@for_jack.target()))
 }
 
+pub fn end_round() {
+  play.end_round()
+  @is_walked_up = false
+}
+
 pub fn walk() { @is_walked_up = not @is_walked_up }
 
 // The jack takes only a direction and a distance.

@@ -134,11 +134,17 @@ pub fn luciens_miss() -> Diary {
 // The player's next two count as well, and the last falls far short.
 pub fn holding(thrown: Int, goal: game.Goal = 7) -> Diary {
   aims = [
-    (4.0, 7.1), (-4.0, 7.3), (12.0, 7.3), (-12.0, 6.0), (20.0, 6.0), (6.0, 7.4), (2.0, 7.4), (0.0, 5.0),
+    (4.0, 7.1), (-4.0, 7.3), (12.0, 7.3), (-12.0, 6.0), (20.0, 6.0), (6.0, 7.4), (2.0, 7.4),
+    (0.0, 5.0),
   ]
   Diary {
     ..Diary(7, goal: goal),
     openings: [Opening { launch: Launch { direction: 4.0, speed: 5.2, loft: 12, backspin: 0 } }],
     throws: high_throws(aims[..thrown].map(((direction, speed)) => (direction, speed, 65))),
   }
+}
+
+// The same, but Margot's last ball has taken the lead.
+pub fn trailing() -> Diary {
+  Diary { ..holding(4), throws: holding(4).throws + high_throws([(6.0, 7.4, 65)]) }
 }

@@ -46,6 +46,7 @@ pub live is_round_over = @phase is :round_over | :won(_)
 live can_throw = not pause.running and not @is_behind
 pub live is_waiting = @current.next_to_play() is not none and @can_throw
 pub live is_players_turn = @current.next_to_play() == :player and @can_throw
+pub live can_end_round = @current.can_end_round() and @can_throw
 pub live is_watching = @is_jack_in_play and (@phase is :flying(_) or linger.running)
 
 fn fresh_seed() -> u32 { u32(Random.below(1_000_000_000)) }
@@ -182,6 +183,21 @@ pub fn place_jack(side: Side, spot: Spot) {
   if @is_behind or not @current.place_jack(side, spot) { return }
 
   @diary.add_placing(spot)
+  save()
+}
+
+pub fn end_round() {
+  claim before save() {
+    check_for_newer_save called
+      and not @is_behind
+      and last Game.end_round returned true
+      and @diary.endings.last() == @diary.throws.size
+  }
+
+  check_for_newer_save()
+  if @is_behind or not @current.end_round() { return }
+
+  @diary.add_ending()
   save()
 }
 

@@ -76,11 +76,39 @@
   font-size: 1.1rem;
 }
 
+.ending {
+  display: grid;
+  place-content: start end;
+  font-size: 0.8rem;
+  font-weight: 700;
+  line-height: 1.15;
+  text-align: center;
+}
+
+.ending button {
+  margin-top: 0.15rem;
+  background: var(--paper-light);
+  box-shadow: 0 0 0 1px var(--rule);
+}
+
 @media (max-width: 56rem) and (orientation: portrait), (max-width: 60rem) and (max-height: 30rem) {
   .controls {
     grid-template-columns: 1fr 1fr;
     gap: 0.2rem 1rem;
     padding: 0.5rem 0.75rem 0.75rem;
+  }
+
+  /* It's no taller than the headline beside it, so the yard stays put as it comes and goes. */
+  .ending {
+    display: flex;
+    align-items: center;
+    text-align: end;
+    text-wrap: balance;
+  }
+
+  .ending button {
+    margin: 0 0 0 0.4rem;
+    padding-inline: 0.5rem;
   }
 
   .styles, .advice, .jack-advice, .throw {

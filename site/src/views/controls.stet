@@ -127,6 +127,28 @@ view JackAdvice() {
   </p>
 }
 
+// This stands clear of the yard, so that a double click can't reach the measure's button. Its words
+// keep their element while they're empty, or a screen reader wouldn't notice them arrive.
+pub view Ending() {
+  <div class="ending">
+    <p id="holding" role="status">
+      if play.can_end_round {
+        {commentary.holding(play.current.round, play.opponent.label)}
+      }
+    </p>
+    if play.can_end_round {
+      <button
+        class="small"
+        aria-describedby="holding"
+        on.keydown={keys.keep_space(event)}
+        on.click={hand.end_round()}
+      >
+        "End the round"
+      </button>
+    }
+  </div>
+}
+
 // A slider that has the focus keeps the arrow keys from the page's shortcuts.
 view Dial(label: Str, reading: Str, children: view()) {
   <label class="dial" on.keydown={if event.key.starts_with("Arrow") { event.stop_propagation() }}>

@@ -1,0 +1,148 @@
+// Ending a round early, from the offer to the closing screen.
+import json
+import test_tabs { BrowserTab, becomes_true, css, wait }
+import ./helpers { holding, open_match, saved_in }
+import ./rules/diary { Diary }
+
+with test_tabs
+
+const end = "End the round"
+
+fn is_offered(tab: BrowserTab) -> Bool { tab.is_visible(end) or tab.texts(css(".ending")) != [""] }
+
+fn racks(tab: BrowserTab) -> (Text, Text) {
+  (tab.name_of(css(".player .rack")), tab.name_of(css(".neighbor .rack")))
+}
+
+test "ending a round brings the measure at once, and the kept balls stay until the next" {
+  set_time_limit(120s)
+  tab = open_match(saved: holding(5))
+  yard = tab.name_of(css(".yard"))
+  expect tab.texts(css(".ending p")) == ["You hold 1 point"]
+  tab.click("Walk up")
+  tab.click(end)
+  expect tab.texts(css(".measure h2")) == ["You score 1 point"]
+  expect tab.texts(css(".measure .player")) == ["36.2 cm"]
+  expect tab.texts(css(".measure .neighbor")) == ["74.1 cm"]
+  expect tab.texts(css(".standing p")) == ["You kept 3 balls."] and not is_offered(tab)
+  expect racks(tab) == ("3 balls left", "0 balls left") and tab.count(css(".player .thrown")) == 1
+  expect tab.texts(css(".points")) == ["1", "0"] and tab.name_of(css(".yard")) == yard
+
+  tab.click("Next round")
+  wait(2s)
+  expect tab.texts(css(".progress"))[0].equals_no_case_ascii("Round 2 · first to 7")
+  expect tab.is_visible("Your jack to throw") and tab.is_visible("Walk up") and not is_offered(tab)
+  expect racks(tab) == ("4 balls left", "4 balls left") and tab.texts(css(".points")) == ["1", "0"]
+}
+
+test "it isn't offered until the neighbor's last ball has stopped" {
+  set_time_limit(120s)
+  tab = open_match(saved: holding(4))
+  expect tab.is_visible("Margot throws…") and not is_offered(tab)
+  tab.store(:local, "match", json.encode(holding(4)))
+  tab.reload()
+  expect tab.is_visible("Margot reads the ground…") and not is_offered(tab)
+  helpers.wait_for_turn(tab)
+  expect tab.is_enabled(end)
+
+  mine = open_match(saved: helpers.tenth_round(2))
+  expect mine.is_enabled("Throw") and not is_offered(mine)
+}
+
+test "Space still throws, and the round can be ended once that ball has stopped" {
+  set_time_limit(120s)
+  tab = open_match(saved: holding(5))
+  tab.press("space")
+  expect tab.is_visible("You throw…") and not is_offered(tab)
+  helpers.wait_for_turn(tab)
+  tab.click(end)
+  expect tab.is_visible("You kept 2 balls.")
+}
+
+test "ending a round can win the match, and the closing screen counts only the thrown balls" {
+  set_time_limit(120s)
+  (thrown, words) = each((7, "You kept 1 ball."), (8, "Every ball has been thrown."))
+  tab = open_match(saved: holding(thrown, goal: 3))
+  if thrown == 7 {
+    wait(10s)
+    expect tab.is_visible("You hold 3 points") and tab.is_enabled("Throw")
+    tab.click(end)
+  }
+
+  expect tab.texts(css(".standing")) == ["You win, 3 to 0 {words}"] and not is_offered(tab)
+  tab.click("See the yard")
+  expect tab.name_of(css("#print")) == "You 3, Margot 0 · {thrown} throws in 1 round"
+}
+
+test "a player who trails is told what ending the round gives away, and the neighbor opens" {
+  set_time_limit(120s)
+  tab = open_match(saved: helpers.trailing())
+  expect tab.texts(css(".ending p")) == ["Margot holds 1 point"]
+  tab.click(end)
+  expect tab.texts(css(".standing")) == ["Margot scores 1 point You kept 3 balls."]
+  tab.click("Next round")
+  expect tab.is_visible("Margot's jack to throw") and tab.texts(css(".points")) == ["0", "1"]
+}
+
+// Throws the jack and a ball in the second round, and checks that a reload changes nothing.
+fn expect_second_round_to_come_back(tab: BrowserTab) {
+  first = saved_in(tab).replay().scored_rounds
+  tab.click("Next round")
+  wait(2s)
+  tab.click("Throw the jack")
+  helpers.wait_for_turn(tab)
+  tab.click("Throw")
+  expect becomes_true(10s, () => tab.is_visible("Margot reads the ground…"))
+  played = (tab.name_of(css(".yard")), tab.texts(css(".scoreboard, .history")))
+  tab.reload()
+  expect (tab.name_of(css(".yard")), tab.texts(css(".scoreboard, .history"))) == played
+  expect tab.texts(css(".history li")) == ["+1"] and racks(tab) == ("3 balls left", "4 balls left")
+  expect saved_in(tab).replay().scored_rounds == first and first[0].balls.size == 5
+}
+
+test "a reload brings back the measure, and a tab that was waiting has to carry on from there" {
+  set_time_limit(120s)
+  (tab, other) = (open_match(saved: holding(5)), open_match(saved: holding(5)))
+  expect other.is_enabled(end)
+  tab.click(end)
+  tab.reload()
+  wait(2s)
+  expect tab.texts(css(".measure h2")) == ["You score 1 point"] and tab.is_disabled("Throw")
+  expect tab.texts(css(".points")) == ["1", "0"] and tab.is_visible("You kept 3 balls.")
+
+  expect other.is_disabled("Throw") and not is_offered(other)
+  other.click("Carry on here")
+  expect other.texts(css(".points")) == ["1", "0"] and other.is_visible("You kept 3 balls.")
+  other.close()
+  expect_second_round_to_come_back(tab)
+}
+
+test "a frozen tab, which didn't hear of a later throw, doesn't end the round over it" {
+  set_time_limit(120s)
+  tab = open_match(saved: holding(5))
+  tab.store(:local, "match", json.encode(holding(6)), is_heard: false)
+  tab.click(end)
+  expect saved_in(tab) == holding(6) and tab.texts(css(".points")) == ["0", "0"]
+  tab.click("Carry on here")
+  expect tab.is_visible("You hold 2 points")
+}
+
+test "a round of an older save can be ended, and the next jack is the opener's to throw" {
+  set_time_limit(120s)
+  older = Diary { seed: 7, throws: holding(5).throws }
+  expect helpers.spots(older)[0] == (2384, 5874)
+  tab = open_match()
+  tab.store(:local, "match", `{"seed":7,"throws":` + json.encode(older.throws) + "}")
+  tab.reload()
+  tab.click(end)
+  tab.reload()
+  expect tab.texts(css(".measure :is(h2, li)")) == ["You score 1 point", "30.5 cm", "72.8 cm"]
+  expect_second_round_to_come_back(tab)
+}
+
+test "a save with a round that was ended too soon gives way to a new match" {
+  set_time_limit(120s)
+  tab = open_match(saved: Diary { ..holding(4), endings: [4] })
+  expect tab.is_enabled("Throw the jack") and tab.texts(css(".points")) == ["0", "0"]
+  expect racks(tab) == ("4 balls left", "4 balls left")
+}
