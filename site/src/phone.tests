@@ -1,5 +1,6 @@
 // That each screen fits a phone, whichever way it's held. A touch screen has larger controls, so
 // every test tries one, and a window of the same size.
+import json
 import test_tabs { BrowserTab, css, wait }
 import vectors { vec2 }
 import ./draw/framing
@@ -126,5 +127,49 @@ test "the closing screen is in view, with no button on the picture, on a phone o
   larger = [(820, 1180), (863, 695), (864, 696), (1024, 768), (1280, 800), (1366, 650), (900, 880)]
   for size in phones[..] + larger {
     expect_in_view(tab, size, "hgroup, #print, input, button", 8)
+  }
+}
+
+test "End the round is in view with all that a throw needs, and the yard stays put as it goes" {
+  set_time_limit(120s)
+  saved = each(helpers.holding(5), helpers.trailing())
+  tab = open_match(saved: saved, has_touch: each(false, true))
+  needed = ".yard, .whose, {scores}, .standing, .ending > *, .controls button, .dial > *"
+  var yards = List<test_tabs.BoundingBox>()
+  for phone in phones {
+    expect_in_view(tab, phone, needed, 30)
+    expect not tab.overflows_horizontally(css(".ending p"))
+    yards.push(tab.bounding_box(css(".yard")))
+  }
+
+  tab.click("End the round")
+  for i, phone in phones {
+    expect_in_view(tab, phone, "{scores}, .standing, .measure :is(h2, li, button)", 13)
+    expect tab.bounding_box(css(".yard")) == yards[i] and yards[i].height > 250.0
+  }
+}
+
+test "a double click or tap on End the round can't land on the measure" {
+  set_time_limit(120s)
+  has_touch = each(false, true)
+  tab = open_match(saved: helpers.holding(6), has_touch: has_touch)
+  for (width, height) in phones[..] + [(320, 568), (1280, 800)] {
+    tab.resize(width, height)
+    button = tab.bounding_box("End the round")
+    if has_touch {
+      for _ in 0..2 {
+        tab.finger_down(css("main"), button.x + button.width / 2.0, button.y + 2.0)
+        tab.finger_up()
+      }
+    } else {
+      tab.double_click("End the round")
+    }
+
+    wait(1s)
+    expect tab.texts(css(".measure h2")) == ["You score 2 points"]
+    expect tab.texts(css(".points")) == ["2", "0"] and tab.is_visible("You kept 2 balls.")
+    expect not tab.bounding_box(css(".measure")).overlaps(button)
+    tab.store(:local, "match", json.encode(helpers.holding(6)))
+    tab.click("Carry on here")
   }
 }
