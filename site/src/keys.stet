@@ -51,6 +51,9 @@ pub fn give_back_space(click: PointerEvent) {
   if click.click_count > 0 { document.query_selector("button:focus")?.blur() }
 }
 
+// A click that's backed out of mustn't leave the focus where Space would end the round.
+pub fn leave_space(press: PointerEvent) { press.prevent_default() }
+
 fn go() {
   if play.is_behind {
     play.catch_up()

@@ -32,3 +32,29 @@ test "after a click on one of the throw's buttons, Space throws" {
   tab.press("space")
   expect tab.is_visible("You throw…")
 }
+
+test "End the round can be pressed from the keyboard, and holding the key doesn't skip the measure" {
+  set_time_limit(120s)
+  key = each("space", "enter")
+  tab = open_match(saved: helpers.holding(5))
+  expect tab.attribute("End the round", "aria-describedby") == "holding"
+  expect tab.texts(css("#holding[role=status]")) == ["You hold 1 point"]
+  tab.focus("End the round")
+  tab.key_down(key)
+  tab.key_repeat(key)
+  tab.key_up(key)
+  expect tab.is_visible("You kept 3 balls.") and tab.is_focused("Next round")
+  tab.press(key)
+  expect tab.is_visible("Your jack to throw")
+}
+
+test "after backing out of a click on End the round, Space throws" {
+  set_time_limit(120s)
+  tab = open_match(saved: helpers.holding(5))
+  tab.point_at("End the round", 10.0, 10.0)
+  tab.pointer_down()
+  tab.point_at(css(".standing"), 10.0, 10.0)
+  tab.pointer_up()
+  tab.press("space")
+  expect tab.is_visible("You throw…")
+}

@@ -141,6 +141,7 @@ pub view Ending() {
         class="small"
         aria-describedby="holding"
         on.keydown={keys.keep_space(event)}
+        on.mousedown={keys.leave_space(event)}
         on.click={hand.end_round()}
       >
         "End the round"
