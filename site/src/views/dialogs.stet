@@ -70,6 +70,12 @@ pub view Help(on.close) {
       "the opener throws the first ball, and the jack then stays in play wherever it's knocked."
     </p>
     <p>
+      <strong>"You may keep your last balls. "</strong>
+      "Once your neighbor has thrown all four, “End the round” brings the measure at once, and the "
+      "balls score as they lie, for whichever side holds the points. Or throw on, and end it after a "
+      "later ball. The next round opens with four balls each."
+    </p>
+    <p>
       <strong>"Drag on the yard to aim. "</strong>
       "The cross is where your ball will land, and the ring is where it would stop on fresh, level "
       "ground. Loft and backspin bring the two together, but a high throw is harder to place."

@@ -51,10 +51,11 @@ test "Space doesn't throw from the Help button, or while the help is open" {
   expect tab.is_enabled("Throw") and tab.count(css("dialog")) == 0
 }
 
-test "the help says what by a hair means, and how the jack comes into play" {
+test "the help says what by a hair means, how the jack comes into play, and how to end a round" {
   set_time_limit(120s)
   tab = open_match()
   tab.click("Help")
   expect tab.has_text(css("dialog"), "A ball counts “by a hair” when it's closer by so little")
   expect tab.has_text(css("dialog"), "If it misses, the other side places it by hand")
+  expect tab.has_text(css("dialog"), "has thrown all four, “End the round” brings the measure")
 }
