@@ -173,5 +173,6 @@ test "a tab that another has got ahead of says so, and can carry on from there" 
 
 test "random clicks and keys don't break the page" {
   set_time_limit(5m)
-  open_match(saved: each(Diary { seed: 7 }, Diary(7), helpers.luciens_miss())).run_random_steps(40)
+  saved = each(Diary { seed: 7 }, Diary(7), helpers.luciens_miss(), helpers.holding(5))
+  open_match(saved: saved).run_random_steps(40)
 }

@@ -96,9 +96,9 @@ test "a glance at a tab that was left in mid-throw doesn't wipe out the match th
   expect saved_in(tab).throws.size == 12
 }
 
-test "whatever is done in several tabs, no saved throw is ever lost or taken back" {
+test "whatever is done in several tabs, no saved throw or ending is ever lost or taken back" {
   set_time_limit(10m)
-  first = each(Diary { seed: 7 }, Diary(7), helpers.luciens_miss())
+  first = each(Diary { seed: 7 }, Diary(7), helpers.luciens_miss(), helpers.holding(5))
   tabs = [open_match(saved: first), open_match(saved: first), open_match(saved: first)]
   for tab in tabs { tab.resize(480, 320) }
   var rng = random.new(1), kept = saved_in(tabs[0])
@@ -107,12 +107,14 @@ test "whatever is done in several tabs, no saved throw is ever lost or taken bac
     match rng.below(5) {
       0 => tab.reload()
       1 => wait(2s)
+      2 | 3 if tab.is_visible("End the round") => tab.click("End the round")
       else => tab.press("space")
     }
 
     now = saved_in(tab)
     expect now.seed == kept.seed and now.throws.size >= kept.throws.size
     expect now.throws[..kept.throws.size] == kept.throws
+    expect now.endings[..kept.endings.size] == kept.endings
     for i, earlier in kept.openings {
       expect now.openings[i].launch == earlier.launch
       expect earlier.placed is none or now.openings[i] == earlier
@@ -123,6 +125,7 @@ test "whatever is done in several tabs, no saved throw is ever lost or taken bac
 
   // Tabs that refused every throw would lose nothing too.
   expect kept.throws.size + kept.openings.size >= first.throws.size + 4
+  if first == helpers.holding(5) { expect not kept.endings.is_empty() }
 }
 
 test "a frozen tab, which didn't hear of a save, still doesn't throw over it" {
