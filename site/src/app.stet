@@ -9,6 +9,7 @@ import ./keys
 import ./play
 import ./rules/diary { Diary }
 import ./rules/game { Game }
+import ./rules/round { Round }
 import ./sounds
 import ./views/controls { Controls, Ending }
 import ./views/dialogs { Help, NewMatch }
@@ -24,6 +25,12 @@ claim never uses play.throw_jack except [hand.throw_jack, play.open_for_neighbor
 claim never uses Game.throw_jack except [play.throw_jack, Diary.replay]
 claim never uses play.place_jack except [hand.place_jack, play.place_for_neighbor]
 claim never uses Game.place_jack except [play.place_jack, Diary.replay]
+
+// A round is only ended early by the player's button, and never without being scored.
+claim never uses hand.end_round except [Ending]
+claim never uses play.end_round except [hand.end_round]
+claim never uses Game.end_round except [play.end_round, Diary.replay]
+claim never uses Round.end_early except [Game.end_round]
 
 // Once the page has loaded, only the New match dialog or another tab's save can bring a new yard.
 claim never uses Game.new except [play.resume, play.start, play.catch_up]

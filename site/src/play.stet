@@ -187,6 +187,7 @@ pub fn place_jack(side: Side, spot: Spot) {
 }
 
 pub fn end_round() {
+  claim after Game.end_round(_) returned true { save called }
   claim before save() {
     check_for_newer_save called
       and not @is_behind
