@@ -1,7 +1,7 @@
 // Ending a round early, from the offer to the closing screen.
 import json
 import test_tabs { BrowserTab, becomes_true, css, wait }
-import ./helpers { holding, open_match, saved_in }
+import ./helpers { holding, neck_and_neck, open_match, saved_in, trailing, with_lob }
 import ./rules/diary { Diary }
 
 with test_tabs
@@ -12,6 +12,11 @@ fn is_offered(tab: BrowserTab) -> Bool { tab.is_visible(end) or tab.texts(css(".
 
 fn racks(tab: BrowserTab) -> (Text, Text) {
   (tab.name_of(css(".player .rack")), tab.name_of(css(".neighbor .rack")))
+}
+
+fn reopen(tab: BrowserTab, saved: Diary) {
+  tab.store(:local, "match", json.encode(saved))
+  tab.reload()
 }
 
 test "ending a round brings the measure at once, and the kept balls stay until the next" {
@@ -39,8 +44,7 @@ test "it isn't offered until the neighbor's last ball has stopped" {
   set_time_limit(120s)
   tab = open_match(saved: holding(4))
   expect tab.is_visible("Margot throws…") and not is_offered(tab)
-  tab.store(:local, "match", json.encode(holding(4)))
-  tab.reload()
+  reopen(tab, holding(4))
   expect tab.is_visible("Margot reads the ground…") and not is_offered(tab)
   helpers.wait_for_turn(tab)
   expect tab.is_enabled(end)
@@ -74,14 +78,56 @@ test "ending a round can win the match, and the closing screen counts only the t
   expect tab.name_of(css("#print")) == "You 3, Margot 0 · {thrown} throws in 1 round"
 }
 
-test "a player who trails is told what ending the round gives away, and the neighbor opens" {
+test "a player who lies farther has to throw, and can end the round once they've taken the lead" {
   set_time_limit(120s)
-  tab = open_match(saved: helpers.trailing())
-  expect tab.texts(css(".ending p")) == ["Margot holds 1 point"]
+  tab = open_match(saved: trailing())
+  expect tab.texts(css(".best")) == ["Best 36.2 cm", "Best 21.8 cm"]
+  expect tab.is_enabled("Throw") and not is_offered(tab)
+  reopen(tab, with_lob(trailing(), 0.0, 5.0))
+  expect tab.is_enabled("Throw") and not is_offered(tab)
+
+  reopen(tab, with_lob(trailing(), 4.5, 7.3))
+  expect tab.texts(css(".best")) == ["Best 61.2 cm", "Best 77.8 cm"]
+  expect tab.texts(css(".ending p")) == ["You hold 1 point"]
   tab.click(end)
+  expect tab.texts(css(".points")) == ["1", "0"] and tab.is_visible("You kept 2 balls.")
+}
+
+test "the offer goes when a later ball loses the lead" {
+  set_time_limit(120s)
+  tab = open_match(saved: holding(5))
+  expect tab.is_enabled(end)
+  reopen(tab, with_lob(holding(5), 5.0, 7.3))
+  expect saved_in(tab).replay().round.leader() == :neighbor
+  expect tab.is_enabled("Throw") and not is_offered(tab)
+}
+
+test "a round can't be ended in a dead heat, and can with the least of leads" {
+  set_time_limit(120s)
+  expect helpers.spots(neck_and_neck(true))[..3] == [(2000, 6000), (2107, 6000), (1893, 6000)]
+  tab = open_match(saved: neck_and_neck(true))
+  expect tab.is_enabled("Throw") and not is_offered(tab)
+
+  expect helpers.spots(neck_and_neck(false))[..3] == [(2000, 6000), (2107, 6000), (1892, 6000)]
+  reopen(tab, neck_and_neck(false))
+  expect tab.texts(css(".ending p")) == ["You hold 1 point"]
+  tab.click(end)
+  expect tab.texts(css(".points")) == ["1", "0"]
+}
+
+test "a save with a round that the player ended while trailing opens as it was, and plays on" {
+  set_time_limit(120s)
+  tab = open_match(saved: Diary { ..trailing(), endings: [5] })
   expect tab.texts(css(".standing")) == ["Margot scores 1 point You kept 3 balls."]
+  expect tab.texts(css(".points")) == ["0", "1"]
   tab.click("Next round")
-  expect tab.is_visible("Margot's jack to throw") and tab.texts(css(".points")) == ["0", "1"]
+  expect tab.is_visible("Margot's jack to throw")
+  expect becomes_true(60s, () => tab.is_enabled("Throw") or tab.is_visible("Place the jack"))
+
+  played = (tab.name_of(css(".yard")), tab.texts(css(".scoreboard, .history")))
+  tab.reload()
+  expect (tab.name_of(css(".yard")), tab.texts(css(".scoreboard, .history"))) == played
+  expect tab.texts(css(".history .neighbor")) == ["+1"] and saved_in(tab).openings.size == 2
 }
 
 // Throws the jack and a ball in the second round, and checks that a reload changes nothing.

@@ -144,7 +144,17 @@ pub fn holding(thrown: Int, goal: game.Goal = 7) -> Diary {
   }
 }
 
-// The same, but Margot's last ball has taken the lead.
-pub fn trailing() -> Diary {
-  Diary { ..holding(4), throws: holding(4).throws + high_throws([(6.0, 7.4, 65)]) }
+// The same save, with one more lob.
+pub fn with_lob(saved: Diary, direction: F64, speed: F64) -> Diary {
+  Diary { ..saved, throws: saved.throws + high_throws([(direction, speed, 65)]) }
+}
+
+// As `holding(5)`, but Margot's last ball has taken the lead.
+pub fn trailing() -> Diary { with_lob(holding(4), 6.0, 7.4) }
+
+// Margot has thrown all four. The player's only ball is 107 mm from the jack, and her best is just
+// as far, or a millimeter farther.
+pub fn neck_and_neck(is_dead_heat: Bool) -> Diary {
+  reply = if is_dead_heat { (-1.097, 7.3786, 65) } else { (-1.101, 7.379, 65) }
+  round_the_middle([(0.991, 7.3666, 65), reply, (-12.0, 6.0, 65), (12.0, 6.0, 65), (20.0, 6.0, 65)])
 }
