@@ -305,6 +305,10 @@ pub fn Game.end_round(edit self) -> Bool {
   claim @round.jack == old @round.jack and identical(@round.balls, old @round.balls)
   claim @round.opener == old @round.opener and not @can_end_round()
 
+  // Ending a round never gives the neighbor a point or the match, and always gains the player one.
+  claim @score(:neighbor) == old @score(:neighbor)
+  claim if result { @score(:player) > old @score(:player) and @phase() != :won(:neighbor) }
+
   if not @can_end_round() { return false }
   @round.end_early()
   @scored_rounds.push(@round)

@@ -107,12 +107,12 @@ pub fn Round.turn(self) -> Side? {
 
   // The side lying farther from the jack throws next while it has balls left.
   claim every side: Side {
-    if @lies_closer(side.other()) and @balls_left(side) > 0 { @is_ended_early or result == side }
+    if @lies_closer(side.other()) and @balls_left(side) > 0 { result == side }
   }
 
   // In a dead heat the last thrower hasn't taken the lead, and so goes again.
   claim if @balls.last() is some(last) and @is_dead_heat() and @balls_left(last.side) > 0 {
-    @is_ended_early or result == last.side
+    result == last.side
   }
 
   if @is_ended_early { return none }
