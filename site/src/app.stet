@@ -32,6 +32,11 @@ claim never uses play.end_round except [hand.end_round]
 claim never uses Game.end_round except [play.end_round, Diary.replay]
 claim never uses Round.end_early except [Game.end_round]
 
+// Only a save's replay lets a player who holds no point off a throw.
+claim never uses Game.let_off except [Diary.replay]
+claim never uses Round.let_off except [Game.let_off]
+claim never uses Diary.replay except [play.resume, play.begin]
+
 // Once the page has loaded, only the New match dialog or another tab's save can bring a new yard.
 claim never uses Game.new except [play.resume, play.start, play.catch_up]
 claim never uses play.start except [NewMatch]

@@ -110,11 +110,9 @@ pub fn result(round: Round, name: Str) -> Text {
   if side == :player { "You score {points}" } else { "{name} scores {points}" }
 }
 
-// What the round would score if it were ended now.
-pub fn holding(round: Round, name: Str) -> Text {
-  side = round.leader() else return "Nobody holds a point"
-  points = round.points(side).with_noun("point", "points")
-  if side == :player { "You hold {points}" } else { "{name} holds {points}" }
+// What the player would score by ending the round now.
+pub fn holding(round: Round) -> Text {
+  "You hold {round.points(:player).with_noun("point", "points")}"
 }
 
 // What goes under the headline. Until the first ball has stopped, that's news of the jack.

@@ -18,9 +18,8 @@ expect result(played([200, 150, 400, 500, 600, 160, 700, 800]), "Odile") == "Odi
 expect result(played([200, 300, 400, 500, 600, 700, 800, 900]), "Odile") == "You score 1 point"
 expect result(played([200, 200, 400, 500, 600, 700, 800, 900]), "Odile") == "Nobody scores"
 
-expect holding(played([200, 300, 400, 500, 600, 250]), "Odile") == "You hold 2 points"
-expect holding(played([200, 300, 400, 500, 150]), "Odile") == "Odile holds 1 point"
-expect holding(played([200, 300, 400, 500, 200]), "Odile") == "Nobody holds a point"
+expect holding(played([200, 300, 400, 500, 600, 250])) == "You hold 2 points"
+expect holding(played([200, 300, 400, 500, 201])) == "You hold 1 point"
 
 fn hairs(gaps: [Int]) -> List<Bool> {
   round = played(gaps)

@@ -42,9 +42,9 @@ test "ending a round brings the measure at once, and the kept balls stay until t
 
 test "it isn't offered until the neighbor's last ball has stopped" {
   set_time_limit(120s)
-  tab = open_match(saved: holding(4))
+  tab = open_match(saved: helpers.hidden_jack(4))
   expect tab.is_visible("Margot throws…") and not is_offered(tab)
-  reopen(tab, holding(4))
+  reopen(tab, helpers.hidden_jack(4))
   expect tab.is_visible("Margot reads the ground…") and not is_offered(tab)
   helpers.wait_for_turn(tab)
   expect tab.is_enabled(end)

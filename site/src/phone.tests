@@ -132,7 +132,7 @@ test "the closing screen is in view, with no button on the picture, on a phone o
 
 test "End the round is in view with all that a throw needs, and the yard stays put as it goes" {
   set_time_limit(120s)
-  saved = each(helpers.holding(5), helpers.trailing())
+  saved = each(helpers.holding(5), helpers.with_lob(helpers.trailing(), 4.5, 7.3))
   tab = open_match(saved: saved, has_touch: each(false, true))
   needed = ".yard, .whose, {scores}, .standing, .ending > *, .controls button, .dial > *"
   var yards = List<test_tabs.BoundingBox>()

@@ -1,10 +1,10 @@
 import fnv
 import random
 import vectors { vec2 }
-import ../helpers { holding }
+import ../helpers { holding, neck_and_neck, trailing }
 import ./aim { Aim }
 import ./ground
-import ./round { Round }
+import ./round { Round, Side }
 
 const old_match: Str = embed "golden/old_match.json"
 const jack_match: Str = embed "golden/jack_match.json"
@@ -192,6 +192,7 @@ test "a save with a round that was ended when that wasn't allowed is refused" {
 
   for broken in [
     Diary { ..holding(4), endings: [4] },
+    Diary { ..trailing(), endings: [5, 5] },
     Diary { ..holding(8), endings: [4] },
     Diary { ..holding(8), endings: [8] },
     Diary { ..holding(5), endings: [0] },
@@ -208,6 +209,38 @@ test "a save with a round that was ended when that wasn't allowed is refused" {
   ] {
     expect broken.replay() fails Broken {}
   }
+}
+
+test "a save that was ended without the lead replays, but no later round can be ended that way" {
+  set_time_limit(120s)
+  (before, points, opener) =
+    each((trailing(), 1, Side.neighbor), (neck_and_neck(true), 0, Side.player))
+  var diary = Diary { ..before, endings: [5] }, played = diary.replay()
+  expect played.phase() == :round_over and played.bodies() == before.replay().bodies()
+  expect (played.score(:player), played.score(:neighbor)) == (0, points)
+
+  played.next_round()
+  expect played.throw_jack(opener, roll_of(5.5))
+  game.finish_throw(edit played)
+  diary.add_jack_throw(roll_of(5.5))
+
+  // The neighbor's last ball takes the lead, and the player's third takes it back. Each has its own
+  // direction, so that none runs into another.
+  var ours: List<(F64, F64)> = [(4.5, 8.0), (2.5, 20.0), (5.5, 0.0)]
+  var theirs: List<(F64, F64)> = [(2.5, -28.0), (2.5, -22.0), (2.5, -16.0), (5.5, -6.0)]
+  while not ours.is_empty() {
+    expect not played.end_round()
+    side = played.round.turn() else panic("the round is over")
+    (meters, degrees) = if side == :player { ours.remove(0) } else { theirs.remove(0) }
+    launch = roll_of(meters).varied(degrees, 1.0)
+    expect played.throw(side, launch)
+    game.finish_throw(edit played)
+    diary.throws.push(launch)
+  }
+
+  expect played.round.balls_left(:player) == 1 and played.end_round()
+  diary.add_ending()
+  expect json.decode<Diary>(json.encode(diary)).replay() == played
 }
 
 // The neighbor always falls short, and so runs out first. The match starts as a new one does, or

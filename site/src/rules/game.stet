@@ -63,6 +63,8 @@ pub type Game {
   claim every method {
     every side: Side { @score(side) >= old @score(side) }
   }
+  // Nothing else lets the player off a throw.
+  claim every method except [let_off] { old @round.is_let_off or not @round.is_let_off }
 
 fn total(rounds: [Round], side: Side) -> Int { rounds.sum(it => it.points(side)) }
 
@@ -285,14 +287,17 @@ pub fn Game.advance(edit self) -> Traces {
 }
 
 pub fn Game.can_end_round(self) -> Bool {
-  claim result == (@phase() == :aiming(:player) and @round.balls_left(:neighbor) == 0)
+  claim result
+    == (@phase() == :aiming(:player)
+      and @round.balls_left(:neighbor) == 0
+      and @round.points(:player) > 0)
 
   @frames.is_empty() and @round.can_end_early()
 }
 
 // The player keeps the balls that they have left, and the round is scored as it lies.
 pub fn Game.end_round(edit self) -> Bool {
-  claim result == (old @phase() == :aiming(:player) and old @round.balls_left(:neighbor) == 0)
+  claim result == old @can_end_round()
   claim if not result { identical(self, old self) }
   claim if result { @round.is_ended_early and @phase() is :round_over | :won(_) }
   claim if result { identical(@scored_rounds, old @scored_rounds + [@round]) }
@@ -307,10 +312,37 @@ pub fn Game.end_round(edit self) -> Bool {
 
   // Ending a round never gives the neighbor a point or the match, and always gains the player one.
   claim @score(:neighbor) == old @score(:neighbor)
-  claim if result { @score(:player) > old @score(:player) and @phase() != :won(:neighbor) }
+  claim if result {
+    @score(:player) > old @score(:player) and @phase() != :won(:neighbor)
+  }
 
   if not @can_end_round() { return false }
   @round.end_early()
+  @scored_rounds.push(@round)
+  true
+}
+
+// The same for a player who holds no point. The page once allowed that, so a save may have it.
+pub fn Game.let_off(edit self) -> Bool {
+  claim result
+    == (old @phase() == :aiming(:player)
+      and old @round.balls_left(:neighbor) == 0
+      and old @round.points(:player) == 0)
+  claim if not result { identical(self, old self) }
+  claim if result {
+    @round.is_let_off and identical(@scored_rounds, old @scored_rounds + [@round])
+  }
+
+  claim every side: Side {
+    @score(side) == old @score(side) + (if result { old @round.points(side) } else { 0 })
+  }
+
+  claim identical(@ground, old @ground) and @jack_stage == old @jack_stage
+  claim @round.jack == old @round.jack and identical(@round.balls, old @round.balls)
+  claim @round.opener == old @round.opener
+
+  if not @frames.is_empty() or not @round.is_down_to_player() or @can_end_round() { return false }
+  @round.let_off()
   @scored_rounds.push(@round)
   true
 }

@@ -20,6 +20,8 @@ pub type Round {
   pub readonly balls: List<Ball> = [],
   // The player has ended it, and kept the balls that they had left.
   pub readonly is_ended_early: Bool = false,
+  // They did so without holding a point, which only a save's replay allows.
+  pub readonly is_let_off: Bool = false,
 }
   // Nobody ever throws more balls than they have.
   claim every side: Side { @balls.count(ball => ball.side == side) <= balls_each }
@@ -28,6 +30,7 @@ pub type Round {
     @balls.count(ball => ball.side == :neighbor) == 4
       and @balls.count(ball => ball.side == :player) < 4
   }
+  claim @is_let_off == (@is_ended_early and not @lies_closer(:player))
 
 pub fn Round.new(opener: Side, jack: Spot) -> Round {
   claim result.opener == opener and result.jack == jack and result.balls.is_empty()
@@ -107,12 +110,17 @@ pub fn Round.turn(self) -> Side? {
 
   // The side lying farther from the jack throws next while it has balls left.
   claim every side: Side {
-    if @lies_closer(side.other()) and @balls_left(side) > 0 { result == side }
+    if @lies_closer(side.other()) and @balls_left(side) > 0 { @is_let_off or result == side }
   }
 
   // In a dead heat the last thrower hasn't taken the lead, and so goes again.
   claim if @balls.last() is some(last) and @is_dead_heat() and @balls_left(last.side) > 0 {
-    result == last.side
+    @is_let_off or result == last.side
+  }
+
+  // A round is only over with balls in hand if they belong to the side that lies closer.
+  claim every side: Side {
+    if result is none and @balls_left(side) > 0 { @is_let_off or @lies_closer(side) }
   }
 
   if @is_ended_early { return none }
@@ -138,13 +146,23 @@ pub fn Round.record_throw(edit self, jack: Spot, earlier: [Spot], thrown: Spot) 
 }
 
 // Whether only the player has balls left to throw.
-pub fn Round.can_end_early(self) -> Bool { @turn() == :player and @balls_left(:neighbor) == 0 }
+pub fn Round.is_down_to_player(self) -> Bool { @turn() == :player and @balls_left(:neighbor) == 0 }
+
+pub fn Round.can_end_early(self) -> Bool { @is_down_to_player() and @leader() == :player }
 
 pub fn Round.end_early(edit self) {
   require @can_end_early()
   claim identical(self, Round { ..old self, is_ended_early: true })
 
   @is_ended_early = true
+}
+
+pub fn Round.let_off(edit self) {
+  require @is_down_to_player() and @leader() != :player
+  claim identical(self, Round { ..old self, is_ended_early: true, is_let_off: true })
+
+  @is_ended_early = true
+  @is_let_off = true
 }
 
 // The balls from the nearest to the farthest.

@@ -133,7 +133,7 @@ pub view Ending() {
   <div class="ending">
     <p id="holding" role="status">
       if play.can_end_round {
-        {commentary.holding(play.current.round, play.opponent.label)}
+        {commentary.holding(play.current.round)}
       }
     </p>
     if play.can_end_round {

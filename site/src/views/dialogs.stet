@@ -71,9 +71,9 @@ pub view Help(on.close) {
     </p>
     <p>
       <strong>"You may keep your last balls. "</strong>
-      "Once your neighbor has thrown all four, “End the round” brings the measure at once, and the "
-      "balls score as they lie, for whichever side holds the points. Or throw on, and end it after a "
-      "later ball. The next round opens with four balls each."
+      "Once your neighbor has thrown all four, “End the round” brings the measure at once, as long "
+      "as you hold at least one point. Or throw on, and end it after a later ball. While you lie "
+      "farther, or in a dead heat, you have to throw. The next round opens with four balls each."
     </p>
     <p>
       <strong>"Drag on the yard to aim. "</strong>

@@ -58,4 +58,5 @@ test "the help says what by a hair means, how the jack comes into play, and how 
   expect tab.has_text(css("dialog"), "A ball counts “by a hair” when it's closer by so little")
   expect tab.has_text(css("dialog"), "If it misses, the other side places it by hand")
   expect tab.has_text(css("dialog"), "has thrown all four, “End the round” brings the measure")
+  expect tab.has_text(css("dialog"), "as long as you hold at least one point")
 }
