@@ -1,5 +1,5 @@
 import json
-import test_tabs { becomes_true, css, wait }
+import test_tabs { BrowserTab, becomes_true, css, open_blank_tab, wait }
 import vectors { vec2 }
 import ./helpers { open_match, saved_in }
 
@@ -158,4 +158,60 @@ test "a tab that can't save plays on, and isn't taken to be behind its own old s
   tab.set_storage_full(false)
   tab.click("Throw")
   expect saved_in(tab).throws.size >= 3
+}
+
+// The player leads after five throws, and the sixth couldn't be saved. There's room again now.
+fn with_an_unsaved_throw() -> BrowserTab {
+  tab = open_match(saved: helpers.holding(5))
+  tab.set_storage_full(true)
+  tab.click("Throw")
+  helpers.wait_for_turn(tab)
+  tab.set_storage_full(false)
+  expect saved_in(tab) == helpers.holding(5) and tab.count(css(".thrown")) == 6
+  tab
+}
+
+// This opens whatever is saved, and saves nothing itself.
+fn open_another_tab() -> BrowserTab {
+  tab = open_blank_tab()
+  tab.resize(960, 720)
+  tab.set_frame_rate(4)
+  tab.visit("/")
+  tab
+}
+
+test "a tab whose save has failed stops when another plays, and carries on from what's saved" {
+  set_time_limit(120s)
+  first = with_an_unsaved_throw()
+  second = open_another_tab()
+  expect second.count(css(".thrown")) == 5 and first.is_enabled("End the round")
+  second.click("End the round")
+  expect first.is_disabled("Throw") and not first.is_visible("End the round")
+  expect first.is_visible("Carry on here")
+
+  second.click("Next round")
+  wait(2s)
+  second.click("Throw the jack")
+  helpers.wait_for_turn(second)
+  first.click("Carry on here")
+  expect first.name_of(css(".yard")) == second.name_of(css(".yard"))
+  expect first.texts(css(".points")) == ["1", "0"]
+
+  first.click("Throw")
+  for tab in [first, second] {
+    tab.reload()
+    expect tab.texts(css(".progress"))[0].equals_no_case_ascii("Round 2 · first to 7")
+    expect tab.texts(css(".points")) == ["1", "0"] and tab.count(css(".player .thrown")) == 1
+  }
+
+  expect saved_in(first).replay().scored_rounds[0].balls.size == 5
+}
+
+test "if no other tab has played, the next save that succeeds holds the unsaved throw too" {
+  set_time_limit(120s)
+  tab = with_an_unsaved_throw()
+  if each(false, true) { open_another_tab().close() }
+  tab.click("Throw")
+  tab.reload()
+  expect saved_in(tab).throws.size == 7 and tab.count(css(".thrown")) == 7
 }
