@@ -1,6 +1,7 @@
 import json
 import test_tabs { BrowserTab, becomes_true, css, open_blank_tab, wait }
 import vectors { vec2 }
+import ./commentary
 import ./helpers { open_match, saved_in }
 
 with test_tabs
@@ -96,6 +97,16 @@ test "a glance at a tab that was left in mid-throw doesn't wipe out the match th
   expect saved_in(tab).throws.size == 12
 }
 
+fn expect_to_go_on_from(now: Diary, kept: Diary) {
+  expect now.seed == kept.seed and now.throws.size >= kept.throws.size
+  expect now.throws[..kept.throws.size] == kept.throws
+  expect now.endings[..kept.endings.size] == kept.endings
+  for i, earlier in kept.openings {
+    expect now.openings[i].launch == earlier.launch
+    expect earlier.placed is none or now.openings[i] == earlier
+  }
+}
+
 test "whatever is done in several tabs, no saved throw or ending is ever lost or taken back" {
   set_time_limit(10m)
   first = each(Diary { seed: 7 }, Diary(7), helpers.luciens_miss(), helpers.holding(5))
@@ -112,14 +123,7 @@ test "whatever is done in several tabs, no saved throw or ending is ever lost or
     }
 
     now = saved_in(tab)
-    expect now.seed == kept.seed and now.throws.size >= kept.throws.size
-    expect now.throws[..kept.throws.size] == kept.throws
-    expect now.endings[..kept.endings.size] == kept.endings
-    for i, earlier in kept.openings {
-      expect now.openings[i].launch == earlier.launch
-      expect earlier.placed is none or now.openings[i] == earlier
-    }
-
+    expect_to_go_on_from(now, kept)
     kept = now
   }
 
@@ -214,4 +218,80 @@ test "if no other tab has played, the next save that succeeds holds the unsaved 
   tab.click("Throw")
   tab.reload()
   expect saved_in(tab).throws.size == 7 and tab.count(css(".thrown")) == 7
+}
+
+fn expect_to_show_whats_saved(tab: BrowserTab) {
+  stored = saved_in(tab)
+  played = stored.replay()
+  expect tab.name_of(css(".yard")) == "The yard. {commentary.scene(played, stored.opponent.label)}"
+  expect tab.texts(css(".points")) == Side.all.map(side => "{played.score(side)}")
+}
+
+test "whichever move went unsaved, and whether or not the tab hears of it, another's play is kept" {
+  set_time_limit(10m)
+  (first, move) = each(
+    (Diary(7), "Throw the jack"),
+    (helpers.luciens_miss(), "Place the jack"),
+    (helpers.holding(5), "Throw"),
+    (helpers.holding(5), "End the round"),
+    (helpers.three_for_the_neighbor(), "Next round"),
+    (helpers.holding(5), "New match"),
+  )
+  tab = open_match(saved: first)
+  tab.resize(480, 320)
+  tab.set_storage_full(true)
+  tab.click(move)
+  if move == "New match" { tab.click("Start") }
+  expect becomes_true(10s, () => tab.is_visible("Your changes couldn't be saved on this device."))
+  tab.set_storage_full(false)
+
+  (theirs, is_heard) = (helpers.hidden_jack(5), each(true, false))
+  tab.store(:local, "match", json.encode(theirs), is_heard: is_heard)
+  if is_heard { expect tab.is_visible("Carry on here") }
+  for _ in 0..20 {
+    if tab.is_visible("Carry on here") { break }
+    tab.press("space")
+    wait(1s)
+  }
+
+  expect saved_in(tab) == theirs
+  tab.click("Carry on here")
+  expect_to_show_whats_saved(tab)
+  wait(2s)
+  tab.click("Throw")
+  expect_to_go_on_from(saved_in(tab), theirs)
+  expect saved_in(tab).throws.size == 6
+}
+
+test "as storage fills and empties, each save stops the other tab, which carries on from it" {
+  set_time_limit(10m)
+  tabs = [open_match(saved: helpers.holding(5)), open_another_tab()]
+  for tab in tabs { tab.resize(480, 320) }
+  var rng = random.new(each(1, 2)), kept = saved_in(tabs[0]), saves = 0, carried_on = 0
+  for _ in 0..30 {
+    tab = tabs[rng.below(tabs.size)]
+    tab.set_storage_full(rng.chance(0.4))
+    if tab.is_visible("Carry on here") {
+      tab.click("Carry on here")
+      expect_to_show_whats_saved(tab)
+      carried_on += 1
+    } else if tab.is_visible("End the round") and rng.chance(0.5) {
+      tab.press_in("End the round", "enter")
+    } else {
+      tab.press("space")
+      wait(2s)
+    }
+
+    now = saved_in(tab)
+    expect_to_go_on_from(now, kept)
+    if now != kept {
+      expect tabs.count(it => it.is_visible("Carry on here")) == 1
+      saves += 1
+    }
+
+    kept = now
+  }
+
+  // Tabs that refused every throw would lose nothing too.
+  expect saves >= 3 and carried_on >= 2
 }
