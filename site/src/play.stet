@@ -1,4 +1,5 @@
 // The match that's being played, and the tasks that move it along.
+import json
 import random
 import storage
 import ./rules/aim
@@ -15,14 +16,17 @@ import ./sounds
 
 const save_key = "match"
 
+// This is only for writing. After a failed save, a slot keeps the value that it couldn't store, and
+// doesn't take another tab's.
 live saved = storage.slot<Diary?>(save_key, none)
+live other_tabs = storage.watch(save_key, on.outside_change: check_for_newer_save())
+
+// What was saved when this tab last loaded the match, or tried to save it.
+var last_seen = saved_text()
 
 // The match that the page opens with.
-var opened = resume()
+var opened = resume(@last_seen)
 var diary = @opened.0
-
-// What was saved when this tab last loaded or saved the match.
-var last_seen = saved_text()
 
 // Another tab has thrown or started a match since, so a throw here would save over that.
 pub var is_behind = false
@@ -55,8 +59,8 @@ fn fresh_seed() -> u32 { u32(Random.below(1_000_000_000)) }
 fn saved_text() -> Text? { Storage.get(:local, save_key) }
 
 // Only replaying a save shows whether it keeps to the rules, so this gives the game too.
-fn resume() -> (Diary, Game) {
-  found = @saved.value else return begin(Diary(fresh_seed()))
+fn resume(text: Text?) -> (Diary, Game) {
+  found = json.try_decode<Diary>(text else "") else return begin(Diary(fresh_seed()))
   (found, found.replay()) catch _ { begin(Diary(fresh_seed())) }
 }
 
@@ -72,10 +76,12 @@ pub fn start(against: Neighbor, goal: Goal) {
 
 // Goes on from where the other tab has got to.
 pub fn catch_up() {
+  // The save that this tab may now write over is the very one that it goes on from.
+  claim before resume(text) { last saved_text returned text and text == @last_seen }
+
   if not @is_behind { return }
-  @saved.read_again()
-  take_up(resume())
   mark_as_seen()
+  take_up(resume(@last_seen))
 }
 
 fn take_up(take next: (Diary, Game)) {
@@ -99,12 +105,6 @@ fn mark_as_seen() {
 
 fn check_for_newer_save() {
   @is_behind = saved_text() is some(text) and text != @last_seen
-}
-
-task watch_other_tabs {
-  restart on @saved.value
-
-  check_for_newer_save()
 }
 
 pub fn take_changed_ground() -> Patch? { @changed.take() }
