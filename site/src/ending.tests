@@ -1,7 +1,7 @@
 // Ending a round early, from the offer to the closing screen.
 import json
 import test_tabs { BrowserTab, becomes_true, css, wait }
-import ./helpers { holding, neck_and_neck, open_match, saved_in, trailing, with_lob }
+import ./helpers { holding, neck_and_neck, open_match, reopen, saved_in, trailing, with_lob }
 import ./rules/diary { Diary }
 
 with test_tabs
@@ -12,11 +12,6 @@ fn is_offered(tab: BrowserTab) -> Bool { tab.is_visible(end) or tab.texts(css(".
 
 fn racks(tab: BrowserTab) -> (Text, Text) {
   (tab.name_of(css(".player .rack")), tab.name_of(css(".neighbor .rack")))
-}
-
-fn reopen(tab: BrowserTab, saved: Diary) {
-  tab.store(:local, "match", json.encode(saved))
-  tab.reload()
 }
 
 test "ending a round brings the measure at once, and the kept balls stay until the next" {

@@ -20,6 +20,11 @@ pub fn open_match(saved: Diary = Diary { seed: 7 }, has_touch: Bool = false) -> 
   tab
 }
 
+pub fn reopen(tab: BrowserTab, saved: Diary) {
+  tab.store(:local, "match", json.encode(saved))
+  tab.reload()
+}
+
 pub fn wait_for_turn(tab: BrowserTab) { expect becomes_true(60s, () => tab.is_enabled("Throw")) }
 
 pub fn saved_in(tab: BrowserTab) -> Diary {

@@ -1,5 +1,5 @@
-import test_tabs { BrowserTab, css }
-import ./helpers { holding, open_match, saved_in }
+import test_tabs { BrowserTab, css, wait }
+import ./helpers { holding, open_match, reopen, saved_in }
 
 with test_tabs
 
@@ -90,4 +90,110 @@ test "Help gets the focus back from its dialog, if it was pressed by key" {
   expect tab.is_focused("Help") and not has_dialog(tab)
   tab.press("space")
   expect has_dialog(tab) and saved_in(tab) == holding(5)
+}
+
+type Touch = click | tap | backed_out
+
+// The buttons are found on the page, so one that's added later is tried too.
+test "however the pointer has touched a button, and wherever the focus was, Space then throws" {
+  set_time_limit(10m)
+  touch = each(Touch.all)
+  tab = open_match(saved: holding(5), has_touch: touch == :tap)
+  buttons = tab.bounding_boxes(css("button:not(.throw, .ending *)"))
+  expect buttons.size >= 8
+  for i, button in buttons {
+    reopen(tab, holding(5))
+    tab.focus(["End the round", "Help"][i % 2])
+    (x, y) = (button.x + button.width / 2.0, button.y + button.height / 2.0)
+    if touch == :tap {
+      tab.finger_down(css("main"), x, y)
+      tab.finger_up()
+    } else {
+      tab.point_at(css("main"), x, y)
+      tab.pointer_down()
+      if touch == :backed_out { tab.point_at(css(".standing"), 10.0, 10.0) }
+      tab.pointer_up()
+    }
+
+    if has_dialog(tab) { tab.press("escape") }
+    tab.press("space")
+    expect saved_in(tab).throws.size == 6 and not has_dialog(tab)
+  }
+}
+
+type Closing = escape | click | space | enter | click_outside
+
+fn close_dialog(tab: BrowserTab, button: Str, how: Closing) {
+  match how {
+    :escape => tab.press("escape")
+    :click => tab.click(button)
+    :space | :enter => tab.press_in(button, how.name)
+    :click_outside => {
+      tab.point_at(css("dialog"), -20.0, 20.0)
+      tab.pointer_down()
+      tab.pointer_up()
+    }
+  }
+}
+
+test "however a dialog is closed, nothing is thrown, and the next Space goes by how it was opened" {
+  set_time_limit(10m)
+  (opener, closer) = each(("Help", "Back to the yard"), ("New match", "Cancel"))
+  tab = open_match(saved: holding(5))
+  for how in Closing.all {
+    reopen(tab, holding(5))
+    tab.press_in(opener, "space")
+    close_dialog(tab, closer, how)
+    expect tab.is_focused(opener) and not has_dialog(tab)
+
+    tab.click(opener)
+    close_dialog(tab, closer, how)
+    expect saved_in(tab) == holding(5) and not has_dialog(tab)
+    tab.press("space")
+    expect saved_in(tab).throws.size == 6 and not has_dialog(tab)
+  }
+}
+
+test "after Start too, Space goes by how New match was opened" {
+  set_time_limit(120s)
+  (is_by_key, how) = (each(false, true), each(Closing.click, Closing.space))
+  tab = open_match(saved: holding(5))
+  if is_by_key { tab.press_in("New match", "space") } else { tab.click("New match") }
+  close_dialog(tab, "Start", how)
+  wait(2s)
+  expect saved_in(tab).openings.is_empty() and tab.is_focused("New match") == is_by_key
+  tab.press("space")
+  expect has_dialog(tab) == is_by_key and tab.is_visible("Your jack rolls…") != is_by_key
+}
+
+test "Space doesn't throw under a dialog, wherever the pointer has left the focus" {
+  set_time_limit(120s)
+  tab = open_match(saved: holding(5))
+  tab.click(each("Help", "New match"))
+  for start in [-20.0, 10.0] {
+    tab.point_at(css("dialog"), start, 20.0)
+    tab.pointer_down()
+    tab.point_at(css("dialog"), 10.0, 20.0)
+    tab.pointer_up()
+    tab.press("space")
+    expect has_dialog(tab) and saved_in(tab) == holding(5)
+  }
+}
+
+test "after a click on Sound, Space also places the jack, and goes on from the measure" {
+  set_time_limit(120s)
+  (saved, words) =
+    each((helpers.luciens_miss(), "Lucien reads the ground…"), (holding(8), "Your jack to throw"))
+  tab = open_match(saved: saved)
+  tab.click("Sound")
+  tab.press("space")
+  expect tab.is_visible(words) and tab.attribute("Sound", "aria-pressed") == "false"
+}
+
+test "Sound keeps the focus when it's pressed by key" {
+  set_time_limit(120s)
+  tab = open_match(saved: holding(5))
+  tab.press_in("Sound", each("space", "enter"))
+  tab.press("space")
+  expect tab.attribute("Sound", "aria-pressed") == "true" and saved_in(tab) == holding(5)
 }
