@@ -54,7 +54,7 @@ view Page() {
 }
 
 view Match() {
-  <div class="game">
+  <div class="game" on.mousedown={keys.give_back_space(event)}>
     <Masthead/>
     <Scoreboard/>
     <div class="stage">
@@ -75,13 +75,14 @@ view Match() {
 }
 
 view Masthead() {
-  <header class="masthead" on.keydown={keys.keep_space(event)}>
+  <header class="masthead">
     <h1>"Boules " <small>"in the Vineyard"</small></h1>
     <button
       class="ghost icon"
       aria-label="Sound"
       aria-pressed={not sounds.is_muted}
       data-tip="Sound"
+      on.keydown={keys.keep_space(event)}
       on.click={sounds.toggle()}
     >
       <Icon name={if sounds.is_muted { icons.volume_x } else { icons.volume_2 }}/>
@@ -90,11 +91,14 @@ view Masthead() {
       class="ghost icon"
       aria-label="Help"
       data-tip="How to play"
+      on.keydown={keys.keep_space(event)}
       on.click={@shows_help = true}
     >
       <Icon name={icons.circle_question_mark}/>
     </button>
-    <button class="small" on.click={@shows_new_match = true}>"New match"</button>
+    <button class="small" on.keydown={keys.keep_space(event)} on.click={@shows_new_match = true}>
+      "New match"
+    </button>
   </header>
 }
 

@@ -41,18 +41,19 @@ pub fn press(event: KeyEvent) {
   }
 }
 
-// Space throws a ball, so a button needs this for Space to press it instead.
+// Space throws a ball, so a button needs this for Space to press it instead. It goes on the button
+// itself, since an element round it that has a key handler can be left with the focus.
 pub fn keep_space(event: KeyEvent) {
   if event.key == " " { event.stop_propagation() }
 }
 
-// Someone who clicks on a kind of throw and then presses Space means to throw.
-pub fn give_back_space(click: PointerEvent) {
-  if click.click_count > 0 { document.query_selector("button:focus")?.blur() }
+// Someone who clicks or taps a button, or backs out of that, and then presses Space means to throw.
+// So the press leaves nothing with the focus, and a dialog that it opens has none to give back.
+pub fn give_back_space(press: PointerEvent) {
+  if browser.event_of(press.handle)?.target?.as<Element>()?.closest("button") is none { return }
+  press.prevent_default()
+  document.query_selector(":focus")?.blur()
 }
-
-// A click that's backed out of mustn't leave the focus where Space would end the round.
-pub fn leave_space(press: PointerEvent) { press.prevent_default() }
 
 fn go() {
   if play.is_behind {

@@ -73,10 +73,7 @@ view Styles() {
       <button
         aria-pressed={style == wanted.style}
         on.keydown={keys.keep_space(event)}
-        on.click={
-          hand.set(hand.current.in_style(style))
-          keys.give_back_space(event)
-        }
+        on.click={hand.set(hand.current.in_style(style))}
       >
         <svg viewBox="0 0 44 22" aria-hidden="true"><path d={sketch(style)}/></svg>
         {style.label}
@@ -132,16 +129,13 @@ view JackAdvice() {
 pub view Ending() {
   <div class="ending">
     <p id="holding" role="status">
-      if play.can_end_round {
-        {commentary.holding(play.current.round)}
-      }
+      if play.can_end_round { {commentary.holding(play.current.round)} }
     </p>
     if play.can_end_round {
       <button
         class="small"
         aria-describedby="holding"
         on.keydown={keys.keep_space(event)}
-        on.mousedown={keys.leave_space(event)}
         on.click={hand.end_round()}
       >
         "End the round"

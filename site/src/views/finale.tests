@@ -58,7 +58,7 @@ test "a match ends with a picture of its dents, which can be relit and saved" {
   tab.click("Play again")
   tab.click("Start")
   wait(2s)
-  expect tab.texts(css(".points")) == ["0", "0"]
+  expect tab.texts(css(".points")) == ["0", "0"] and tab.is_focused(css(".yard"))
   (one, other) = (color_of_ground(tab, upper_wall), color_of_ground(tab, lower_wall))
   expect one.r > 110 and one.r > one.g + 20 and (one.r - other.r).abs() < 35
 }

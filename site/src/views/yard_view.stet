@@ -131,14 +131,7 @@ pub view YardView() {
     on.pointercancel={cancel(event)}
   ></canvas>
   if hand.can_walk {
-    <button
-      class="walk small"
-      on.keydown={keys.keep_space(event)}
-      on.click={
-        hand.walk()
-        keys.give_back_space(event)
-      }
-    >
+    <button class="walk small" on.keydown={keys.keep_space(event)} on.click={hand.walk()}>
       <Icon name={icons.footprints}/>
       if hand.is_walked_up { "Walk back" } else { "Walk up" }
     </button>
