@@ -1,0 +1,172 @@
+// Drives the built site in Chromium, for what a page test can't do: restart the browser's graphics,
+// or turn on a high-contrast theme.
+import { spawn } from "node:child_process";
+import { once } from "node:events";
+import { mkdtempSync, readFileSync, rmSync } from "node:fs";
+import { createServer } from "node:http";
+import { tmpdir } from "node:os";
+import { extname, join } from "node:path";
+import { setTimeout as sleep } from "node:timers/promises";
+
+const types = { ".html": "text/html", ".js": "text/javascript", ".css": "text/css" };
+
+const lobs = [[4, 7.1], [-4, 7.3], [12, 7.3], [-12, 6], [20, 6], [6, 7.4], [2, 7.4], [0, 5]];
+
+// The same save as `holding` in helpers.tests.
+export function holding(thrown, goal = 7) {
+  return {
+    seed: 7,
+    goal,
+    tossed_rounds: 0,
+    openings: [{ launch: { direction: 4, speed: 5.2, loft: 12, backspin: 0 } }],
+    throws: lobs
+      .slice(0, thrown)
+      .map(([direction, speed]) => ({ direction, speed, loft: 58, backspin: 65 })),
+  };
+}
+
+function serveSite() {
+  return createServer((request, response) => {
+    const path = new URL(request.url, "http://site").pathname.replace(/\/$/, "/index.html");
+    try {
+      const body = readFileSync(join(process.env.SITE, path));
+      response.writeHead(200, { "content-type": types[extname(path)] ?? "text/plain" }).end(body);
+    } catch {
+      response.writeHead(404).end();
+    }
+  }).listen(0, "127.0.0.1");
+}
+
+// Gives a function that sends a DevTools command, and waits for its answer.
+function connect(chromium) {
+  const waiting = new Map();
+  let unread = "", sent = 0;
+  chromium.stdio[4].setEncoding("utf8").on("data", (chunk) => {
+    const messages = (unread + chunk).split("\0");
+    unread = messages.pop();
+    for (const message of messages.map((text) => JSON.parse(text))) {
+      waiting.get(message.id)?.(message);
+    }
+  });
+
+  return async (method, params = {}, sessionId) => {
+    const id = ++sent;
+    chromium.stdio[3].write(JSON.stringify({ id, method, params, sessionId }) + "\0");
+    const { result, error } = await new Promise((resolve) => waiting.set(id, resolve));
+    if (error) throw new Error(`${method}: ${error.message}`);
+    return result;
+  };
+}
+
+class Tab {
+  constructor(browser, session, address) {
+    Object.assign(this, { browser, session, address });
+  }
+
+  send(method, params) {
+    return this.browser(method, params, this.session);
+  }
+
+  // Runs a function in the page.
+  async run(action, ...values) {
+    const expression = `(${action})(...${JSON.stringify(values)})`;
+    const { result, exceptionDetails } =
+      await this.send("Runtime.evaluate", { expression, awaitPromise: true, returnByValue: true });
+    if (exceptionDetails) throw new Error(result.description);
+    return result.value;
+  }
+
+  async until(condition, ...values) {
+    for (let tries = 0; tries < 600; tries++) {
+      if (await this.run(condition, ...values)) return;
+      await sleep(100);
+    }
+
+    throw new Error(`never came true: ${condition}`);
+  }
+
+  resize(width, height) {
+    const size = { width, height, deviceScaleFactor: 1, mobile: false };
+    return this.send("Emulation.setDeviceMetricsOverride", size);
+  }
+
+  // Motion is always reduced, so that the camera stays where a picture of the page expects it.
+  setMedia(wanted = {}) {
+    const features = Object.entries({ "prefers-reduced-motion": "reduce", ...wanted });
+    return this.send("Emulation.setEmulatedMedia", {
+      features: features.map(([name, value]) => ({ name, value })),
+    });
+  }
+
+  async load() {
+    await this.run(() => void (window.isStale = true));
+    await this.send("Page.navigate", { url: this.address });
+    await this.until(() => !window.isStale && document.querySelector("#yard")?.width > 300);
+  }
+
+  async open(saved) {
+    await this.run((text) => localStorage.setItem("match", text), JSON.stringify(saved));
+    await this.load();
+  }
+
+  click(label) {
+    return this.run((name) => {
+      [...document.querySelectorAll("button")]
+        .find((button) => (button.ariaLabel ?? button.textContent.trim()) === name)
+        .click();
+    }, label);
+  }
+
+  // A PNG of what the screen shows there, in base64. Reading a canvas itself would take it off the
+  // GPU.
+  async picture(selector, share = { width: 1, height: 1 }) {
+    const box = await this.run(async (wanted) => {
+      for (let i = 0; i < 2; i++) await new Promise(requestAnimationFrame);
+      return document.querySelector(wanted).getBoundingClientRect().toJSON();
+    }, selector);
+    const [width, height] = [box.width * share.width, box.height * share.height];
+    const clip = { x: box.x, y: box.y, width, height, scale: 1 };
+    return (await this.send("Page.captureScreenshot", { clip })).data;
+  }
+}
+
+// Calls `steps` with a tab that has the page open. The browser goes when they end, or in five
+// minutes.
+export async function withTab(flags, steps) {
+  const profile = mkdtempSync(join(tmpdir(), "boules-"));
+  const server = serveSite();
+  await once(server, "listening");
+  const chromium = spawn(
+    process.env.CHROME_PATH || "chromium",
+    [
+      "--headless",
+      "--remote-debugging-pipe",
+      `--user-data-dir=${profile}`,
+      // Chromium's sandbox doesn't start for root.
+      ...(process.getuid?.() === 0 ? ["--no-sandbox"] : []),
+      ...flags,
+    ],
+    { stdio: ["ignore", "ignore", "ignore", "pipe", "pipe"], timeout: 300_000 },
+  );
+  const exit = once(chromium, "exit");
+  const browser = connect(chromium);
+
+  async function drive() {
+    const { targetId } = await browser("Target.createTarget", { url: "about:blank" });
+    const { sessionId } = await browser("Target.attachToTarget", { targetId, flatten: true });
+    const tab = new Tab(browser, sessionId, `http://127.0.0.1:${server.address().port}/`);
+    await tab.resize(960, 720);
+    await tab.setMedia();
+    await tab.load();
+    await steps(tab);
+  }
+
+  try {
+    await Promise.race([drive(), exit.then(() => Promise.reject(new Error("Chromium has gone")))]);
+  } finally {
+    server.close().closeAllConnections();
+    chromium.kill();
+    await exit;
+    rmSync(profile, { recursive: true, force: true, maxRetries: 10 });
+  }
+}
