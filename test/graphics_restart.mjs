@@ -27,10 +27,79 @@ async function restartGraphics(tab) {
   await sleep(2000);
 }
 
-test("the yard comes back as it was", () =>
+// Does something after the canvas has been lost, and before it's back.
+function whileLost(tab, label) {
+  return tab.run((name) => {
+    document.querySelector("canvas").oncontextlost = () =>
+      [...document.querySelectorAll("button")].find((it) => it.textContent.trim() === name).click();
+  }, label);
+}
+
+function slide(tab, selector, value) {
+  return tab.run((wanted, to) => {
+    const slider = document.querySelector(wanted);
+    slider.value = to;
+    slider.dispatchEvent(new Event("input", { bubbles: true }));
+  }, selector, value);
+}
+
+// The bytes of the next file that the page offers, once `steps` have asked for it.
+async function download(tab, steps) {
+  await tab.browser("Browser.setDownloadBehavior", { behavior: "deny" });
+  await tab.run(() => {
+    window.offered = null;
+    window.addressOf ??= URL.createObjectURL;
+    URL.createObjectURL = (file) => window.addressOf((window.offered = file));
+  });
+  await steps();
+  await tab.until(() => window.offered !== null);
+  return tab.run(async () => new Uint8Array(await window.offered.arrayBuffer()).toBase64());
+}
+
+// A failure of assert.equal would print both pictures.
+function expectSame(now, before) {
+  assert.ok(now === before, "the pictures differ");
+}
+
+test("the yard and the aim come back as they were, after each restart", () =>
   withTab(onGpu, async (tab) => {
     await tab.open(holding(5));
+    await slide(tab, "[aria-label=Direction]", -9);
     const before = await tab.picture("main");
+    for (let i = 0; i < 2; i++) {
+      await restartGraphics(tab);
+      expectSame(await tab.picture("main"), before);
+    }
+  }));
+
+test("in the middle of a throw, the yard comes back, and gets all of that throw's dents", () =>
+  withTab(onGpu, async (tab) => {
+    await tab.open(holding(5));
+    const leftOfTheThrow = { width: 0.4, height: 1 };
+    const before = await tab.picture("#yard", leftOfTheThrow);
+    await whileLost(tab, "Throw");
     await restartGraphics(tab);
-    assert.ok((await tab.picture("main")) === before, "the yard has changed");
+    expectSame(await tab.picture("#yard", leftOfTheThrow), before);
+
+    await tab.until(() => !document.querySelector(".throw").disabled);
+    const after = await tab.picture("#yard");
+    await tab.load();
+    expectSame(after, await tab.picture("#yard"));
+  }));
+
+test("the closing picture comes back with the sun where it was, and saves as it would have", () =>
+  withTab(onGpu, async (tab) => {
+    await tab.open(holding(8, 3));
+    await tab.click("See the yard");
+    await slide(tab, "[type=range]", 90);
+    const save = () => download(tab, () => tab.click("Save the picture"));
+    const [before, saved] = [await tab.picture(".frame"), await save()];
+
+    await restartGraphics(tab);
+    expectSame(await tab.picture(".frame"), before);
+    expectSame(await save(), saved);
+
+    await whileLost(tab, "Save the picture");
+    expectSame(await download(tab, () => restartGraphics(tab)), saved);
+    expectSame(await tab.picture(".frame"), before);
   }));
