@@ -146,9 +146,10 @@ export async function withTab(flags, steps) {
       ...(process.getuid?.() === 0 ? ["--no-sandbox"] : []),
       ...flags,
     ],
-    { stdio: ["ignore", "ignore", "ignore", "pipe", "pipe"], timeout: 300_000 },
+    { stdio: ["ignore", "ignore", "pipe", "pipe", "pipe"], timeout: 300_000 },
   );
-  const exit = once(chromium, "exit");
+  chromium.stderr.resume();
+  const exit = once(chromium, "close");
   const browser = connect(chromium);
 
   async function drive() {
@@ -165,7 +166,8 @@ export async function withTab(flags, steps) {
     await Promise.race([drive(), exit.then(() => Promise.reject(new Error("Chromium has gone")))]);
   } finally {
     server.close().closeAllConnections();
-    chromium.kill();
+    // Chromium closes with its pipe. Its helpers share its stderr, so this waits for them too.
+    chromium.stdio[3].end();
     await exit;
     rmSync(profile, { recursive: true, force: true, maxRetries: 10 });
   }

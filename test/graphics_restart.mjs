@@ -103,3 +103,17 @@ test("the closing picture comes back with the sun where it was, and saves as it 
     expectSame(await download(tab, () => restartGraphics(tab)), saved);
     expectSame(await tab.picture(".frame"), before);
   }));
+
+test("a screen that's opened while the graphics are down is whole too", () =>
+  withTab(onGpu, async (tab) => {
+    await tab.open(holding(8, 3));
+    await tab.click("See the yard");
+    const usual = await tab.picture(".frame");
+
+    await tab.load();
+    await whileLost(tab, "See the yard");
+    await tab.browser("Browser.crashGpuProcess");
+    await tab.until(() => document.querySelector("#print") !== null);
+    await sleep(2000);
+    expectSame(await tab.picture(".frame"), usual);
+  }));

@@ -12,12 +12,13 @@ pub fn pen_of(canvas: HTMLCanvasElement) -> Pen {
   canvas.get_context("2d") else panic("every canvas here is 2D")
 }
 
-// A canvas that isn't on the page, for something that's painted once and copied often.
+// A canvas that isn't on the page, for something that's painted once and copied often. Saying that
+// it will be read keeps it off the GPU, where a restart of the browser's graphics would wipe it.
 pub fn sheet(width: F64, height: F64) -> Pen {
   canvas = document.create_element("canvas")
   canvas.width = width
   canvas.height = height
-  pen_of(canvas)
+  canvas.get_context("2d", will_read_frequently: true) else panic("every canvas here is 2D")
 }
 
 pub fn oval(pen: Pen, center: Pixel, across: F64, down: F64, color: Str, tilt: F64 = 0.0) {

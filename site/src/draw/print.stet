@@ -43,6 +43,8 @@ fn raking_light(bearing: Int) -> Light {
 }
 
 pub fn paint(pen: Pen, layout: Layout, earth: Earth, game: Game, bearing: Int, caption: Caption) {
+  // A trace of the last painting would otherwise show through the smoothed earth.
+  pen.clear_rect(0, 0, layout.width, layout.height)
   light = raking_light(bearing)
   earth.relight(game.ground, ground.whole_yard, light)
   across = layout.turned(vec2(pixels_a_meter, 0.0))

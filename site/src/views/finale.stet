@@ -32,6 +32,9 @@ pub view Finale(on.again) {
   var bearing = -25
   var layout = layout_for_window()
 
+  // A restart of the browser's graphics leaves the canvas blank.
+  var is_wiped = false
+
   task follow_window {
     loop {
       await Window.wait_for(["resize"])
@@ -41,11 +44,13 @@ pub view Finale(on.again) {
 
   // However fast the slider moves, this paints no more than once a frame.
   fn follow_sun(canvas: HTMLCanvasElement) {
+    canvas.on_contextrestored(_ => @is_wiped = true)
     earth = Earth()
     loop {
       painted = @bearing
       print.paint(pen_of(canvas), @layout, earth, play.current, painted, @caption)
-      await until @bearing != painted
+      @is_wiped = false
+      await until @bearing != painted or @is_wiped
       _ = await Window.next_frame()
     }
   }

@@ -17,6 +17,9 @@ import ../rules/body { Body }
 // What was last painted.
 var shown: Scene? = none
 
+// The browser's graphics have restarted since then, which leaves the canvas blank.
+var is_wiped = false
+
 live lined_up = in_hand()
 
 // The ball or the jack that's about to be thrown.
@@ -31,6 +34,7 @@ fn in_hand() -> Body? {
 
 // This paints only when something has changed, so a yard at rest costs next to nothing.
 fn animate(canvas: HTMLCanvasElement) {
+  canvas.on_contextrestored(_ => @is_wiped = true)
   painter = Painter(canvas)
   var last_frame = await Window.next_frame(), seconds = 0.0
   loop {
@@ -40,8 +44,9 @@ fn animate(canvas: HTMLCanvasElement) {
     }
 
     next = next_scene(canvas, seconds)
-    if changed is not none or @shown != next { painter.paint(next) }
+    if changed is not none or @shown != next or @is_wiped { painter.paint(next) }
     @shown = next
+    @is_wiped = false
 
     now = await Window.next_frame()
     seconds = play.seconds_between(last_frame, now)
