@@ -122,6 +122,7 @@ class Tab {
   async picture(selector, share = { width: 1, height: 1 }) {
     const box = await this.run(async (wanted) => {
       for (let i = 0; i < 2; i++) await new Promise(requestAnimationFrame);
+      for (const animation of document.getAnimations()) animation.finish();
       return document.querySelector(wanted).getBoundingClientRect().toJSON();
     }, selector);
     const [width, height] = [box.width * share.width, box.height * share.height];

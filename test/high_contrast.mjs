@@ -1,0 +1,70 @@
+#!/usr/bin/env node
+// A high-contrast theme takes away backgrounds, shadows and colors. All that they said still shows.
+import assert from "node:assert/strict";
+import { test } from "node:test";
+import { holding, withTab } from "./chromium.mjs";
+
+// What the screen shows of each match: the contrast between its lightest and darkest pixels, and
+// that between its middle and the page, as WCAG counts them.
+async function looks(tab, selector) {
+  return tab.run(async (png, wanted) => {
+    const picture = await createImageBitmap(new Blob([Uint8Array.fromBase64(png)]));
+    const pen = new OffscreenCanvas(picture.width, picture.height).getContext("2d");
+    pen.drawImage(picture, 0, 0);
+    const linear = (byte) => (byte < 11 ? byte / 3294.6 : ((byte / 255 + 0.055) / 1.055) ** 2.4);
+    const lightsIn = (x, y, width, height) => {
+      const { data } = pen.getImageData(x, y, width, height);
+      return Array.from({ length: data.length / 4 }, (_, i) =>
+        [0.2126, 0.7152, 0.0722].reduce((sum, part, j) => sum + part * linear(data[4 * i + j]), 0.05),
+      );
+    };
+    const contrast = (lights) => Math.max(...lights) / Math.min(...lights);
+    const page = lightsIn(picture.width - 1, 0, 1, 1);
+    return [...document.querySelectorAll(wanted)].map((element) => {
+      const { x, y, width, height } = element.getBoundingClientRect();
+      return {
+        name: element.outerHTML.slice(0, 100),
+        contrast: contrast(lightsIn(x, y, width, height)),
+        fill: contrast([...page, ...lightsIn(x + width / 2, y + height / 2, 1, 1)]),
+      };
+    });
+  }, await tab.picture("main"), selector);
+}
+
+async function rack(tab, side) {
+  const balls = await looks(tab, `.${side} .rack .ball`);
+  return balls.map((ball) => (ball.fill > 4.5 ? "●" : ball.contrast > 3 ? "○" : " ")).join("");
+}
+
+// The words that each match shows, with those that the styles add.
+function words(tab, selector) {
+  return tab.run((wanted) => {
+    const added = (element) => getComputedStyle(element, "::before").content.match(/"(.*)"/)?.[1];
+    return [...document.querySelectorAll(wanted)].map((element) =>
+      [element, ...element.children].map(added).join("").trim() + " " + element.innerText.trim(),
+    );
+  }, selector);
+}
+
+for (const theme of ["light", "dark"]) {
+  const inTheme = (steps) => () =>
+    withTab([], async (tab) => {
+      await tab.setMedia({ "forced-colors": "active", "prefers-color-scheme": theme });
+      await steps(tab);
+    });
+
+  test(`a ${theme} theme shows the racks, the sound, and whose each length and round is`, inTheme(async (tab) => {
+    await tab.open(holding(5));
+    assert.deepEqual([await rack(tab, "player"), await rack(tab, "neighbor")], ["●●●○", "○○○○"]);
+
+    const sound = "[aria-label=Sound]", on = await tab.picture(sound);
+    assert.ok((await looks(tab, `${sound} svg`))[0].contrast > 4.5);
+    await tab.click("Sound");
+    assert.ok((await looks(tab, `${sound} svg`))[0].contrast > 4.5);
+    assert.ok((await tab.picture(sound)) !== on);
+
+    await tab.click("End the round");
+    assert.deepEqual(await words(tab, ".measure li"), ["You 36.2 cm", "Margot 74.1 cm"]);
+    assert.deepEqual(await words(tab, ".history li"), ["You +1"]);
+  }));
+}
