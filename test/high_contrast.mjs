@@ -20,7 +20,12 @@ async function looks(tab, selector) {
     };
     const contrast = (lights) => Math.max(...lights) / Math.min(...lights);
     const page = lightsIn(picture.width - 1, 0, 1, 1);
-    return [...document.querySelectorAll(wanted)].map((element) => {
+    const isOnScreen = (element) => {
+      const { top, bottom, width } = element.getBoundingClientRect();
+      const frame = element.closest("dialog")?.getBoundingClientRect();
+      return element.checkVisibility() && width > 1 && top >= 0 && bottom <= (frame?.bottom ?? innerHeight);
+    };
+    return [...document.querySelectorAll(wanted)].filter(isOnScreen).map((element) => {
       const { x, y, width, height } = element.getBoundingClientRect();
       return {
         name: element.outerHTML.slice(0, 100),
@@ -46,6 +51,16 @@ function words(tab, selector) {
   }, selector);
 }
 
+// Each piece of text, icon and ball in `part` stands out from what's behind it.
+async function expectAllToShow(tab, part) {
+  const pieces = await looks(
+    tab,
+    `${part} :is(h1, h2, p, li, q, span, strong, small, svg, button):not(:disabled, p:empty)`,
+  );
+  assert.ok(pieces.length >= 4);
+  assert.deepEqual(pieces.filter((piece) => piece.contrast < 4.5), []);
+}
+
 for (const theme of ["light", "dark"]) {
   const inTheme = (steps) => () =>
     withTab([], async (tab) => {
@@ -66,5 +81,31 @@ for (const theme of ["light", "dark"]) {
     await tab.click("End the round");
     assert.deepEqual(await words(tab, ".measure li"), ["You 36.2 cm", "Margot 74.1 cm"]);
     assert.deepEqual(await words(tab, ".history li"), ["You +1"]);
+  }));
+
+  test(`in a ${theme} theme, everything on each screen shows`, inTheme(async (tab) => {
+    for (const [width, height] of [[960, 720], [390, 664]]) {
+      await tab.resize(width, height);
+      for (const saved of [holding(0), holding(5), holding(8, 3)]) {
+        await tab.open(saved);
+        await expectAllToShow(tab, ".game");
+      }
+
+      for (const [opener, closer] of [["Help", "Back to the yard"], ["New match", "Cancel"]]) {
+        await tab.click(opener);
+        await expectAllToShow(tab, "dialog");
+        await tab.click(closer);
+      }
+
+      await tab.click("See the yard");
+      await expectAllToShow(tab, ".finale");
+    }
+  }));
+
+  test(`a ${theme} theme names the neighbor on a round that she took`, inTheme(async (tab) => {
+    const throws = [...holding(4).throws, holding(6).throws[5]];
+    await tab.open({ ...holding(4), throws, endings: [5] });
+    assert.deepEqual(await words(tab, ".measure li"), ["Margot 21.8 cm", "You 36.2 cm"]);
+    assert.deepEqual(await words(tab, ".history li"), ["Margot +1"]);
   }));
 }
