@@ -199,3 +199,11 @@ canvas.aiming {
     display: none;
   }
 }
+
+/* A high-contrast theme has a pair of colors for a pressed button, which no rule here may split. */
+@media (forced-colors: active) {
+  button[aria-pressed="true"] {
+    background: Highlight !important;
+    color: HighlightText !important;
+  }
+}

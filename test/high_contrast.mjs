@@ -51,12 +51,12 @@ function words(tab, selector) {
   }, selector);
 }
 
-// Each piece of text, icon and ball in `part` stands out from what's behind it.
+// Each piece of text, icon and ball in `part` stands out from what's behind it, unless it's dimmed
+// for being disabled.
 async function expectAllToShow(tab, part) {
-  const pieces = await looks(
-    tab,
-    `${part} :is(h1, h2, p, li, q, span, strong, small, svg, button):not(:disabled, p:empty)`,
-  );
+  const kinds = "h1, h2, p:not(:empty), li, q, span, strong, small, svg, button";
+  const disabled = ":disabled, [aria-disabled=true], [aria-disabled=true] *";
+  const pieces = await looks(tab, `${part} :is(${kinds}):not(${disabled})`);
   assert.ok(pieces.length >= 4);
   assert.deepEqual(pieces.filter((piece) => piece.contrast < 4.5), []);
 }

@@ -195,3 +195,35 @@ h2, p {
     grid-area: 2 / 1 / 3 / 3;
   }
 }
+
+/* A high-contrast theme takes away the sides' colors, so shapes and names stand in for them. */
+@media (forced-colors: active) {
+  .rack .ball {
+    border: 2px solid;
+  }
+
+  .rack .ball:not(.thrown) {
+    background: CanvasText;
+  }
+
+  .tally.up {
+    outline: 2px solid;
+  }
+
+  .measure .ball {
+    width: auto;
+    height: auto;
+  }
+
+  .measure .ball::before {
+    content: attr(aria-label);
+  }
+
+  .history li {
+    border: 1px solid;
+  }
+
+  .history li[data-scorer]::before {
+    content: attr(data-scorer) " ";
+  }
+}

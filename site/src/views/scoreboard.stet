@@ -53,7 +53,12 @@ pub view History() {
   <ol class="history" aria-label="Rounds so far">
     for i, round in rounds key i {
       words = "Round {i + 1}: {commentary.result(round, play.opponent.label)}"
-      <li class={round.leader()?.name} aria-label={words} data-tip={words}>
+      <li
+        class={round.leader()?.name}
+        aria-label={words}
+        data-tip={words}
+        data-scorer={round.leader().map(name_of)}
+      >
         "+{round.points(:player) + round.points(:neighbor)}"
       </li>
     }
