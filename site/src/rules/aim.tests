@@ -16,6 +16,11 @@ test "a shot lands where it's aimed, and clears a ball that lies there" {
   expect (after[0].place - target).length() > 1.0
 }
 
+test "a very low shot lands short of a far aim, as README.md says" {
+  lowest = Aim { ..Aim(:shoot, target).at(0.0, 7.4), loft: 5 }
+  expect (rehearse(lowest.launch().ball()).landing - yard.circle).length().to_fixed(2) == "6.33"
+}
+
 test "the ring shows where a shot stops after it has come back off a board" {
   launch = Aim(:shoot, vec2(3.5, 7.5)).launch()
   stop = flight.outcome([], launch, _ => Footing {})[0].place
