@@ -117,16 +117,19 @@ class Tab {
     }, label);
   }
 
-  // A PNG of what the screen shows there, in base64. Reading a canvas itself would take it off the
-  // GPU.
-  async picture(selector, share = { width: 1, height: 1 }) {
+  // A PNG, in base64, of what the screen shows of an element, or of that share of it from the left.
+  // Reading a canvas itself would take it off the GPU.
+  async picture(selector, share = 1) {
     const box = await this.run(async (wanted) => {
       for (let i = 0; i < 2; i++) await new Promise(requestAnimationFrame);
       for (const animation of document.getAnimations()) animation.finish();
       return document.querySelector(wanted).getBoundingClientRect().toJSON();
     }, selector);
-    const [width, height] = [box.width * share.width, box.height * share.height];
-    const clip = { x: box.x, y: box.y, width, height, scale: 1 };
+
+    // Only whole pixels inside the box are taken, since those along its edge mix in what's behind.
+    const [x, y] = [Math.ceil(box.x), Math.ceil(box.y)];
+    const width = Math.floor(box.x + box.width * share) - x;
+    const clip = { x, y, width, height: Math.floor(box.bottom) - y, scale: 1 };
     return (await this.send("Page.captureScreenshot", { clip })).data;
   }
 }

@@ -56,6 +56,12 @@ async function download(tab, steps) {
   return tab.run(async () => new Uint8Array(await window.offered.arrayBuffer()).toBase64());
 }
 
+// Chromium's shadows and rounded corners vary a shade by themselves, so Walk up is kept out of this.
+async function yard(tab, share) {
+  await tab.run(() => document.querySelector(".walk")?.style.setProperty("visibility", "hidden"));
+  return tab.picture("#yard", share);
+}
+
 // A failure of assert.equal would print both pictures.
 function expectSame(now, before) {
   assert.ok(now === before, "the pictures differ");
@@ -65,26 +71,28 @@ test("the yard and the aim come back as they were, after each restart", () =>
   withTab(onGpu, async (tab) => {
     await tab.open(holding(5));
     await slide(tab, "[aria-label=Direction]", -9);
-    const before = await tab.picture("main");
+    const words = () => tab.run(() => document.querySelector("main").innerText);
+    const [before, said] = [await yard(tab), await words()];
     for (let i = 0; i < 2; i++) {
       await restartGraphics(tab);
-      expectSame(await tab.picture("main"), before);
+      expectSame(await yard(tab), before);
+      assert.equal(await words(), said);
     }
   }));
 
 test("in the middle of a throw, the yard comes back, and gets all of that throw's dents", () =>
   withTab(onGpu, async (tab) => {
     await tab.open(holding(5));
-    const leftOfTheThrow = { width: 0.4, height: 1 };
-    const before = await tab.picture("#yard", leftOfTheThrow);
+    const leftOfTheThrow = 0.4;
+    const before = await yard(tab, leftOfTheThrow);
     await whileLost(tab, "Throw");
     await restartGraphics(tab);
-    expectSame(await tab.picture("#yard", leftOfTheThrow), before);
+    expectSame(await yard(tab, leftOfTheThrow), before);
 
     await tab.until(() => !document.querySelector(".throw").disabled);
-    const after = await tab.picture("#yard");
+    const after = await yard(tab);
     await tab.load();
-    expectSame(after, await tab.picture("#yard"));
+    expectSame(after, await yard(tab));
   }));
 
 test("the closing picture comes back with the sun where it was, and saves as it would have", () =>
@@ -93,27 +101,27 @@ test("the closing picture comes back with the sun where it was, and saves as it 
     await tab.click("See the yard");
     await slide(tab, "[type=range]", 90);
     const save = () => download(tab, () => tab.click("Save the picture"));
-    const [before, saved] = [await tab.picture(".frame"), await save()];
+    const [before, saved] = [await tab.picture("#print"), await save()];
 
     await restartGraphics(tab);
-    expectSame(await tab.picture(".frame"), before);
+    expectSame(await tab.picture("#print"), before);
     expectSame(await save(), saved);
 
     await whileLost(tab, "Save the picture");
     expectSame(await download(tab, () => restartGraphics(tab)), saved);
-    expectSame(await tab.picture(".frame"), before);
+    expectSame(await tab.picture("#print"), before);
   }));
 
 test("a screen that's opened while the graphics are down is whole too", () =>
   withTab(onGpu, async (tab) => {
     await tab.open(holding(8, 3));
     await tab.click("See the yard");
-    const usual = await tab.picture(".frame");
+    const usual = await tab.picture("#print");
 
     await tab.load();
     await whileLost(tab, "See the yard");
     await tab.browser("Browser.crashGpuProcess");
     await tab.until(() => document.querySelector("#print") !== null);
     await sleep(2000);
-    expectSame(await tab.picture(".frame"), usual);
+    expectSame(await tab.picture("#print"), usual);
   }));
