@@ -1,5 +1,5 @@
 // Drives the built site in Chromium, for what a page test can't do: restart the browser's graphics,
-// or turn on a high-contrast theme.
+// turn on a high-contrast theme, or see how a button is drawn.
 import { spawn } from "node:child_process";
 import { once } from "node:events";
 import { mkdtempSync, readFileSync, rmSync } from "node:fs";
@@ -9,6 +9,9 @@ import { extname, join } from "node:path";
 import { setTimeout as sleep } from "node:timers/promises";
 
 const types = { ".html": "text/html", ".js": "text/javascript", ".css": "text/css" };
+
+const keyCodes = { Tab: 9, Enter: 13, Escape: 27, Space: 32, ArrowLeft: 37 };
+const keyTexts = { Enter: "\r", Space: " " };
 
 const lobs = [[4, 7.1], [-4, 7.3], [12, 7.3], [-12, 6], [20, 6], [6, 7.4], [2, 7.4], [0, 5]];
 
@@ -115,6 +118,43 @@ class Tab {
         .find((button) => (button.ariaLabel ?? button.textContent.trim()) === name)
         .click();
     }, label);
+  }
+
+  // The middle of the button that has this name, or of the element that has this id.
+  middleOf(name) {
+    return this.run((wanted) => {
+      const nameOf = (it) => it.ariaLabel ?? (it.querySelector("strong") ?? it).textContent.trim();
+      const target = document.getElementById(wanted) ??
+        [...document.querySelectorAll("button")].find((button) => nameOf(button) === wanted);
+      const { x, y, width, height } = target.getBoundingClientRect();
+      return { x: x + width / 2, y: y + height / 2 };
+    }, name);
+  }
+
+  // Unlike `click`, these send real input, which the browser goes by in ringing the focus.
+  pointAt(place) {
+    return this.send("Input.dispatchMouseEvent", { type: "mouseMoved", ...place });
+  }
+
+  async clickWithMouse(name) {
+    const place = await this.middleOf(name);
+    await this.pointAt(place);
+    for (const type of ["mousePressed", "mouseReleased"]) {
+      await this.send("Input.dispatchMouseEvent", { type, ...place, button: "left", clickCount: 1 });
+    }
+  }
+
+  async tap(name) {
+    const touchPoints = [await this.middleOf(name)];
+    await this.send("Input.dispatchTouchEvent", { type: "touchStart", touchPoints });
+    await this.send("Input.dispatchTouchEvent", { type: "touchEnd", touchPoints: [] });
+  }
+
+  async press(code, { shift = false } = {}) {
+    const key = code === "Space" ? " " : code;
+    const event = { code, key, windowsVirtualKeyCode: keyCodes[code], modifiers: shift ? 8 : 0 };
+    await this.send("Input.dispatchKeyEvent", { type: "keyDown", ...event, text: keyTexts[code] });
+    await this.send("Input.dispatchKeyEvent", { type: "keyUp", ...event });
   }
 
   // A PNG, in base64, of what the screen shows of an element, or of that share of it from the left.

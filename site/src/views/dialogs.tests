@@ -1,5 +1,6 @@
 import test_tabs { css, wait }
-import ../helpers { lobs, open_match, three_for_the_player }
+import ../helpers { lobs, open_match, saved_in, three_for_the_player }
+import ../rules/diary { Diary }
 
 with test_tabs
 
@@ -39,6 +40,18 @@ test "a new match drops a throw that's in the air or being lined up, and is save
   expect tab.texts(css(".tally h2")) == ["You", "Lucien"]
     and tab.texts(css("q")) == ["Hold my glass."]
   expect tab.texts(css(".progress"))[0].equals_no_case_ascii("Round 1 · first to 3")
+}
+
+test "Space leaves the choice alone as New match opens, and throws the jack after Cancel" {
+  set_time_limit(120s)
+  tab = open_match(saved: Diary(7))
+  tab.click("New match")
+  tab.press("space")
+  expect tab.texts(css(".neighbors [aria-pressed=true] strong")) == ["Margot"]
+  expect saved_in(tab) == Diary(7)
+  tab.click("Cancel")
+  tab.press("space")
+  expect tab.is_visible("Your jack rolls…")
 }
 
 test "Space doesn't throw from the Help button, or while the help is open" {

@@ -1,0 +1,149 @@
+#!/usr/bin/env node
+// In New match, just one neighbor looks chosen, and that's whom Start gives. This goes by the
+// screen's pixels, since the browser draws rings of its own.
+import assert from "node:assert/strict";
+import { test } from "node:test";
+import { holding, withTab } from "./chromium.mjs";
+
+const neighbors = ["Lucien", "Margot", "Odile"];
+const buttons = [...neighbors, "First to 3", "First to 7", "First to 13", "Cancel", "Start"];
+
+const against = (name, goal = 7) => ({ seed: 7, tossed_rounds: 0, opponent: name.toLowerCase(), goal });
+
+// How each of the dialog's buttons is drawn, apart from what's on it: a line of pixels down across
+// its lower edge. `inside` has its fill and border, and `outside` any ring, and then the dialog.
+async function edges(tab) {
+  await tab.until(() => document.querySelector("dialog[open]") !== null);
+  const found = await tab.run(async (png) => {
+    const picture = await createImageBitmap(new Blob([Uint8Array.fromBase64(png)]));
+    const pen = new OffscreenCanvas(picture.width, picture.height).getContext("2d");
+    pen.drawImage(picture, 0, 0);
+    return [...document.querySelectorAll("dialog button")].map((button) => {
+      const { x, width, bottom } = button.getBoundingClientRect();
+      const line = (from, count) =>
+        Array.from({ length: count }, (_, i) => [
+          ...pen.getImageData(x + width / 2, Math.round(bottom) + from + i, 1, 1).data,
+        ]);
+      return { inside: line(-3, 3), outside: line(0, 5) };
+    });
+  }, await tab.picture("main"));
+  assert.equal(found.length, buttons.length);
+  return Object.fromEntries(buttons.map((name, i) => [name, found[i]]));
+}
+
+const hasRing = ({ outside }) => new Set(outside.map(String)).size > 1;
+
+async function expectOnly(tab, chosen) {
+  const drawn = await edges(tab);
+  assert.deepEqual(neighbors.filter((name) => hasRing(drawn[name])), [chosen]);
+  const [one, other] = neighbors.filter((name) => name !== chosen);
+  assert.deepEqual(drawn[one], drawn[other]);
+}
+
+async function expectMatch(tab, name, goal) {
+  await tab.until(() => document.querySelector("dialog") === null);
+  const shown = await tab.run(() =>
+    [".neighbor h2", ".progress"].map((part) => document.querySelector(part).textContent),
+  );
+  assert.deepEqual(shown, [name, `Round 1 · first to ${goal}`]);
+}
+
+function focused(tab) {
+  return tab.run(() => {
+    const button = document.querySelector("button:focus");
+    return (button?.querySelector("strong") ?? button)?.textContent.trim();
+  });
+}
+
+async function pressByKey(tab, name) {
+  for (let tabs = 0; (await focused(tab)) !== name; tabs++) {
+    assert.ok(tabs < 30, `Tab never reaches ${name}`);
+    await tab.press("Tab");
+  }
+
+  await tab.press("Space");
+}
+
+const presses = {
+  click: (tab, name) => tab.clickWithMouse(name),
+  tap: (tab, name) => tab.tap(name),
+  key: pressByKey,
+};
+
+const themes = {
+  "the usual theme": {},
+  "a light high-contrast theme": { "forced-colors": "active", "prefers-color-scheme": "light" },
+  "a dark high-contrast theme": { "forced-colors": "active", "prefers-color-scheme": "dark" },
+};
+
+test("a click or tap on New match rings only Margot, and Start gives her", () =>
+  withTab([], async (tab) => {
+    for (const [width, height, how] of [[1280, 800, "click"], [390, 664, "tap"], [844, 390, "tap"]]) {
+      await tab.resize(width, height);
+      await tab.send("Emulation.setTouchEmulationEnabled", { enabled: how === "tap" });
+      await tab.open(against("Margot"));
+      await presses[how](tab, "New match");
+      await expectOnly(tab, "Margot");
+      await presses[how](tab, "Start");
+      await expectMatch(tab, "Margot", 7);
+    }
+  }));
+
+test("against Odile only she has a ring, until Lucien is clicked", () =>
+  withTab([], async (tab) => {
+    await tab.open(against("Odile", 13));
+    await tab.clickWithMouse("Sound");
+    await tab.clickWithMouse("New match");
+    await expectOnly(tab, "Odile");
+    await tab.clickWithMouse("Lucien");
+    await expectOnly(tab, "Lucien");
+    await tab.clickWithMouse("Start");
+    await expectMatch(tab, "Lucien", 13);
+  }));
+
+test("a key that was used before the click rings nobody else", () =>
+  withTab([], async (tab) => {
+    for (const [clicked, key] of [["yard", "ArrowLeft"], ["Help", "Escape"]]) {
+      await tab.open(against("Margot"));
+      await tab.clickWithMouse(clicked);
+      await tab.press(key);
+      await tab.clickWithMouse("New match");
+      await expectOnly(tab, "Margot");
+    }
+  }));
+
+test("Play again rings only Margot, by clicks and by keys", () =>
+  withTab([], async (tab) => {
+    for (const press of [presses.click, presses.key]) {
+      await tab.open(holding(8, 3));
+      await press(tab, "See the yard");
+      await press(tab, "Play again");
+      await expectOnly(tab, "Margot");
+    }
+  }));
+
+for (const [theme, media] of Object.entries(themes)) {
+  test(`in ${theme}, a click rings only Margot, and so does a key, until Tab shows the focus`, () =>
+    withTab([], async (tab) => {
+      await tab.setMedia(media);
+      await tab.open(against("Margot"));
+      await tab.clickWithMouse("New match");
+      await expectOnly(tab, "Margot");
+
+      await tab.load();
+      await pressByKey(tab, "New match");
+      await expectOnly(tab, "Margot");
+      const atRest = await edges(tab);
+      for (const [shift, stops] of [[false, buttons], [true, buttons.toReversed().slice(1)]]) {
+        for (const name of stops) {
+          await tab.press("Tab", { shift });
+          assert.equal(await focused(tab), name);
+          assert.notDeepEqual((await edges(tab))[name], atRest[name], `no focus shows on ${name}`);
+        }
+      }
+
+      await pressByKey(tab, "Odile");
+      await pressByKey(tab, "Start");
+      await expectMatch(tab, "Odile", 7);
+    }));
+}
