@@ -93,6 +93,10 @@ class Tab {
     return this.send("Emulation.setDeviceMetricsOverride", size);
   }
 
+  setTouch(enabled) {
+    return this.send("Emulation.setTouchEmulationEnabled", { enabled });
+  }
+
   // Motion is always reduced, so that the camera stays where a picture of the page expects it.
   setMedia(wanted = {}) {
     const features = Object.entries({ "prefers-reduced-motion": "reduce", ...wanted });
@@ -144,10 +148,16 @@ class Tab {
     }
   }
 
+  // A tap's click comes a little after the finger has lifted, so this waits for it.
   async tap(name) {
     const touchPoints = [await this.middleOf(name)];
+    await this.run(() => {
+      window.isClicked = false;
+      addEventListener("click", () => (window.isClicked = true), { capture: true, once: true });
+    });
     await this.send("Input.dispatchTouchEvent", { type: "touchStart", touchPoints });
     await this.send("Input.dispatchTouchEvent", { type: "touchEnd", touchPoints: [] });
+    await this.until(() => window.isClicked);
   }
 
   async press(code, { shift = false } = {}) {

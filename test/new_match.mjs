@@ -33,11 +33,14 @@ async function edges(tab) {
 
 const hasRing = ({ outside }) => new Set(outside.map(String)).size > 1;
 
-async function expectOnly(tab, chosen) {
+// The other two have to be drawn alike, to within `shade` steps of 255.
+async function expectOnly(tab, chosen, shade = 0) {
   const drawn = await edges(tab);
   assert.deepEqual(neighbors.filter((name) => hasRing(drawn[name])), [chosen]);
-  const [one, other] = neighbors.filter((name) => name !== chosen);
-  assert.deepEqual(drawn[one], drawn[other]);
+  const others = neighbors.filter((name) => name !== chosen);
+  const [one, other] = others.map((name) => Object.values(drawn[name]).flat(2));
+  const difference = Math.max(...one.map((part, i) => Math.abs(part - other[i])));
+  assert.ok(difference <= shade, `${others.join(" and ")} are drawn ${difference} steps apart`);
 }
 
 async function expectMatch(tab, name, goal) {
@@ -80,7 +83,7 @@ test("a click or tap on New match rings only Margot, and Start gives her", () =>
   withTab([], async (tab) => {
     for (const [width, height, how] of [[1280, 800, "click"], [390, 664, "tap"], [844, 390, "tap"]]) {
       await tab.resize(width, height);
-      await tab.send("Emulation.setTouchEmulationEnabled", { enabled: how === "tap" });
+      await tab.setTouch(how === "tap");
       await tab.open(against("Margot"));
       await presses[how](tab, "New match");
       await expectOnly(tab, "Margot");
@@ -145,5 +148,46 @@ for (const [theme, media] of Object.entries(themes)) {
       await pressByKey(tab, "Odile");
       await pressByKey(tab, "Start");
       await expectMatch(tab, "Odile", 7);
+    }));
+
+  test(`in ${theme}, however the dialog opens, the one who looks chosen is whom Start gives`, () =>
+    withTab([], async (tab) => {
+      await tab.setMedia(media);
+      await tab.resize(390, 664);
+      for (const [i, [how, press]] of Object.entries(presses).entries()) {
+        await tab.setTouch(how === "tap");
+        // Over the three themes, each neighbor meets each kind of press.
+        const name = neighbors[(i + Object.keys(themes).indexOf(theme)) % neighbors.length];
+        for (const way of [["New match"], ["See the yard", "Play again"]]) {
+          await tab.open({ ...against(name), ...holding(8, 3) });
+          for (const button of way) await press(tab, button);
+          await expectOnly(tab, name);
+          await press(tab, "Start");
+          await expectMatch(tab, name, 3);
+        }
+      }
+    }));
+
+  test(`in ${theme}, neither a resting pointer nor an earlier focus makes another look chosen`, () =>
+    withTab([], async (tab) => {
+      await tab.setMedia(media);
+      for (const name of neighbors) {
+        await tab.open(against("Margot"));
+        await pressByKey(tab, "New match");
+        await tab.pointAt(await tab.middleOf(name));
+        await tab.press("Escape");
+        await pressByKey(tab, "New match");
+        // The usual theme shades any button that's under the pointer, by less than this.
+        await expectOnly(tab, "Margot", 8);
+      }
+
+      for (const how of ["click", "tap"]) {
+        await tab.setTouch(how === "tap");
+        for (const name of neighbors) {
+          await tab.press("Tab");
+          await presses[how](tab, name);
+          await expectOnly(tab, name);
+        }
+      }
     }));
 }

@@ -180,6 +180,19 @@ test "Space doesn't throw under a dialog, wherever the pointer has left the focu
   }
 }
 
+test "however a dialog has been opened, Space or Enter presses none of its buttons until Tab" {
+  set_time_limit(10m)
+  (opener, is_by_key) = (each("Help", "New match", "Play again"), each(false, true))
+  tab = if opener == "Play again" { helpers.open_picture() } else { open_match(saved: holding(5)) }
+  if is_by_key { tab.press_in(opener, "space") } else { tab.click(opener) }
+  pressed = css("dialog [aria-pressed=true]")
+  (saved, chosen) = (saved_in(tab), tab.texts(pressed))
+  for key in ["space", "enter"] {
+    tab.press(key)
+    expect has_dialog(tab) and tab.texts(pressed) == chosen and saved_in(tab) == saved
+  }
+}
+
 test "after a click on Sound, Space also places the jack, and goes on from the measure" {
   set_time_limit(120s)
   (saved, words) =
