@@ -31,6 +31,13 @@ h2 {
   box-shadow: 0 0 0 2px var(--wine);
 }
 
+/* A high-contrast theme would edge a neighbor under the pointer in the color of the chosen one. */
+@media (forced-colors: active) {
+  .neighbors button[aria-pressed="false"]:not(:focus-visible) {
+    border-color: ButtonText;
+  }
+}
+
 /* A phone that's held sideways has width to spare, so each face goes beside its name. */
 @media (max-width: 60rem) and (max-height: 30rem) and (orientation: landscape) {
   .new-match {

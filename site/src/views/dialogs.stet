@@ -22,7 +22,8 @@ pub view NewMatch(on.close) {
         on.close()
       }
     >
-      <h2>"Who will you play?"</h2>
+      // The focus starts here, since its ring on a neighbor would look like a choice.
+      <h2 tabindex="-1" autofocus>"Who will you play?"</h2>
       <div class="neighbors" role="group" aria-label="Neighbor">
         for who in Neighbor.all {
           <button type="button" aria-pressed={who == @opponent} on.click={@opponent = who}>
