@@ -18,15 +18,15 @@ async function edges(tab) {
     const picture = await createImageBitmap(new Blob([Uint8Array.fromBase64(png)]));
     const pen = new OffscreenCanvas(picture.width, picture.height).getContext("2d");
     pen.drawImage(picture, 0, 0);
+    const frame = document.querySelector("dialog").getBoundingClientRect();
     return [...document.querySelectorAll("dialog button")].map((button) => {
-      const { x, width, bottom } = button.getBoundingClientRect();
+      const { left, width, bottom } = button.getBoundingClientRect();
+      const [x, y] = [left + width / 2 - frame.x, Math.round(bottom) - Math.ceil(frame.y)];
       const line = (from, count) =>
-        Array.from({ length: count }, (_, i) => [
-          ...pen.getImageData(x + width / 2, Math.round(bottom) + from + i, 1, 1).data,
-        ]);
+        Array.from({ length: count }, (_, i) => [...pen.getImageData(x, y + from + i, 1, 1).data]);
       return { inside: line(-3, 3), outside: line(0, 5) };
     });
-  }, await tab.picture("main"));
+  }, await tab.picture("dialog"));
   assert.equal(found.length, buttons.length);
   return Object.fromEntries(buttons.map((name, i) => [name, found[i]]));
 }
