@@ -176,3 +176,23 @@ test "random clicks and keys don't break the page" {
   saved = each(Diary { seed: 7 }, Diary(7), helpers.luciens_miss(), helpers.holding(5))
   open_match(saved: saved).run_random_steps(40)
 }
+
+test "a new match hints at how to aim the jack, and then the first ball" {
+  set_time_limit(120s)
+  (for_jack, for_ball) =
+    ("Drag the ring to where you want the jack.", "Drag the ring up to the jack, then throw.")
+  tab = open_match(saved: Diary(7))
+  expect tab.texts(css(".hint")) == [for_jack] and tab.texts(css("q")) == ["After you, neighbor."]
+  tab.press("z")
+  expect tab.count(css(".hint")) == 0 and tab.texts(css(".walk")) == ["Walk back"]
+  tab.press("z")
+  expect tab.texts(css(".hint")) == [for_jack] and tab.texts(css(".walk")) == ["Walk up"]
+
+  tab.press("z")
+  tab.press("space")
+  helpers.wait_for_turn(tab)
+  expect helpers.saved_in(tab).replay().jack_stage == :thrown
+  expect tab.texts(css(".hint")) == [for_ball] and tab.texts(css(".walk")) == ["Walk up"]
+  tab.press("space")
+  expect tab.is_visible("You throw…") and tab.count(css(".hint")) == 0
+}

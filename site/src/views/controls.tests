@@ -25,6 +25,22 @@ test "the sliders, the styles and the keys all shape the one throw" {
   expect readings(tab) == ["3.7° left", "5.95 m", "38°", "100%"]
 }
 
+test "the keys stop at a throw's limits" {
+  set_time_limit(120s)
+  (start, keys, limits) = each(
+    (["29.9", "7.73", "69", "98"], ["right", "up", "w", "d"], "30.0° right, 7.75 m, 70°, 100%"),
+    (["-29.9", "2.52", "6", "2"], ["left", "down", "s", "a"], "30.0° left, 2.50 m, 5°, 0%"),
+  )
+  tab = open_match(saved: helpers.holding(5))
+  for i, slider in ["Direction", "Distance", "Loft", "Backspin"] { tab.type(slider, start[i]) }
+  tab.focus(css(".yard"))
+  for key in keys {
+    for _ in 0..2 { tab.press(key) }
+  }
+
+  expect readings(tab).join(", ") == limits
+}
+
 test "dragging on the yard moves the ring there, and letting go doesn't throw" {
   set_time_limit(120s)
   tab = open_match()

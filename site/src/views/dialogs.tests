@@ -18,6 +18,22 @@ test "a new match warns first, and backing out of it changes nothing" {
   expect tab.texts(css("q")) == ["Yours, fair and square."]
 }
 
+test "a new match warns only from the jack's throw until the match is won" {
+  set_time_limit(120s)
+  tab = open_match(saved: Diary(7, opponent: :odile, goal: 13))
+  tab.click("New match")
+  expect tab.is_visible("Start") and tab.count(css(".warning")) == 0
+  tab.click("Cancel")
+  tab.click("Throw the jack")
+  tab.click("New match")
+  expect tab.texts(css(".warning")) == [warning] and saved_in(tab).throws.is_empty()
+
+  helpers.reopen(tab, helpers.holding(8, goal: 3))
+  expect tab.is_visible("You win, 3 to 0")
+  tab.click("New match")
+  expect tab.is_visible("Start") and tab.count(css(".warning")) == 0
+}
+
 test "a new match drops a throw that's in the air or being lined up, and is saved" {
   set_time_limit(120s)
   is_in_air = each(true, false)

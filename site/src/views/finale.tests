@@ -63,6 +63,15 @@ test "a match ends with a picture of its dents, which can be relit and saved" {
   expect one.r > 110 and one.r > one.g + 20 and (one.r - other.r).abs() < 35
 }
 
+test "a saved round that I ended while trailing can have won Margot the match" {
+  set_time_limit(120s)
+  tab = open_match(saved: Diary { ..helpers.trailing(), goal: 1, endings: [5] })
+  expect tab.texts(css(".standing")) == ["Margot wins, 1 to 0 You kept 3 balls."]
+  expect tab.texts(css("q")) == ["Mine, I think."]
+  tab.click("See the yard")
+  expect tab.name_of(css("#print")) == "You 0, Margot 1 · 5 throws in 1 round"
+}
+
 test "an upright phone shows the yard upright, where it can be relit and zoomed" {
   set_time_limit(120s)
   (saved, left_wall, right_wall) = with_an_empty_crater()
