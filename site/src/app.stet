@@ -10,6 +10,7 @@ import ./play
 import ./rules/diary { Diary }
 import ./rules/game { Game }
 import ./rules/round { Round }
+import ./save
 import ./sounds
 import ./views/controls { Controls, Ending }
 import ./views/dialogs { Help, NewMatch }
@@ -35,10 +36,10 @@ claim never uses Round.end_early except [Game.end_round]
 // Only a save's replay lets a player who holds no point off a throw.
 claim never uses Game.let_off except [Diary.replay]
 claim never uses Round.let_off except [Game.let_off]
-claim never uses Diary.replay except [play.resume, play.begin]
+claim never uses Diary.replay except [save.resume, save.begin]
 
 // Once the page has loaded, only the New match dialog or another tab's save can bring a new yard.
-claim never uses Game.new except [play.resume, play.start, play.catch_up]
+claim never uses Game.new except [save.resume, play.start, play.catch_up]
 claim never uses play.start except [NewMatch]
 
 var shows_help = false
@@ -59,7 +60,7 @@ view Match() {
     <Scoreboard/>
     <div class="stage">
       <YardView/>
-      if play.is_behind {
+      if save.is_behind {
         <Behind/>
       } else if play.is_round_over {
         <Measure/>

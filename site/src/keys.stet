@@ -4,6 +4,7 @@ import widgets/shortcuts { Command }
 import ./hand
 import ./play
 import ./rules/aim { Style }
+import ./save
 
 pub type Move = go | walk | turn(F64) | reach(F64) | loft(Int) | backspin(Int) | style(Style)
 
@@ -56,7 +57,7 @@ pub fn give_back_space(press: PointerEvent) {
 }
 
 fn go() {
-  if play.is_behind {
+  if save.is_behind {
     play.catch_up()
   } else if play.is_round_over {
     play.go_on()

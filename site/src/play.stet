@@ -1,8 +1,5 @@
 // The match that's being played, and the tasks that move it along.
-import json
-import random
-import storage
-import ./rules/aim
+import ./luck { let_go }
 import ./rules/body
 import ./rules/diary { Diary, Opening }
 import ./rules/flight { Launch }
@@ -12,26 +9,11 @@ import ./rules/jack_plan
 import ./rules/neighbor { Neighbor, Plan }
 import ./rules/round { Side }
 import ./rules/yard { Spot }
+import ./save { Loaded }
 import ./sounds
 
-const save_key = "match"
-
-// This is only for writing. After a failed save, a slot keeps the value that it couldn't store, and
-// doesn't take another tab's.
-live saved = storage.slot<Diary?>(save_key, none)
-live other_tabs = storage.watch(save_key, on.outside_change: check_for_newer_save())
-
-// What was saved when this tab last loaded the match, or tried to save it.
-var last_seen = saved_text()
-
-// The match that the page opens with.
-var opened = resume(@last_seen)
-var diary = @opened.0
-
-// Another tab has thrown or started a match since, so a throw here would save over that.
-pub var is_behind = false
-
-pub var current = @opened.1
+var diary = save.opened.diary
+pub var current = save.opened.game
 pub live opponent = @diary.opponent
 
 // The throw that the neighbor is lining up.
@@ -47,64 +29,34 @@ pub live has_thrown_ball = not @diary.throws.is_empty()
 pub live has_begun = @has_thrown_ball or not @diary.openings.is_empty()
 pub live is_jack_in_play = @current.jack_stage.is_in_play()
 pub live is_round_over = @phase is :round_over | :won(_)
-live can_throw = not pause.running and not @is_behind
-pub live is_waiting = @current.next_to_play() is not none and @can_throw
-pub live is_players_turn = @current.next_to_play() == :player and @can_throw
-pub live can_end_round = @current.can_end_round() and @can_throw
+
+// This goes for throwing, placing and ending a round, and for both sides.
+live can_move = not pause.running and not save.is_behind
+pub live is_waiting = @current.next_to_play() is not none and @can_move
+pub live is_players_turn = @current.next_to_play() == :player and @can_move
+pub live can_end_round = @current.can_end_round() and @can_move
 pub live is_watching = @is_jack_in_play and (@phase is :flying(_) or linger.running)
 
-fn fresh_seed() -> u32 { u32(Random.below(1_000_000_000)) }
-
-// This is up to date even in a tab that was frozen, and never heard of another's save.
-fn saved_text() -> Text? { Storage.get(:local, save_key) }
-
-// Only replaying a save shows whether it keeps to the rules, so this gives the game too.
-fn resume(text: Text?) -> (Diary, Game) {
-  found = json.try_decode<Diary>(text else "") else return begin(Diary(fresh_seed()))
-  (found, found.replay()) catch _ { begin(Diary(fresh_seed())) }
-}
-
-fn begin(take blank: Diary) -> (Diary, Game) {
-  (blank, blank.replay() catch _ { panic("a new match has broken no rule") })
-}
-
 pub fn start(against: Neighbor, goal: Goal) {
-  take_up(begin(Diary(fresh_seed(), opponent: against, goal: goal)))
-  save()
+  take_up(save.begin(Diary(luck.fresh_seed(), opponent: against, goal: goal)))
+  save.write(@diary)
   pause(1s)
 }
 
 // Goes on from where the other tab has got to.
 pub fn catch_up() {
-  // The save that this tab may now write over is the very one that it goes on from.
-  claim before resume(text) { last saved_text returned text and text == @last_seen }
+  claim before take_up(next) { last save.load_again returned next }
 
-  if not @is_behind { return }
-  mark_as_seen()
-  take_up(resume(@last_seen))
+  if save.is_behind { take_up(save.load_again()) }
 }
 
-fn take_up(take next: (Diary, Game)) {
-  (next_diary, next_game) = take next
+fn take_up(take next: Loaded) {
+  Loaded { diary: next_diary, game: next_game } = take next
   @diary = next_diary
   @current = next_game
   @changed = ground.whole_yard
   @plan = none
   @shows_picture = false
-}
-
-fn save() {
-  @saved.set(@diary)
-  mark_as_seen()
-}
-
-fn mark_as_seen() {
-  @last_seen = saved_text()
-  @is_behind = false
-}
-
-fn check_for_newer_save() {
-  @is_behind = saved_text() is some(text) and text != @last_seen
 }
 
 pub fn take_changed_ground() -> Patch? { @changed.take() }
@@ -123,21 +75,22 @@ pub fn throw(side: Side, intended: Launch) {
   }
 
   // What's saved is the throw that was made, and never in a tab that's behind.
-  claim before save() {
-    check_for_newer_save called
-      and not @is_behind
+  claim before save.write(written) {
+    save.look_for_newer called
+      and not save.is_behind
       and last let_go returned made
+      and written == @diary
       and @diary.throws.last() == made
   }
 
-  check_for_newer_save()
-  if @is_behind { return }
+  save.look_for_newer()
+  if save.is_behind { return }
 
   launch = let_go(intended, shake_of(side))
   if not @current.throw(side, launch) { return }
 
   @diary.throws.push(launch)
-  save()
+  save.write(@diary)
 }
 
 // The same for the jack.
@@ -153,64 +106,60 @@ pub fn throw_jack(side: Side, intended: Launch) {
     thrower == side and last let_go(intended, _) returned launch
   }
 
-  claim before save() {
-    check_for_newer_save called
-      and not @is_behind
+  claim before save.write(written) {
+    save.look_for_newer called
+      and not save.is_behind
       and last let_go returned made
+      and written == @diary
       and @diary.openings.last() == Opening { launch: made }
   }
 
-  check_for_newer_save()
-  if @is_behind { return }
+  save.look_for_newer()
+  if save.is_behind { return }
 
   launch = let_go(intended, shake_of(side))
   if not @current.throw_jack(side, launch) { return }
 
   @diary.add_jack_throw(launch)
-  save()
+  save.write(@diary)
 }
 
 pub fn place_jack(side: Side, spot: Spot) {
   claim before Game.place_jack(_, placer, chosen) { placer == side and chosen == spot }
-  claim before save() {
-    check_for_newer_save called
-      and not @is_behind
+  claim before save.write(written) {
+    save.look_for_newer called
+      and not save.is_behind
       and last Game.place_jack returned true
+      and written == @diary
       and @diary.openings.last()?.placed == spot
   }
 
-  check_for_newer_save()
-  if @is_behind or not @current.place_jack(side, spot) { return }
+  save.look_for_newer()
+  if save.is_behind or not @current.place_jack(side, spot) { return }
 
   @diary.add_placing(spot)
-  save()
+  save.write(@diary)
 }
 
 pub fn end_round() {
-  claim after Game.end_round(_) returned true { save called }
-  claim before save() {
-    check_for_newer_save called
-      and not @is_behind
+  claim after Game.end_round(_) returned true { save.write called }
+  claim before save.write(written) {
+    save.look_for_newer called
+      and not save.is_behind
       and last Game.end_round returned true
+      and written == @diary
       and @diary.endings.last() == @diary.throws.size
   }
 
-  check_for_newer_save()
-  if @is_behind or not @current.end_round() { return }
+  save.look_for_newer()
+  if save.is_behind or not @current.end_round() { return }
 
   @diary.add_ending()
-  save()
+  save.write(@diary)
 }
 
 fn shake_of(side: Side) -> F64 {
   if side == :player { 1.0 } else { @diary.opponent.shake }
-}
-
-fn let_go(intended: Launch, shake: F64) -> Launch {
-  claim last aim.wobbled(intended, shake, _) returned result
-
-  var rng = random.new(fresh_seed())
-  aim.wobbled(intended, shake, edit rng)
 }
 
 // Goes on from the measure at the end of a round.
@@ -267,7 +216,7 @@ action linger() {
 }
 
 task take_neighbors_turn {
-  run while @current.next_to_play() == :neighbor and @can_throw
+  run while @current.next_to_play() == :neighbor and @can_move
 
   match @phase {
     :opening(_) => await open_for_neighbor()

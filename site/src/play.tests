@@ -1,8 +1,10 @@
 import json
+import random
 import test_tabs { BrowserTab, becomes_true, css, open_blank_tab, wait }
 import vectors { vec2 }
 import ./commentary
 import ./helpers { open_match, saved_in }
+import ./rules/aim
 
 with test_tabs
 

@@ -5,6 +5,7 @@ import ../keys
 import ../play
 import ../rules/game { Goal }
 import ../rules/neighbor { Neighbor }
+import ../save
 import ./portrait { Portrait }
 
 const goals: List<Goal> = [3, 7, 13]
@@ -40,7 +41,7 @@ pub view NewMatch(on.close) {
           </button>
         }
       </div>
-      if play.is_behind {
+      if save.is_behind {
         <p class="alert warning">
           "This replaces the match in your other tab, and rakes the yard."
         </p>
