@@ -1,4 +1,4 @@
-// Boules in the Vineyard. The rules are in rules/, the state is in play.stet and hand.stet, the
+// Boules in the Vineyard. The rules are in rules/, the state is in the files beside this one, the
 // canvas is painted by draw/, and the rest of the page is in views/.
 import icons { Icon }
 import widgets/tooltips { Tooltips }
@@ -6,6 +6,7 @@ import ./banter
 import ./commentary
 import ./hand
 import ./keys
+import ./neighbors_turn
 import ./play
 import ./rules/diary { Diary }
 import ./rules/game { Game }
@@ -20,11 +21,11 @@ import ./views/scoreboard { Behind, History, Measure, Scoreboard }
 import ./views/yard_view { YardView }
 
 // No handler or task throws for the other side, or gets round a hand's shake.
-claim never uses play.throw except [hand.throw, play.play_for_neighbor]
+claim never uses play.throw except [hand.throw, neighbors_turn.throw_ball]
 claim never uses Game.throw except [play.throw, Diary.replay]
-claim never uses play.throw_jack except [hand.throw_jack, play.open_for_neighbor]
+claim never uses play.throw_jack except [hand.throw_jack, neighbors_turn.throw_jack]
 claim never uses Game.throw_jack except [play.throw_jack, Diary.replay]
-claim never uses play.place_jack except [hand.place_jack, play.place_for_neighbor]
+claim never uses play.place_jack except [hand.place_jack, neighbors_turn.place_jack]
 claim never uses Game.place_jack except [play.place_jack, Diary.replay]
 
 // A round is only ended early by the player's button, and never without being scored.

@@ -1,28 +1,22 @@
-// The match that's being played, and the tasks that move it along.
+// The match that's being played, and the moves that either side makes in it.
 import ./luck { let_go }
-import ./rules/body
+import ./rules/body { Traces }
 import ./rules/diary { Diary, Opening }
 import ./rules/flight { Launch }
 import ./rules/game { Game, Goal }
-import ./rules/ground { Patch }
-import ./rules/jack_plan
-import ./rules/neighbor { Neighbor, Plan }
+import ./rules/neighbor { Neighbor }
 import ./rules/round { Side }
 import ./rules/yard { Spot }
 import ./save { Loaded }
-import ./sounds
 
 var diary = save.opened.diary
 pub var current = save.opened.game
 pub live opponent = @diary.opponent
 
-// The throw that the neighbor is lining up.
-pub var plan: Plan? = none
-
 pub var shows_picture = false
 
-// The ground that has changed since it was last drawn.
-var changed: Patch? = ground.whole_yard
+// This goes up whenever another match, or another tab's play, takes the place of what was here.
+pub var matches_taken_up = 0
 
 pub live phase = @current.phase()
 pub live has_thrown_ball = not @diary.throws.is_empty()
@@ -34,8 +28,8 @@ pub live is_round_over = @phase is :round_over | :won(_)
 live can_move = not pause.running and not save.is_behind
 pub live is_waiting = @current.next_to_play() is not none and @can_move
 pub live is_players_turn = @current.next_to_play() == :player and @can_move
+pub live is_neighbors_turn = @current.next_to_play() == :neighbor and @can_move
 pub live can_end_round = @current.can_end_round() and @can_move
-pub live is_watching = @is_jack_in_play and (@phase is :flying(_) or linger.running)
 
 pub fn start(against: Neighbor, goal: Goal) {
   take_up(save.begin(Diary(luck.fresh_seed(), opponent: against, goal: goal)))
@@ -54,12 +48,9 @@ fn take_up(take next: Loaded) {
   Loaded { diary: next_diary, game: next_game } = take next
   @diary = next_diary
   @current = next_game
-  @changed = ground.whole_yard
-  @plan = none
   @shows_picture = false
+  @matches_taken_up += 1
 }
-
-pub fn take_changed_ground() -> Patch? { @changed.take() }
 
 pub fn throw(side: Side, intended: Launch) {
   // Each side throws with its own hand, and the ball gets just what that hand made of the throw.
@@ -162,6 +153,16 @@ fn shake_of(side: Side) -> F64 {
   if side == :player { 1.0 } else { @diary.opponent.shake }
 }
 
+// Plays one step of the throw that's under way, if there is one.
+pub fn advance() -> Traces? {
+  if @phase is not :flying(_) { return none }
+  traces = @current.advance()
+
+  // A jack that has missed is left in view for a moment.
+  if @phase is :placing(_) { pause(1500ms) }
+  traces
+}
+
 // Goes on from the measure at the end of a round.
 pub fn go_on() {
   if @phase is :won(_) { @shows_picture = true }
@@ -176,87 +177,4 @@ action pause(time: Duration) {
   restart if running
 
   await sleep(time)
-}
-
-// Frame times are in milliseconds. A hidden tab gets no frames, so the gap is limited.
-pub fn seconds_between(last_frame: F64, now: F64) -> F64 { min(now - last_frame, 250.0) / 1000.0 }
-
-task move_balls {
-  run while @phase is :flying(_)
-
-  var last_frame = await Window.next_frame(), steps_due = 0.0
-  loop {
-    now = await Window.next_frame()
-    steps_due += seconds_between(last_frame, now) * F64(body.steps_a_second)
-    last_frame = now
-    while steps_due >= 1.0 {
-      advance()
-      steps_due -= 1.0
-    }
-  }
-}
-
-fn advance() {
-  if @phase is not :flying(_) { return }
-  traces = @current.advance()
-  for dent in traces.dents { @changed = dent.patch().joined(@changed else dent.patch()) }
-  for knock in traces.knocks { sounds.play(knock) }
-  if @phase is :flying(_) { return }
-
-  // A jack that has missed is left in view for a moment.
-  if @phase is :placing(_) { pause(1500ms) }
-  if not @current.round.balls.is_empty() { linger() }
-}
-
-// Everyone looks a moment longer at where the ball has stopped.
-action linger() {
-  restart if running
-
-  await sleep(700ms)
-}
-
-task take_neighbors_turn {
-  run while @current.next_to_play() == :neighbor and @can_move
-
-  match @phase {
-    :opening(_) => await open_for_neighbor()
-    :placing(_) => await place_for_neighbor()
-    else => await play_for_neighbor()
-  }
-}
-
-fn open_for_neighbor() {
-  claim before throw_jack(side, launch) {
-    side == :neighbor and last jack_plan.throw_for returned launch
-  }
-
-  await sleep(650ms)
-  chosen = jack_plan.throw_for(@opponent, @current)
-  @plan = Plan { style: :roll, launch: chosen }
-  await sleep(1200ms)
-  @plan = none
-  throw_jack(:neighbor, chosen)
-}
-
-fn place_for_neighbor() {
-  claim before place_jack(side, spot) {
-    side == :neighbor and last jack_plan.place_for returned spot
-  }
-
-  await sleep(1500ms)
-  place_jack(:neighbor, jack_plan.place_for(@opponent, @current))
-}
-
-fn play_for_neighbor() {
-  claim before throw(side, launch) {
-    side == :neighbor and last Neighbor.plan_for returned best and best.launch == launch
-  }
-
-  // Thinking holds up the page for a moment, so it waits until the camera has settled.
-  await sleep(650ms)
-  chosen = @opponent.plan_for(@current)
-  @plan = chosen
-  await sleep(1200ms)
-  @plan = none
-  throw(:neighbor, chosen.launch)
 }

@@ -5,6 +5,7 @@ import vectors { vec2 }
 import ./commentary
 import ./helpers { open_match, saved_in }
 import ./rules/aim
+import ./rules/jack_plan
 
 with test_tabs
 

@@ -10,6 +10,8 @@ import ../draw/relief
 import ../draw/scene { Painter, Scene }
 import ../hand
 import ../keys
+import ../motion
+import ../neighbors_turn
 import ../play
 import ../rules/aim { Aim }
 import ../rules/body { Body }
@@ -24,7 +26,7 @@ live lined_up = in_hand()
 
 // The ball or the jack that's about to be thrown.
 fn in_hand() -> Body? {
-  launch = if play.is_players_turn { hand.launch } else { try play.plan?.launch }
+  launch = if play.is_players_turn { hand.launch } else { try neighbors_turn.plan?.launch }
   match play.phase {
     :opening(_) => launch.jack()
     :aiming(_) => launch.ball()
@@ -38,7 +40,7 @@ fn animate(canvas: HTMLCanvasElement) {
   painter = Painter(canvas)
   var last_frame = await Window.next_frame(), seconds = 0.0
   loop {
-    changed = play.take_changed_ground()
+    changed = motion.take_changed_ground()
     if changed is some(patch) {
       painter.earth.relight(play.current.ground, patch, relief.afternoon)
     }
@@ -49,7 +51,7 @@ fn animate(canvas: HTMLCanvasElement) {
     @is_wiped = false
 
     now = await Window.next_frame()
-    seconds = play.seconds_between(last_frame, now)
+    seconds = motion.seconds_between(last_frame, now)
     last_frame = now
   }
 }
@@ -81,7 +83,7 @@ fn next_camera(size: Pixel, seconds: F64) -> Camera {
     }
   } else if hand.can_walk and hand.is_walked_up {
     framing.on_the_jack(size, play.current.round.jack.point())
-  } else if play.is_watching and may_glide {
+  } else if motion.is_watching and may_glide {
     framing.on_the_throw(size, play.current)
   } else {
     Camera.wide(size)
