@@ -20,18 +20,26 @@ import ./views/portrait { Portrait }
 import ./views/scoreboard { Behind, History, Measure, Scoreboard }
 import ./views/yard_view { YardView }
 
+// Each move comes by way of play.make, which saves it, or else from a save's replay.
+claim never uses Game.throw except [Game.make, Diary.replay]
+claim never uses Game.throw_jack except [Game.make, Diary.replay]
+claim never uses Game.place_jack except [Game.make, Diary.replay]
+claim never uses Game.end_round except [Game.make, Diary.replay]
+claim never uses Game.make except [play.make]
+claim never uses play.make except [play.throw, play.place_jack, play.end_round]
+
 // No handler or task throws for the other side, or gets round a hand's shake.
-claim never uses play.throw except [hand.throw, neighbors_turn.throw_ball]
-claim never uses Game.throw except [play.throw, Diary.replay]
-claim never uses play.throw_jack except [hand.throw_jack, neighbors_turn.throw_jack]
-claim never uses Game.throw_jack except [play.throw_jack, Diary.replay]
+claim never uses play.throw except [
+  hand.throw,
+  neighbors_turn.throw_ball,
+  neighbors_turn.throw_jack,
+]
+
 claim never uses play.place_jack except [hand.place_jack, neighbors_turn.place_jack]
-claim never uses Game.place_jack except [play.place_jack, Diary.replay]
 
 // A round is only ended early by the player's button, and never without being scored.
 claim never uses hand.end_round except [Ending]
 claim never uses play.end_round except [hand.end_round]
-claim never uses Game.end_round except [play.end_round, Diary.replay]
 claim never uses Round.end_early except [Game.end_round]
 
 // Only a save's replay lets a player who holds no point off a throw.

@@ -2,6 +2,7 @@
 import vectors { vec2 }
 import ./play
 import ./rules/aim { Aim }
+import ./rules/game { Thing }
 import ./rules/jack
 import ./rules/yard { Spot }
 import ./sounds
@@ -38,24 +39,20 @@ pub fn go() {
   if not @can_go { return }
   sounds.wake()
   match play.phase {
-    :opening(_) => throw_jack()
+    :opening(_) => throw(:jack)
     :placing(_) => place_jack()
-    else => throw()
+    else => throw(:ball)
   }
 
   @is_walked_up = false
 }
 
-pub fn throw() {
-  claim before play.throw(side, intended) { side == :player and intended == @launch }
+pub fn throw(thing: Thing) {
+  claim before play.throw(side, thrown, intended) {
+    side == :player and thrown == thing and intended == @launch
+  }
 
-  play.throw(:player, @launch)
-}
-
-pub fn throw_jack() {
-  claim before play.throw_jack(side, intended) { side == :player and intended == @launch }
-
-  play.throw_jack(:player, @launch)
+  play.throw(:player, thing, @launch)
 }
 
 pub fn place_jack() {

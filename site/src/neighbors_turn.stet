@@ -23,8 +23,8 @@ task take_turn {
 }
 
 fn throw_jack() {
-  claim before play.throw_jack(side, launch) {
-    side == :neighbor and last jack_plan.throw_for returned launch
+  claim before play.throw(side, thing, launch) {
+    (side, thing) == (:neighbor, :jack) and last jack_plan.throw_for returned launch
   }
 
   await sleep(650ms)
@@ -32,7 +32,7 @@ fn throw_jack() {
   @plan = Plan { style: :roll, launch: chosen }
   await sleep(1200ms)
   @plan = none
-  play.throw_jack(:neighbor, chosen)
+  play.throw(:neighbor, :jack, chosen)
 }
 
 fn place_jack() {
@@ -45,8 +45,10 @@ fn place_jack() {
 }
 
 fn throw_ball() {
-  claim before play.throw(side, launch) {
-    side == :neighbor and last Neighbor.plan_for returned best and best.launch == launch
+  claim before play.throw(side, thing, launch) {
+    (side, thing) == (:neighbor, :ball)
+      and last Neighbor.plan_for returned best
+      and best.launch == launch
   }
 
   // Thinking holds up the page for a moment, so it waits until the camera has settled.
@@ -55,5 +57,5 @@ fn throw_ball() {
   @plan = chosen
   await sleep(1200ms)
   @plan = none
-  play.throw(:neighbor, chosen.launch)
+  play.throw(:neighbor, :ball, chosen.launch)
 }

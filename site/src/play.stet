@@ -1,9 +1,9 @@
 // The match that's being played, and the moves that either side makes in it.
 import ./luck { let_go }
 import ./rules/body { Traces }
-import ./rules/diary { Diary, Opening }
+import ./rules/diary { Diary }
 import ./rules/flight { Launch }
-import ./rules/game { Game, Goal }
+import ./rules/game { Game, Goal, Move, Thing }
 import ./rules/neighbor { Neighbor }
 import ./rules/round { Side }
 import ./rules/yard { Spot }
@@ -52,8 +52,8 @@ fn take_up(take next: Loaded) {
   @matches_taken_up += 1
 }
 
-pub fn throw(side: Side, intended: Launch) {
-  // Each side throws with its own hand, and the ball gets just what that hand made of the throw.
+pub fn throw(side: Side, thing: Thing, intended: Launch) {
+  // Each side throws with its own hand, and the throw is just what that hand made of it.
   claim before let_go(_, shake) {
     match side {
       :player => shake == 1.0
@@ -61,91 +61,42 @@ pub fn throw(side: Side, intended: Launch) {
     }
   }
 
-  claim before Game.throw(_, thrower, launch) {
-    thrower == side and last let_go(intended, _) returned launch
+  claim before make(move) {
+    last let_go(intended, _) returned launch and move == :throw(side, thing, launch)
   }
 
-  // What's saved is the throw that was made, and never in a tab that's behind.
-  claim before save.write(written) {
-    save.look_for_newer called
-      and not save.is_behind
-      and last let_go returned made
-      and written == @diary
-      and @diary.throws.last() == made
-  }
-
-  save.look_for_newer()
-  if save.is_behind { return }
-
-  launch = let_go(intended, shake_of(side))
-  if not @current.throw(side, launch) { return }
-
-  @diary.throws.push(launch)
-  save.write(@diary)
-}
-
-// The same for the jack.
-pub fn throw_jack(side: Side, intended: Launch) {
-  claim before let_go(_, shake) {
-    match side {
-      :player => shake == 1.0
-      :neighbor => shake == @diary.opponent.shake
-    }
-  }
-
-  claim before Game.throw_jack(_, thrower, launch) {
-    thrower == side and last let_go(intended, _) returned launch
-  }
-
-  claim before save.write(written) {
-    save.look_for_newer called
-      and not save.is_behind
-      and last let_go returned made
-      and written == @diary
-      and @diary.openings.last() == Opening { launch: made }
-  }
-
-  save.look_for_newer()
-  if save.is_behind { return }
-
-  launch = let_go(intended, shake_of(side))
-  if not @current.throw_jack(side, launch) { return }
-
-  @diary.add_jack_throw(launch)
-  save.write(@diary)
+  make(:throw(side, thing, let_go(intended, shake_of(side))))
 }
 
 pub fn place_jack(side: Side, spot: Spot) {
-  claim before Game.place_jack(_, placer, chosen) { placer == side and chosen == spot }
-  claim before save.write(written) {
-    save.look_for_newer called
-      and not save.is_behind
-      and last Game.place_jack returned true
-      and written == @diary
-      and @diary.openings.last()?.placed == spot
-  }
+  claim before make(move) { move == :place_jack(side, spot) }
 
-  save.look_for_newer()
-  if save.is_behind or not @current.place_jack(side, spot) { return }
-
-  @diary.add_placing(spot)
-  save.write(@diary)
+  make(:place_jack(side, spot))
 }
 
 pub fn end_round() {
-  claim after Game.end_round(_) returned true { save.write called }
+  claim before make(move) { move == :end_round }
+
+  make(:end_round)
+}
+
+fn make(move: Move) {
+  claim before Game.make(_, made) { made == move }
+
+  // A move that's allowed is saved as it was made, and never in a tab that's behind.
+  claim after Game.make(_, _) returned true { save.write called }
   claim before save.write(written) {
     save.look_for_newer called
       and not save.is_behind
-      and last Game.end_round returned true
+      and last Game.make returned true
       and written == @diary
-      and @diary.endings.last() == @diary.throws.size
+      and written.ends_with(move)
   }
 
   save.look_for_newer()
-  if save.is_behind or not @current.end_round() { return }
+  if save.is_behind or not @current.make(move) { return }
 
-  @diary.add_ending()
+  @diary.add(move)
   save.write(@diary)
 }
 

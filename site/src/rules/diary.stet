@@ -2,7 +2,7 @@
 // enough to rebuild it, down to the last dent.
 import json { Json }
 import ./flight { Launch }
-import ./game { Game, Goal }
+import ./game { Game, Goal, Move }
 import ./neighbor { Neighbor }
 import ./round
 import ./yard { Spot }
@@ -43,15 +43,29 @@ fn Diary.most_rounds_tossed(self) -> Size {
 // An older save keeps the tossed jack of the round that it's in, and of no later one.
 fn Diary.rounds_tossed(self) -> Size { @tossed_rounds else @most_rounds_tossed() }
 
-pub fn Diary.add_jack_throw(edit self, launch: Launch) {
-  // From here on, more throws mustn't be read as more tossed rounds.
-  @tossed_rounds = @rounds_tossed()
-  @openings.push(Opening { launch })
+// Notes a move that the game has just allowed.
+pub fn Diary.add(edit self, move: Move) {
+  match move {
+    :throw(_, :ball, launch) => @throws.push(launch)
+    :throw(_, :jack, launch) => {
+      // From here on, more throws mustn't be read as more tossed rounds.
+      @tossed_rounds = @rounds_tossed()
+      @openings.push(Opening { launch })
+    }
+    :place_jack(_, spot) => @openings[@openings.size - 1].placed = spot
+    :end_round => @endings.push(@throws.size)
+  }
 }
 
-pub fn Diary.add_placing(edit self, spot: Spot) { @openings[@openings.size - 1].placed = spot }
-
-pub fn Diary.add_ending(edit self) { @endings.push(@throws.size) }
+// The move is the latest of its kind, just as it was made.
+pub spec fn Diary.ends_with(self, move: Move) -> Bool {
+  match move {
+    :throw(_, :ball, launch) => @throws.last() == launch
+    :throw(_, :jack, launch) => @openings.last() == Opening { launch }
+    :place_jack(_, spot) => @openings.last()?.placed == spot
+    :end_round => @endings.last() == @throws.size
+  }
+}
 
 pub fn Diary.replay(self) -> Game {
   if @rounds_tossed() > @most_rounds_tossed() { fail Broken {} }

@@ -9,17 +9,26 @@ import ./round { Round, Side }
 const old_match: Str = embed "golden/old_match.json"
 const jack_match: Str = embed "golden/jack_match.json"
 
+// Makes a move that has to be allowed, lets everything stop, and adds the move to the diary.
+fn make(edit played: Game, edit diary: Diary, move: Move) {
+  expect played.make(move)
+  game.finish_throw(edit played)
+  diary.add(move)
+}
+
+fn expect_to_come_back(diary: Diary, played: Game) {
+  expect json.decode<Diary>(json.encode(diary)).replay() == played
+}
+
 test "a saved match comes back with the same dents, balls and score" (first: Launch, rest: Launch) {
   var played = Game(5, 13, tossed_rounds: 2), diary = Diary { seed: 5, goal: 13 }
   for i in 0..10 {
     if i == 8 { played.next_round() }
     launch = if i == 0 { first } else { rest.varied(0.3 * F64(i), 1.0) }
-    expect played.throw(played.round.turn() else :player, launch)
-    game.finish_throw(edit played)
-    diary.throws.push(launch)
+    make(edit played, edit diary, :throw(played.round.turn() else :player, :ball, launch))
   }
 
-  expect json.decode<Diary>(json.encode(diary)).replay() == played
+  expect_to_come_back(diary, played)
 }
 
 test "throws after the end of a match are left out" {
@@ -109,26 +118,17 @@ test "a save made at any point of a match with thrown jacks comes back as it was
   for _ in 0..1 + rng.below(22) {
     played.next_round()
     launch = aim.wobbled(roll_of(2.5 + 5.0 * rng.float()), 7.0, edit rng)
-    match played.phase() {
-      :opening(side) => {
-        expect played.throw_jack(side, launch)
-        diary.add_jack_throw(launch)
-      }
-      :placing(side) => {
-        expect played.place_jack(side, spot)
-        diary.add_placing(spot)
-      }
-      :aiming(side) => {
-        expect played.throw(side, launch)
-        diary.throws.push(launch)
-      }
+    move: Move = match played.phase() {
+      :opening(side) => :throw(side, :jack, launch)
+      :placing(side) => :place_jack(side, spot)
+      :aiming(side) => :throw(side, :ball, launch)
       else => panic("nobody can have won yet")
     }
 
-    game.finish_throw(edit played)
+    make(edit played, edit diary, move)
   }
 
-  expect json.decode<Diary>(json.encode(diary)).replay() == played
+  expect_to_come_back(diary, played)
 }
 
 fn with_moves(openings: [Opening], balls: Int = 0, goal: Goal = 7) -> Diary {
@@ -171,15 +171,11 @@ test "an older save keeps the jack of the round that it's in, and the opener thr
   for i, launch in whole.throws[thrown..8 * rounds + 1] {
     if thrown + i == 8 * rounds {
       played.next_round()
-      expect played.throw_jack(played.round.opener, roll_of(5.5))
-      game.finish_throw(edit played)
-      diary.add_jack_throw(roll_of(5.5))
+      make(edit played, edit diary, :throw(played.round.opener, :jack, roll_of(5.5)))
     }
 
-    expect played.throw(played.round.turn() else :player, launch)
-    game.finish_throw(edit played)
-    diary.throws.push(launch)
-    expect json.decode<Diary>(json.encode(diary)).replay() == played
+    make(edit played, edit diary, :throw(played.round.turn() else :player, :ball, launch))
+    expect_to_come_back(diary, played)
   }
 }
 
@@ -220,9 +216,7 @@ test "a save that was ended without the lead replays, but no later round can be 
   expect (played.score(:player), played.score(:neighbor)) == (0, points)
 
   played.next_round()
-  expect played.throw_jack(opener, roll_of(5.5))
-  game.finish_throw(edit played)
-  diary.add_jack_throw(roll_of(5.5))
+  make(edit played, edit diary, :throw(opener, :jack, roll_of(5.5)))
 
   // The neighbor's last ball takes the lead, and the player's third takes it back. Each has its own
   // direction, so that none runs into another.
@@ -233,14 +227,12 @@ test "a save that was ended without the lead replays, but no later round can be 
     side = played.round.turn() else panic("the round is over")
     (meters, degrees) = if side == :player { ours.remove(0) } else { theirs.remove(0) }
     launch = roll_of(meters).varied(degrees, 1.0)
-    expect played.throw(side, launch)
-    game.finish_throw(edit played)
-    diary.throws.push(launch)
+    make(edit played, edit diary, :throw(side, :ball, launch))
   }
 
-  expect played.round.balls_left(:player) == 1 and played.end_round()
-  diary.add_ending()
-  expect json.decode<Diary>(json.encode(diary)).replay() == played
+  expect played.round.balls_left(:player) == 1
+  make(edit played, edit diary, :end_round)
+  expect_to_come_back(diary, played)
 }
 
 // The neighbor always falls short, and so runs out first. The match starts as a new one does, or
@@ -261,23 +253,19 @@ test "a match with rounds that were ended early comes back as it was played, at 
   for balls in kept {
     played.next_round()
     if played.phase() is :opening(side) {
-      expect played.throw_jack(side, roll_of(5.5))
-      game.finish_throw(edit played)
-      diary.add_jack_throw(roll_of(5.5))
+      make(edit played, edit diary, :throw(side, :jack, roll_of(5.5)))
     }
 
     while played.phase() is :aiming(side) {
-      if played.round.balls_left(:player) == balls and played.end_round() {
-        diary.add_ending()
+      if played.round.balls_left(:player) == balls and played.can_end_round() {
+        make(edit played, edit diary, :end_round)
       } else {
         launch =
           roll_of(if side == :player { 5.0 } else { 2.5 }).varied(F64(diary.throws.size % 5), 1.0)
-        expect played.throw(side, launch)
-        game.finish_throw(edit played)
-        diary.throws.push(launch)
+        make(edit played, edit diary, :throw(side, :ball, launch))
       }
 
-      expect json.decode<Diary>(json.encode(diary)).replay() == played
+      expect_to_come_back(diary, played)
     }
 
     expect played.round.balls_left(:player) == balls

@@ -22,6 +22,11 @@ pub type Phase =
   | round_over
   | won(Side)
 
+pub type Thing = ball | jack
+
+// All that a side can do. Only the player ever ends a round.
+pub type Move = throw(Side, Thing, Launch) | place_jack(Side, Spot) | end_round
+
 pub type Game {
   pub readonly seed: u32,
   pub readonly goal: Goal,
@@ -188,6 +193,28 @@ pub fn record(edit round: Round, bodies: [Body]) {
 }
 
 fn Game.film(self, launch: Launch) -> List<Frame> { flight.film(lying(@round), launch, @ground) }
+
+// Returns false, and changes nothing, if the rules don't allow the move.
+pub fn Game.make(edit self, move: Move) -> Bool {
+  // Each move goes to its own rule, just as it was made, and that rule's answer stands.
+  claim before Game.throw(_, side, launch) { move == :throw(side, :ball, launch) }
+  claim before Game.throw_jack(_, side, launch) { move == :throw(side, :jack, launch) }
+  claim before Game.place_jack(_, side, spot) { move == :place_jack(side, spot) }
+  claim before Game.end_round(_) { move == :end_round }
+  claim match move {
+    :throw(_, :ball, _) => last Game.throw returned result
+    :throw(_, :jack, _) => last Game.throw_jack returned result
+    :place_jack(_, _) => last Game.place_jack returned result
+    :end_round => last Game.end_round returned result
+  }
+
+  match move {
+    :throw(side, :ball, launch) => @throw(side, launch)
+    :throw(side, :jack, launch) => @throw_jack(side, launch)
+    :place_jack(side, spot) => @place_jack(side, spot)
+    :end_round => @end_round()
+  }
+}
 
 // Starts the opener's one throw of the jack.
 pub fn Game.throw_jack(edit self, side: Side, launch: Launch) -> Bool {
