@@ -42,9 +42,7 @@ claim never uses hand.end_round except [Ending]
 claim never uses play.end_round except [hand.end_round]
 claim never uses Round.end_early except [Game.end_round]
 
-// Only a save's replay lets a player who holds no point off a throw.
-claim never uses Game.let_off except [Diary.replay]
-claim never uses Round.let_off except [Game.let_off]
+// A replay can end a round for a player who holds no point, so only opening a match may run one.
 claim never uses Diary.replay except [save.resume, save.begin]
 
 // Once the page has loaded, only the New match dialog or another tab's save can bring a new yard.

@@ -1,12 +1,4 @@
-// The player opens, and each ball in turn stops this many millimeters past the jack.
-fn played(gaps: [Int]) -> Round {
-  var round = Round(:player, Spot { x: 0, y: 0 })
-  for y in gaps {
-    round.record_throw(round.jack, round.balls.map(it => it.spot), Spot { x: 0, y })
-  }
-
-  round
-}
+import ./rules/round { played }
 
 expect reason(played([200]), "Odile") == "You lie closer to the jack."
 expect reason(played([200, 150]), "Odile") == "Odile lies closer to the jack."

@@ -83,7 +83,7 @@ pub fn Diary.replay(self) -> Game {
     :aiming(side) = played.phase() else fail Broken {}
     _ = played.throw(side, launch)
     game.finish_throw(edit played)
-    if @endings.get(ended) == i + 1 and (played.end_round() or played.let_off()) { ended += 1 }
+    if @endings.get(ended) == i + 1 and played.end_round(is_replay: true) { ended += 1 }
   }
 
   // One that was refused, or is out of order, is still waiting.

@@ -68,8 +68,10 @@ pub type Game {
   claim every method {
     every side: Side { @score(side) >= old @score(side) }
   }
-  // Nothing else lets the player off a throw.
-  claim every method except [let_off] { old @round.is_let_off or not @round.is_let_off }
+  // Nothing else lets the farther side off a throw, and end_round only does so in a save's replay.
+  claim every method except [end_round] {
+    old @round.is_ended_without_lead() or not @round.is_ended_without_lead()
+  }
 
 fn total(rounds: [Round], side: Side) -> Int { rounds.sum(it => it.points(side)) }
 
@@ -200,7 +202,7 @@ pub fn Game.make(edit self, move: Move) -> Bool {
   claim before Game.throw(_, side, launch) { move == :throw(side, :ball, launch) }
   claim before Game.throw_jack(_, side, launch) { move == :throw(side, :jack, launch) }
   claim before Game.place_jack(_, side, spot) { move == :place_jack(side, spot) }
-  claim before Game.end_round(_) { move == :end_round }
+  claim before Game.end_round(_, is_replay) { move == :end_round and not is_replay }
   claim match move {
     :throw(_, :ball, _) => last Game.throw returned result
     :throw(_, :jack, _) => last Game.throw_jack returned result
@@ -313,18 +315,26 @@ pub fn Game.advance(edit self) -> Traces {
   frame.traces
 }
 
+// Whether the player may end the round now.
 pub fn Game.can_end_round(self) -> Bool {
   claim result
     == (@phase() == :aiming(:player)
       and @round.balls_left(:neighbor) == 0
       and @round.points(:player) > 0)
 
-  @frames.is_empty() and @round.can_end_early()
+  @frames.is_empty() and @round.only_player_has_balls() and @round.leader() == :player
 }
 
-// The player keeps the balls that they have left, and the round is scored as it lies.
-pub fn Game.end_round(edit self) -> Bool {
-  claim result == old @can_end_round()
+// The player keeps the balls that they have left, and the round is scored as it lies. The page once
+// allowed that to a player who held no point, so a save's replay still does.
+pub fn Game.end_round(edit self, is_replay: Bool = false) -> Bool {
+  claim result
+    == if is_replay {
+      old @phase() == :aiming(:player) and old @round.balls_left(:neighbor) == 0
+    } else {
+      old @can_end_round()
+    }
+
   claim if not result { identical(self, old self) }
   claim if result { @round.is_ended_early and @phase() is :round_over | :won(_) }
   claim if result { identical(@scored_rounds, old @scored_rounds + [@round]) }
@@ -337,39 +347,18 @@ pub fn Game.end_round(edit self) -> Bool {
   claim @round.jack == old @round.jack and identical(@round.balls, old @round.balls)
   claim @round.opener == old @round.opener and not @can_end_round()
 
-  // Ending a round never gives the neighbor a point or the match, and always gains the player one.
-  claim @score(:neighbor) == old @score(:neighbor)
-  claim if result {
-    @score(:player) > old @score(:player) and @phase() != :won(:neighbor)
+  // An ending that the page allows today gains the player a point, and never gives the neighbor one
+  // or the match. Any other is a replay's.
+  claim if result and (not is_replay or old @can_end_round()) {
+    @score(:player) > old @score(:player)
+      and @score(:neighbor) == old @score(:neighbor)
+      and @phase() != :won(:neighbor)
+      and not @round.is_ended_without_lead()
   }
 
-  if not @can_end_round() { return false }
+  if not @frames.is_empty() or not @round.only_player_has_balls() { return false }
+  if not is_replay and not @can_end_round() { return false }
   @round.end_early()
-  @scored_rounds.push(@round)
-  true
-}
-
-// The same for a player who holds no point. The page once allowed that, so a save may have it.
-pub fn Game.let_off(edit self) -> Bool {
-  claim result
-    == (old @phase() == :aiming(:player)
-      and old @round.balls_left(:neighbor) == 0
-      and old @round.points(:player) == 0)
-  claim if not result { identical(self, old self) }
-  claim if result {
-    @round.is_let_off and identical(@scored_rounds, old @scored_rounds + [@round])
-  }
-
-  claim every side: Side {
-    @score(side) == old @score(side) + (if result { old @round.points(side) } else { 0 })
-  }
-
-  claim identical(@ground, old @ground) and @jack_stage == old @jack_stage
-  claim @round.jack == old @round.jack and identical(@round.balls, old @round.balls)
-  claim @round.opener == old @round.opener
-
-  if not @frames.is_empty() or not @round.is_down_to_player() or @can_end_round() { return false }
-  @round.let_off()
   @scored_rounds.push(@round)
   true
 }

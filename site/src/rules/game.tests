@@ -1,6 +1,7 @@
 import vectors { vec2 }
 import ../helpers { holding }
 import ./aim { Aim }
+import ./round { played }
 
 // The player lobs at the jack, and the neighbor always falls far short.
 fn play_round(edit game: Game) {
@@ -230,6 +231,30 @@ test "on worn ground, the same throw of the jack does the same for either side" 
 
   expect ends[0] == ends[1]
   expect ends[0].0 == Spot.nearest(flight.jack_outcome(launch, at => worn.ground.footing(at)))
+}
+
+// A match whose first round has gone as `played` says.
+fn with_round(gaps: [Int]) -> Game {
+  round = played(gaps)
+  scored_rounds: List<Round> = if round.turn() is none { [round] } else { [] }
+  Game { ..Game(7, 7), round, jack_stage: :thrown, scored_rounds }
+}
+
+test "the player can end a round once the neighbor has run out, but only with the lead" {
+  expect not with_round([]).can_end_round() and not with_round([100, 300, 400, 500]).can_end_round()
+  expect not with_round([100, 300, 400, 50]).can_end_round()
+  expect not with_round([200, 150, 400, 500, 600]).can_end_round()
+  expect not with_round([100, 300, 400, 500, 600, 700, 800, 900]).can_end_round()
+
+  var game = with_round([100, 300, 400, 500, each(600, -101)])
+  expect game.can_end_round() and game.end_round() and not game.can_end_round()
+}
+
+test "only a replay can end a round for a player who lies farther, or in a dead heat" {
+  var game = with_round([100, 300, 400, 500, each(50, -100)])
+  expect not game.can_end_round() and not game.make(:end_round)
+  expect game.end_round(is_replay: true) and game.phase() == :round_over
+  expect not game.can_end_round() and not game.end_round(is_replay: true)
 }
 
 test "ending a round scores what lies there, once, and the next opens with four balls each" {

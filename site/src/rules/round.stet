@@ -20,8 +20,6 @@ pub type Round {
   pub readonly balls: List<Ball> = [],
   // The player has ended it, and kept the balls that they had left.
   pub readonly is_ended_early: Bool = false,
-  // They did so without holding a point, which only a save's replay allows.
-  pub readonly is_let_off: Bool = false,
 }
   // Nobody ever throws more balls than they have.
   claim every side: Side { @balls.count(ball => ball.side == side) <= balls_each }
@@ -30,7 +28,6 @@ pub type Round {
     @balls.count(ball => ball.side == :neighbor) == 4
       and @balls.count(ball => ball.side == :player) < 4
   }
-  claim @is_let_off == (@is_ended_early and not @lies_closer(:player))
 
 pub fn Round.new(opener: Side, jack: Spot) -> Round {
   claim result.opener == opener and result.jack == jack and result.balls.is_empty()
@@ -54,6 +51,12 @@ spec fn Round.beats_opponent(self, ball: Ball) -> Bool {
 
 spec fn Round.lies_closer(self, side: Side) -> Bool {
   any ball in @balls { ball.side == side and @beats_opponent(ball) }
+}
+
+// The player ended it while lying farther, or in a dead heat. The page once allowed that, so it's
+// only in a save's replay that this can be true, as Game claims.
+pub spec fn Round.is_ended_without_lead(self) -> Bool {
+  @is_ended_early and not @lies_closer(:player)
 }
 
 // The two sides' best balls are equally far from the jack.
@@ -103,24 +106,29 @@ pub fn Round.leader(self) -> Side? {
 // Who throws next, or none once the round is over.
 pub fn Round.turn(self) -> Side? {
   claim (result is none) == (@is_ended_early or every side: Side { @balls_left(side) == 0 })
-  claim (result is none) == (@is_ended_early or @balls.size == 8)
   claim if result is none { @balls_left(:neighbor) == 0 }
   claim if result is some(side) { @balls_left(side) > 0 }
   claim if @balls.is_empty() { result == @opener }
 
+  // The first claim goes by each side's balls. An older save tells its rounds apart just by
+  // counting throws, so it also matters that a full round always has eight.
+  claim (result is none) == (@is_ended_early or @balls.size == 8)
+
   // The side lying farther from the jack throws next while it has balls left.
   claim every side: Side {
-    if @lies_closer(side.other()) and @balls_left(side) > 0 { @is_let_off or result == side }
+    if @lies_closer(side.other()) and @balls_left(side) > 0 {
+      @is_ended_without_lead() or result == side
+    }
   }
 
   // In a dead heat the last thrower hasn't taken the lead, and so goes again.
   claim if @balls.last() is some(last) and @is_dead_heat() and @balls_left(last.side) > 0 {
-    @is_let_off or result == last.side
+    @is_ended_without_lead() or result == last.side
   }
 
   // A round is only over with balls in hand if they belong to the side that lies closer.
   claim every side: Side {
-    if result is none and @balls_left(side) > 0 { @is_let_off or @lies_closer(side) }
+    if result is none and @balls_left(side) > 0 { @is_ended_without_lead() or @lies_closer(side) }
   }
 
   if @is_ended_early { return none }
@@ -145,24 +153,16 @@ pub fn Round.record_throw(edit self, jack: Spot, earlier: [Spot], thrown: Spot) 
   @jack = jack
 }
 
-// Whether only the player has balls left to throw.
-pub fn Round.is_down_to_player(self) -> Bool { @turn() == :player and @balls_left(:neighbor) == 0 }
+pub fn Round.only_player_has_balls(self) -> Bool {
+  @turn() == :player and @balls_left(:neighbor) == 0
+}
 
-pub fn Round.can_end_early(self) -> Bool { @is_down_to_player() and @leader() == :player }
-
+// Game.end_round decides whether the player needs the lead for this.
 pub fn Round.end_early(edit self) {
-  require @can_end_early()
+  require @only_player_has_balls()
   claim identical(self, Round { ..old self, is_ended_early: true })
 
   @is_ended_early = true
-}
-
-pub fn Round.let_off(edit self) {
-  require @is_down_to_player() and @leader() != :player
-  claim identical(self, Round { ..old self, is_ended_early: true, is_let_off: true })
-
-  @is_ended_early = true
-  @is_let_off = true
 }
 
 // The balls from the nearest to the farthest.

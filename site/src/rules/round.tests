@@ -1,7 +1,7 @@
 const jack = Spot { x: 2000, y: 6000 }
 
 // The player opens, and each ball in turn stops this many millimeters past the jack.
-fn played(gaps: [Int]) -> Round {
+pub fn played(gaps: [Int]) -> Round {
   var round = Round(:player, jack)
   for gap in gaps {
     round.record_throw(jack, round.balls.map(ball => ball.spot), Spot { x: 2000, y: 6000 + gap })
@@ -45,26 +45,15 @@ test "moving the jack can change the lead" {
   expect round.ranking().map(ball => ball.spot.y) == [6600, 6100]
 }
 
-test "the player can end a round once the neighbor has run out, but only with the lead" {
-  expect not played([]).can_end_early() and not played([100, 300, 400, 500]).can_end_early()
-  expect not played([100, 300, 400, 50]).can_end_early()
-  expect not played([200, 150, 400, 500, 600]).can_end_early()
-  expect not played([100, 300, 400, 500, 600, 700, 800, 900]).can_end_early()
-
-  expect not played([100, 300, 400, 500, 50]).can_end_early()
-  expect not played([100, 300, 400, 500, -100]).can_end_early()
-
-  var round = played([100, 300, 400, 500, each(600, -101)])
-  expect round.can_end_early()
-  round.end_early()
-  expect round.turn() is none and not round.can_end_early()
-  expect round.leader() == :player and round.balls_left(:player) == 3
-}
-
-test "a player who's let off keeps their balls, and the lead stays where it was" {
-  (last, leader) = each((50, some(Side.neighbor)), (-100, none))
+test "a round that's ended early is over, with the balls and the lead as they were" {
+  (last, leader) = each(
+    (600, some(Side.player)),
+    (-101, some(Side.player)),
+    (50, some(Side.neighbor)),
+    (-100, none),
+  )
   var round = played([100, 300, 400, 500, last])
-  round.let_off()
-  expect round.turn() is none and not round.can_end_early()
+  round.end_early()
+  expect round.turn() is none and not round.only_player_has_balls()
   expect round.leader() == leader and round.balls_left(:player) == 3
 }
