@@ -53,7 +53,7 @@ var shows_help = false
 var shows_new_match = false
 
 view Page() {
-  <main class="light" on.keydown={keys.press(event)}>
+  <main class="light" on.keydown={keys.press(event)} on.mousedown={keys.give_back_space(event)}>
     if play.shows_picture { <Finale on.again={@shows_new_match = true}/> } else { <Match/> }
     if @shows_help { <Help on.close={@shows_help = false}/> }
     if @shows_new_match { <NewMatch on.close={@shows_new_match = false}/> }
@@ -62,7 +62,7 @@ view Page() {
 }
 
 view Match() {
-  <div class="game" on.mousedown={keys.give_back_space(event)}>
+  <div class="game">
     <Masthead/>
     <Scoreboard/>
     <div class="stage">
@@ -90,7 +90,6 @@ view Masthead() {
       aria-label="Sound"
       aria-pressed={not sounds.is_muted}
       data-tip="Sound"
-      on.keydown={keys.keep_space(event)}
       on.click={sounds.toggle()}
     >
       <Icon name={if sounds.is_muted { icons.volume_x } else { icons.volume_2 }}/>
@@ -99,14 +98,11 @@ view Masthead() {
       class="ghost icon"
       aria-label="Help"
       data-tip="How to play"
-      on.keydown={keys.keep_space(event)}
       on.click={@shows_help = true}
     >
       <Icon name={icons.circle_question_mark}/>
     </button>
-    <button class="small" on.keydown={keys.keep_space(event)} on.click={@shows_new_match = true}>
-      "New match"
-    </button>
+    <button class="small" on.click={@shows_new_match = true}>"New match"</button>
   </header>
 }
 

@@ -1,3 +1,4 @@
+import json
 import test_tabs { BrowserTab, css, wait }
 import ./helpers { holding, open_match, reopen, saved_in }
 
@@ -23,6 +24,33 @@ test "Space presses whichever button the keyboard is on, and only Throw throws" 
 
   tab.press_in("Throw", "space")
   expect tab.is_visible("You throw…")
+}
+
+test "Space on Throw throws as the key goes down, and holding it there throws one ball" {
+  set_time_limit(120s)
+  tab = open_match(saved: holding(5))
+  tab.focus("Throw")
+  tab.key_down("space")
+  expect tab.is_visible("You throw…")
+  helpers.wait_for_turn(tab)
+  tab.key_repeat("space")
+  tab.key_up("space")
+  expect saved_in(tab).throws.size == 6
+}
+
+test "Space on Next round or Carry on here goes on as the key goes down" {
+  set_time_limit(120s)
+  tab = open_match(saved: holding(8))
+  expect tab.is_focused("Next round")
+  tab.key_down("space")
+  expect tab.is_visible("Your jack to throw")
+  tab.key_up("space")
+  wait(2s)
+
+  tab.store(:local, "match", json.encode(holding(5)))
+  expect tab.is_focused("Carry on here")
+  tab.key_down("space")
+  expect tab.is_enabled("End the round")
 }
 
 test "after a click on one of the throw's buttons, Space throws" {

@@ -1,7 +1,6 @@
 // The panel in which the player shapes a throw.
 import ../commentary
 import ../hand
-import ../keys
 import ../play
 import ../rules/aim { Style }
 
@@ -50,6 +49,7 @@ pub view Controls() {
     if play.is_jack_in_play { <LoftAndBackspin/> }
     <button
       class="primary throw"
+      data-go
       disabled={not hand.can_go}
       aria-describedby={if play.is_jack_in_play { none } else { "jack-advice" }}
       on.click={hand.go()}
@@ -72,7 +72,6 @@ view Styles() {
     for style in Style.all {
       <button
         aria-pressed={style == wanted.style}
-        on.keydown={keys.keep_space(event)}
         on.click={hand.set(hand.current.in_style(style))}
       >
         <svg viewBox="0 0 44 22" aria-hidden="true"><path d={sketch(style)}/></svg>
@@ -132,21 +131,15 @@ pub view Ending() {
       if play.can_end_round { {commentary.holding(play.current.round)} }
     </p>
     if play.can_end_round {
-      <button
-        class="small"
-        aria-describedby="holding"
-        on.keydown={keys.keep_space(event)}
-        on.click={hand.end_round()}
-      >
+      <button class="small" aria-describedby="holding" on.click={hand.end_round()}>
         "End the round"
       </button>
     }
   </div>
 }
 
-// A slider that has the focus keeps the arrow keys from the page's shortcuts.
 view Dial(label: Str, reading: Str, children: view()) {
-  <label class="dial" on.keydown={if event.key.starts_with("Arrow") { event.stop_propagation() }}>
+  <label class="dial">
     <span>{label}</span>
     children()
     <span class="reading">{reading}</span>

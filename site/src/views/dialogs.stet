@@ -17,8 +17,6 @@ pub view NewMatch(on.close) {
   <Dialog class="new-match" aria-label="A new match" on.close={on.close()}>
     <form
       on.submit={
-        // Play again goes with the picture, so it can't take the focus back as New match does.
-        if play.shows_picture { Window.focus("yard") }
         play.start(@opponent, @goal)
         on.close()
       }

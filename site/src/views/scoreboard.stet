@@ -79,7 +79,7 @@ pub view Measure() {
         </li>
       }
     </ol>
-    <button class="primary" autofocus on.click={play.go_on()}>
+    <button class="primary" data-go autofocus on.click={play.go_on()}>
       if play.phase is :won(_) { "See the yard" } else { "Next round" }
     </button>
   </section>
@@ -89,6 +89,6 @@ pub view Measure() {
 pub view Behind() {
   <section class="measure" aria-label="Another tab">
     <h2>"Play has gone on in another tab"</h2>
-    <button class="primary" autofocus on.click={play.catch_up()}>"Carry on here"</button>
+    <button class="primary" data-go autofocus on.click={play.catch_up()}>"Carry on here"</button>
   </section>
 }

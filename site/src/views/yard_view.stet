@@ -9,7 +9,6 @@ import ../draw/framing
 import ../draw/relief
 import ../draw/scene { Painter, Scene }
 import ../hand
-import ../keys
 import ../motion
 import ../neighbors_turn
 import ../play
@@ -138,7 +137,7 @@ pub view YardView() {
     on.pointercancel={cancel(event)}
   ></canvas>
   if hand.can_walk {
-    <button class="walk small" on.keydown={keys.keep_space(event)} on.click={hand.walk()}>
+    <button class="walk small" on.click={hand.walk()}>
       <Icon name={icons.footprints}/>
       if hand.is_walked_up { "Walk back" } else { "Walk up" }
     </button>
