@@ -15,6 +15,8 @@ import ./vineyard { Vineyard }
 pub data Scene {
   size: Pixel,
   pixel_ratio: F64,
+  // A scene differs from the same one before a restart, which wiped that off the canvas.
+  graphics_restarts: Int,
   camera: Camera,
   pieces: List<Piece>,
   shows_fair_ground: Bool,

@@ -7,6 +7,7 @@ import ../draw/earth { Earth }
 import ../draw/pen { pen_of, sheet }
 import ../draw/print { Caption, Layout }
 import ../play
+import ./graphics
 
 live caption = Caption {
   title: "Boules in the Vineyard",
@@ -32,9 +33,6 @@ pub view Finale(on.again) {
   var bearing = -25
   var layout = layout_for_window()
 
-  // A restart of the browser's graphics leaves the canvas blank.
-  var is_wiped = false
-
   task follow_window {
     loop {
       await Window.wait_for(["resize"])
@@ -44,13 +42,12 @@ pub view Finale(on.again) {
 
   // However fast the slider moves, this paints no more than once a frame.
   fn follow_sun(canvas: HTMLCanvasElement) {
-    canvas.on_contextrestored(_ => @is_wiped = true)
+    graphics.watch(canvas)
     earth = Earth()
     loop {
-      painted = @bearing
-      print.paint(pen_of(canvas), @layout, earth, play.current, painted, @caption)
-      @is_wiped = false
-      await until @bearing != painted or @is_wiped
+      painted = (@bearing, graphics.restarts)
+      print.paint(pen_of(canvas), @layout, earth, play.current, @bearing, @caption)
+      await until (@bearing, graphics.restarts) != painted
       _ = await Window.next_frame()
     }
   }

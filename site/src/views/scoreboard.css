@@ -111,7 +111,8 @@ h2, p {
   font-size: 0.8rem;
 }
 
-.measure {
+/* A card that stands on the yard, and waits for the player. */
+.placard {
   position: absolute;
   inset: auto 0.75rem 5%;
   display: grid;
@@ -125,7 +126,7 @@ h2, p {
   box-shadow: 0 8px 30px rgb(30 15 5 / 0.45);
 }
 
-.measure h2 {
+.placard h2 {
   font-size: 1.5rem;
 }
 
@@ -178,7 +179,7 @@ h2, p {
   }
 
   /* The button goes beside the heading, which keeps the measure low enough to clear the jack. */
-  .measure {
+  .placard {
     bottom: 0.4rem;
     grid-template-columns: 1fr auto;
     align-items: center;
@@ -187,7 +188,7 @@ h2, p {
     font-size: 0.8rem;
   }
 
-  .measure h2 {
+  .placard h2 {
     font-size: 1.1rem;
   }
 

@@ -69,7 +69,7 @@ pub view History() {
 pub view Measure() {
   round = play.current.round
 
-  <section class="measure" aria-label="The measure">
+  <section class="placard measure" aria-label="The measure">
     <h2>{commentary.result(round, play.opponent.label)}</h2>
     <ol>
       for i, ball in round.measure() key i {
@@ -87,7 +87,7 @@ pub view Measure() {
 
 // This takes the measure's place in a tab that has fallen behind another.
 pub view Behind() {
-  <section class="measure" aria-label="Another tab">
+  <section class="placard" aria-label="Another tab">
     <h2>"Play has gone on in another tab"</h2>
     <button class="primary" data-go autofocus on.click={play.catch_up()}>"Carry on here"</button>
   </section>

@@ -14,12 +14,10 @@ import ../neighbors_turn
 import ../play
 import ../rules/aim { Aim }
 import ../rules/body { Body }
+import ./graphics
 
 // What was last painted.
 var shown: Scene? = none
-
-// The browser's graphics have restarted since then, which leaves the canvas blank.
-var is_wiped = false
 
 live lined_up = in_hand()
 
@@ -35,7 +33,7 @@ fn in_hand() -> Body? {
 
 // This paints only when something has changed, so a yard at rest costs next to nothing.
 fn animate(canvas: HTMLCanvasElement) {
-  canvas.on_contextrestored(_ => @is_wiped = true)
+  graphics.watch(canvas)
   painter = Painter(canvas)
   var last_frame = await Window.next_frame(), seconds = 0.0
   loop {
@@ -45,9 +43,8 @@ fn animate(canvas: HTMLCanvasElement) {
     }
 
     next = next_scene(canvas, seconds)
-    if changed is not none or @shown != next or @is_wiped { painter.paint(next) }
+    if changed is not none or @shown != next { painter.paint(next) }
     @shown = next
-    @is_wiped = false
 
     now = await Window.next_frame()
     seconds = motion.seconds_between(last_frame, now)
@@ -61,6 +58,7 @@ fn next_scene(canvas: HTMLCanvasElement, seconds: F64) -> Scene {
   Scene {
     size,
     pixel_ratio: min(window.device_pixel_ratio, 2.0),
+    graphics_restarts: graphics.restarts,
     camera: next_camera(size, seconds),
     pieces: balls.pieces(play.current, in_hand: @lined_up),
     shows_fair_ground: not play.is_jack_in_play,
