@@ -2,12 +2,13 @@
 import vectors { vec2 }
 import ./play
 import ./rules/aim { Aim }
+import ./rules/flight
 import ./rules/game { Thing }
 import ./rules/jack
 import ./rules/yard { Spot }
 import ./sounds
 
-const first_jack_aim = Aim(:roll, vec2(2.0, 6.0))
+const first_jack_aim = Aim(:roll, jack.middle.point())
 
 // The jack has an aim of its own, so the ball's stays as the player left it.
 var for_ball = Aim(:roll, vec2(2.3, 4.5))
@@ -83,5 +84,8 @@ pub fn nudge(degrees: F64 = 0.0, meters: F64 = 0.0) {
   set(@current.at(@current.direction + degrees, @current.distance + meters))
 }
 
-pub fn set_loft(degrees: Int) { set(Aim { ..@current, loft: degrees.clamp(5, 70) }) }
+pub fn set_loft(degrees: Int) {
+  set(Aim { ..@current, loft: degrees.clamp(flight.least_loft, flight.most_loft) })
+}
+
 pub fn set_backspin(percent: Int) { set(Aim { ..@current, backspin: percent.clamp(0, 100) }) }

@@ -12,7 +12,7 @@ import ./pen { Pen, line, polygon, ring }
 const white = "#fffaf0"
 
 pub fn draw_circle(pen: Pen, camera: Camera) {
-  ring(pen, camera, yard.circle, 0.26, 3.0, "rgb(255 250 240 / 0.55)")
+  ring(pen, camera, yard.circle, yard.circle_radius, 3.0, "rgb(255 250 240 / 0.55)")
 }
 
 pub fn draw_fair_ground(pen: Pen, camera: Camera) {

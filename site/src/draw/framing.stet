@@ -1,6 +1,6 @@
 // Where the camera wants to be at each moment of a match.
-import vectors { vec2 }
 import ../rules/game { Game }
+import ../rules/jack { middle }
 import ../rules/yard { Point }
 import ./camera { Camera, Pixel }
 
@@ -17,7 +17,7 @@ pub fn on_the_jack(size: Pixel, jack: Point) -> Camera { around(size, jack, 0.0)
 // All of the fair ground, for one who has walked up before the jack lies on it.
 pub fn on_the_fair_ground(size: Pixel) -> Camera {
   // It's drawn low enough to clear the Walk back button on a phone.
-  Camera { ..Camera.close(size, vec2(2.0, 6.0)), scale: min(size.x / 4.0, size.y / 3.5) }
+  Camera { ..Camera.close(size, middle.point()), scale: min(size.x / 4.0, size.y / 3.5) }
 }
 
 // The jack, and the balls that decide who leads.

@@ -1,3 +1,4 @@
+import vectors { vec2 }
 import ../rules/diary { Diary }
 import ../rules/flight { Launch, Percent }
 import ../rules/jack { edge }

@@ -53,7 +53,8 @@ pub fn paint(pen: Pen, layout: Layout, earth: Earth, game: Game, bearing: Int, c
   pen.set_transform(across.x, across.y, along.x, along.y, origin.x, origin.y)
   earth.draw_flat(pen)
   pen.reset_transform()
-  circle = List.filled_by(61, i => yard.circle + spoke(F64(6 * i).to_radians()) * 0.26)
+  circle =
+    List.filled_by(61, i => yard.circle + spoke(F64(6 * i).to_radians()) * yard.circle_radius)
   line(pen, circle.map(place => layout.pixel_of(place)), 3.0, "rgb(255 240 210 / 0.45)")
   paint_balls(pen, layout, balls.pieces(game), light)
   paint_dusk(pen, layout, light)

@@ -7,8 +7,8 @@ import ./flight { Direction, Launch, Loft, Percent }
 import ./ground { Footing }
 import ./yard { Point }
 
-// These reach every place in the far half of the yard, where the jack may have been knocked.
-pub const widest = 30.0
+// With a throw's widest direction, these reach every place in the far half of the yard, where the
+// jack may have been knocked.
 pub const nearest = 2.5
 pub const farthest = 7.75
 
@@ -42,7 +42,7 @@ pub fn Aim.toward(self, target: Point) -> Aim {
 pub fn Aim.at(self, direction: F64, distance: F64) -> Aim {
   Aim {
     ..self,
-    direction: direction.round_to(1).clamp(-widest, widest),
+    direction: direction.round_to(1).clamp(-flight.widest, flight.widest),
     distance: distance.round_to(2).clamp(nearest, farthest),
   }
 }
@@ -55,7 +55,7 @@ pub fn Aim.target(self) -> Point { yard.circle + flight.heading(@direction) * @d
 
 // Finds the speed by halving the range that it could be in.
 pub fn Aim.launch(self) -> Launch {
-  var slow = 0.0, fast = 14.0
+  var slow = 0.0, fast = flight.fastest
   for _ in 0..14 {
     speed = (slow + fast) / 2.0
     if @is_reached_by(@launch_at(speed)) { fast = speed } else { slow = speed }

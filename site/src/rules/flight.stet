@@ -11,14 +11,20 @@ const hand_height = 0.45
 // A throw takes a few seconds. This ends the rare one that leaves the balls jostling.
 const most_steps = 15 * body.steps_a_second
 
+// A throw's limits. A save is held to them too, so narrowing one would turn old saves away.
+pub const widest = 30.0
+pub const fastest = 14.0
+pub const least_loft = 5
+pub const most_loft = 70
+
 // Degrees to the right of straight ahead.
-pub type Direction = F64 where -30.0 <= it <= 30.0
+pub type Direction = F64 where -widest <= it <= widest
 
 // Meters a second.
-pub type Speed = F64 where 0.0 <= it <= 14.0
+pub type Speed = F64 where 0.0 <= it <= fastest
 
 // Degrees above the level.
-pub type Loft = Int where 5 <= it <= 70
+pub type Loft = Int where least_loft <= it <= most_loft
 pub type Percent = Int where 0 <= it <= 100
 
 // How a ball leaves the hand.
@@ -31,8 +37,8 @@ pub fn heading(direction: F64) -> Point {
 
 // The same throw, turned by some degrees and with its speed multiplied.
 pub fn Launch.varied(self, turn: F64, strength: F64) -> Launch {
-  direction = (@direction + turn).clamp(-30.0, 30.0)
-  Launch { ..self, direction, speed: (@speed * strength).clamp(0.0, 14.0) }
+  direction = (@direction + turn).clamp(-widest, widest)
+  Launch { ..self, direction, speed: (@speed * strength).clamp(0.0, fastest) }
 }
 
 pub fn Launch.ball(self) -> Body {

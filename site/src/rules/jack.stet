@@ -8,7 +8,8 @@ pub type Stage = in_hand | rolling | missed | thrown | placed | tossed
 
 pub fn Stage.is_in_play(self) -> Bool { self is :thrown | :placed | :tossed }
 
-// The jack leaves the hand as a Roll does. Saved matches depend on these figures.
+// The jack leaves the hand as a Roll does. Saved matches depend on these figures, so they aren't
+// taken from the Roll's, which may be tuned.
 pub fn is_rolled(launch: Launch) -> Bool { launch.loft == 12 and launch.backspin == 0 }
 
 // These are in millimeters. The first two are from the circle's center.
@@ -16,13 +17,17 @@ pub const nearest = 4000
 pub const farthest = 7000
 pub const from_board = 500
 
+// The middle of the fair ground.
+pub const middle = Spot { x: yard.circle_spot.x, y: yard.circle_spot.y + (nearest + farthest) / 2 }
+
 pub table Miss | label: Str {
   short        | "Too short"
   long         | "Too long"
   near_board   | "Too near the board"
 }
 
-// The rule in the owner's words. Half a centimeter rounds up.
+// The rule in the owner's words. Half a centimeter rounds up. It has its own figures, so that a
+// slip in those above would fail a proof.
 pub spec fn is_fair(spot: Spot) -> Bool {
   3995 * 3995 <= squared_reach(spot) < 7005 * 7005 and 500 <= spot.x <= 3500
 }

@@ -4,11 +4,9 @@ import ./aim { Aim }
 import ./flight { Launch }
 import ./game { Game }
 import ./ground { Ground }
-import ./jack
+import ./jack { middle }
 import ./neighbor { Neighbor }
 import ./yard { Spot }
-
-const middle = Spot { x: 2000, y: 6000 }
 
 // Only Lucien chooses a place that's nearer than this to the fair ground's edge, in millimeters.
 const margin = 300

@@ -81,7 +81,7 @@ test "Margot chooses the side that the fair ground is worn on, however worn the 
 test "Margot prefers three craters to one, and the middle of a yard that has none" {
   place = margots_place([(1.1, 5.1), (2.8, 6.3), (3.0, 6.3), (2.9, 6.4)])
   expect place == Spot { x: 2900, y: 6300 }
-  expect place_for(:margot, Game(7, 7)).millimeters_to(middle) < 150
+  expect place_for(:margot, Game(7, 7)).millimeters_to(Spot { x: 2000, y: 6000 }) < 150
 }
 
 test "a neighbor allows for the real ground, and so throws the jack closer than the ring would" {

@@ -10,6 +10,7 @@ pub const length = 8.0
 
 // Both sides throw from here.
 pub const circle: Point = vec2(2.0, 0.5)
+pub const circle_radius = 0.26
 
 // These are about twice life size, so that they can be seen from the far end.
 pub const ball_radius = 0.075

@@ -3,6 +3,7 @@ import ../commentary
 import ../hand
 import ../play
 import ../rules/aim { Style }
+import ../rules/flight
 
 table advice(style: Style) -> Str {
   :roll  => "Steadiest, but it follows every groove."
@@ -28,8 +29,8 @@ pub view Controls() {
       <input
         type="range"
         aria-label="Direction"
-        min={-aim.widest}
-        max={aim.widest}
+        min={-flight.widest}
+        max={flight.widest}
         step="0.1"
         value={F64(wanted.direction)}
         on.input={hand.set(hand.current.at(value, hand.current.distance))}
@@ -89,8 +90,8 @@ view LoftAndBackspin() {
     <input
       type="range"
       aria-label="Loft"
-      min="5"
-      max="70"
+      min={flight.least_loft}
+      max={flight.most_loft}
       value={Int(wanted.loft)}
       on.input={hand.set_loft(value)}
     />
