@@ -1,4 +1,5 @@
 @import "stet/look";
+@import "./phone.css";
 
 @palette { color: #8a2440; gray: warm }
 
@@ -137,54 +138,6 @@ canvas.aiming {
   border-radius: 1rem 1rem 1rem 0.15rem;
   background: var(--paper-light);
   font: italic 1.05rem var(--font-heading);
-}
-
-/* On an upright phone the yard goes between the score and the controls, in the room they leave. */
-@media (max-width: 56rem) and (orientation: portrait) {
-  .game {
-    grid-template:
-      "masthead" auto
-      "score" auto
-      "stage" minmax(13rem, 1fr)
-      "talk" auto
-      "controls" auto / minmax(0, 1fr);
-  }
-}
-
-/* Held sideways, it keeps the panel beside the yard. */
-@media (max-width: 60rem) and (max-height: 30rem) and (orientation: landscape) {
-  .game {
-    grid-template-columns: minmax(0, 1fr) clamp(22rem, 48%, 25rem);
-  }
-}
-
-/* Either way, all that a throw needs has to be in view at once. */
-@media (max-width: 56rem) and (orientation: portrait), (max-width: 60rem) and (max-height: 30rem) {
-  .masthead {
-    padding: 0.4rem 0.75rem 0.2rem;
-  }
-
-  .masthead h1 {
-    font-size: 1.3rem;
-  }
-
-  .masthead small {
-    font-size: 0.85rem;
-  }
-
-  .talk {
-    grid-template-rows: auto;
-    align-content: start;
-    padding: 0.4rem 0.75rem;
-  }
-
-  .talk h2 {
-    font-size: 1.1rem;
-  }
-
-  .talk .banter, .game .talk .history {
-    display: none;
-  }
 }
 
 /* In a short window the panel scrolls, and the yard stays in view. */

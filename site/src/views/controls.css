@@ -90,90 +90,3 @@
   background: var(--paper-light);
   box-shadow: 0 0 0 1px var(--rule);
 }
-
-@media (max-width: 56rem) and (orientation: portrait), (max-width: 60rem) and (max-height: 30rem) {
-  .controls {
-    grid-template-columns: 1fr 1fr;
-    gap: 0.2rem 1rem;
-    padding: 0.5rem 0.75rem 0.75rem;
-  }
-
-  /* It's no taller than the headline beside it, so the yard stays put as it comes and goes. */
-  .ending {
-    display: flex;
-    align-items: center;
-    text-align: end;
-    text-wrap: balance;
-  }
-
-  .ending button {
-    margin: 0 0 0 0.4rem;
-    padding-inline: 0.5rem;
-  }
-
-  .styles, .advice, .jack-advice, .throw {
-    grid-column: 1 / -1;
-  }
-
-  .styles button {
-    flex-direction: row;
-    gap: 0.3rem;
-  }
-
-  .styles svg {
-    width: 1.6rem;
-  }
-
-  .jack-advice {
-    font-size: 0.9rem;
-  }
-
-  .advice, .dial {
-    font-size: 0.8rem;
-  }
-
-  .dial {
-    grid-template-columns: 1fr auto;
-    gap: 0;
-  }
-
-  .dial input {
-    grid-area: 2 / 1 / 3 / 3;
-    height: 1.6rem;
-    min-height: 0;
-  }
-}
-
-@media (max-width: 56rem) and (max-height: 44rem) and (orientation: portrait) {
-  .advice {
-    display: none;
-  }
-}
-
-/* On a phone that's held sideways, Throw stands beside the sliders. */
-@media (max-width: 60rem) and (max-height: 30rem) and (orientation: landscape) {
-  .controls {
-    grid-template-columns: 1fr 1fr auto;
-    gap: 0.3rem 0.75rem;
-  }
-
-  .advice {
-    display: none;
-  }
-
-  .throw {
-    grid-area: 2 / 3 / 4 / 4;
-    height: auto;
-    padding-inline: 0.6rem;
-  }
-
-  /* The jack has only one row of them, which leaves room below. */
-  .for-jack {
-    grid-template-columns: 1fr 1fr;
-  }
-
-  .for-jack .throw {
-    grid-area: auto / 1 / auto / -1;
-    height: 3rem;
-  }
-}

@@ -37,37 +37,3 @@ h2 {
     border-color: ButtonText;
   }
 }
-
-/* A phone that's held sideways has width to spare, so each face goes beside its name. */
-@media (max-width: 60rem) and (max-height: 30rem) and (orientation: landscape) {
-  .new-match {
-    width: 40rem;
-    padding-block: 1rem;
-  }
-
-  form {
-    gap: 0.6rem;
-  }
-
-  form h2 {
-    margin: 0;
-  }
-
-  .neighbors button {
-    display: grid;
-    grid-template: "face name" "face manner" / auto 1fr;
-    gap: 0 0.5rem;
-    padding: 0.4rem;
-    text-align: start;
-  }
-
-  .neighbors :global(.portrait) {
-    grid-area: face;
-  }
-
-  form footer {
-    margin-top: 0;
-    padding-top: 0;
-    border: none;
-  }
-}

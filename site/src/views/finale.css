@@ -80,36 +80,6 @@ footer label {
   }
 }
 
-/* On a phone that's held sideways, the heading and the footer go beside the picture. */
-@media (max-width: 60rem) and (max-height: 30rem) and (orientation: landscape) {
-  .finale {
-    grid-template-columns: minmax(0, 1fr) 13rem;
-    gap: 0.75rem 3.25rem;
-    padding-block: 0.75rem;
-  }
-
-  h1 {
-    font-size: 1.5rem;
-  }
-
-  .frame {
-    grid-area: 1 / 1 / 3;
-    align-self: center;
-    width: min(100%, (100dvh - 1.5rem) * 1600 / 920);
-  }
-
-  footer {
-    display: grid;
-    grid-template-columns: 13rem;
-    align-content: end;
-  }
-
-  footer label {
-    width: auto;
-    margin: 0;
-  }
-}
-
 @media (prefers-reduced-motion: no-preference) {
   .frame {
     animation: develop 1.8s ease-out;

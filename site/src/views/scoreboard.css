@@ -152,51 +152,6 @@ h2, p {
   font-weight: 700;
 }
 
-@media (max-width: 56rem) and (orientation: portrait), (max-width: 60rem) and (max-height: 30rem) {
-  .scoreboard {
-    row-gap: 0.2rem;
-    padding: 0 0.75rem 0.5rem;
-  }
-
-  .tally {
-    grid-template: "name rack points" "best best best" / auto 1fr auto;
-    align-items: center;
-    gap: 0 0.3rem;
-    padding: 0.25rem 0.5rem;
-  }
-
-  .tally h2 {
-    font-size: 1rem;
-  }
-
-  .points {
-    font-size: 1.5rem;
-  }
-
-  .rack .ball {
-    width: 0.65rem;
-    height: 0.65rem;
-  }
-
-  /* The button goes beside the heading, which keeps the measure low enough to clear the jack. */
-  .placard {
-    bottom: 0.4rem;
-    grid-template-columns: 1fr auto;
-    align-items: center;
-    gap: 0.3rem 0.75rem;
-    padding: 0.5rem 0.75rem;
-    font-size: 0.8rem;
-  }
-
-  .placard h2 {
-    font-size: 1.1rem;
-  }
-
-  .measure ol {
-    grid-area: 2 / 1 / 3 / 3;
-  }
-}
-
 /* A high-contrast theme takes away the sides' colors, so shapes and names stand in for them. */
 @media (forced-colors: active) {
   .rack .ball {
