@@ -1,10 +1,11 @@
 import json
 import test_tabs { BrowserTab, becomes_true, css, wait }
 import vectors { vec2 }
-import ./helpers { color_of_ground, open_match }
+import ./helpers { color_of_ground, open_match, saved_in, wait_for_turn }
 import ./rules/aim { Aim }
 import ./rules/diary { Diary, Opening }
 import ./rules/yard { Point, Spot }
+import ./samples { holding, luciens_miss, new_match, older_save, three_for_the_player }
 
 with test_tabs
 
@@ -21,12 +22,12 @@ fn darkest_across_path(tab: BrowserTab) -> Int { darkest_from(tab, vec2(2.06, 2.
 
 test "a roll presses a groove into the picture, and the neighbor answers it" {
   set_time_limit(120s)
-  tab = open_match()
+  tab = open_match(older_save())
   before = darkest_across_path(tab)
   untouched = color_of_ground(tab, vec2(1.0, 2.5))
   tab.click("Throw")
   expect tab.is_disabled("Throw")
-  helpers.wait_for_turn(tab)
+  wait_for_turn(tab)
   wait(4s)
   expect darkest_across_path(tab) < before - 20
   expect color_of_ground(tab, vec2(1.0, 2.5)) == untouched
@@ -34,13 +35,13 @@ test "a roll presses a groove into the picture, and the neighbor answers it" {
 
 test "Next round picks up the balls, and leaves each one's crater in the yard" {
   set_time_limit(120s)
-  saved = helpers.lobs(helpers.three_for_the_player)
+  saved = three_for_the_player(8)
   edges = saved.replay().round.balls.map(ball => ball.spot.point() - vec2(0.15, 0.0))
-  fresh = open_match()
+  fresh = open_match(older_save())
   before = edges.map(edge => darkest_from(fresh, edge))
   fresh.close()
 
-  tab = open_match(saved: saved)
+  tab = open_match(saved)
   tab.set_reduced_motion(true)
   tab.click("Next round")
   wait(2s)
@@ -50,7 +51,7 @@ test "Next round picks up the balls, and leaves each one's crater in the yard" {
 
 test "a reload keeps the dents, and can't take back a throw that's in the air" {
   set_time_limit(120s)
-  tab = open_match()
+  tab = open_match(older_save())
   before = darkest_across_path(tab)
   tab.click("Throw")
   tab.reload()
@@ -61,7 +62,7 @@ test "a reload keeps the dents, and can't take back a throw that's in the air" {
 // The page runs as JavaScript, and the rules' own tests don't.
 test "an old save comes back on the page with the rounds and the measure that it always had" {
   set_time_limit(120s)
-  tab = open_match(saved: json.decode<Diary>(old_match))
+  tab = open_match(json.decode<Diary>(old_match))
   expect tab.texts(css(".standing h2")) == ["Odile wins, 9 to 1"]
   expect tab.texts(css(".points")) == ["1", "9"]
   expect tab.texts(css(".history li")) == ["+2", "+1", "+4", "+3"]
@@ -73,14 +74,14 @@ test "an old save comes back on the page with the rounds and the measure that it
 test "a save with thrown jacks comes back on the page just as the rules replay it" {
   set_time_limit(120s)
   saved = json.decode<Diary>(jack_match)
-  tab = open_match(saved: saved)
+  tab = open_match(saved)
   expect tab.texts(css(".points")) == ["1", "4"]
   expect tab.name_of(css(".yard")) == "The yard. {commentary.scene(saved.replay(), "Odile")}"
 }
 
 test "a saved match that's been damaged gives way to a new one" {
   set_time_limit(120s)
-  tab = open_match()
+  tab = open_match(older_save())
   tab.store(
     :local,
     "match",
@@ -93,8 +94,8 @@ test "a saved match that's been damaged gives way to a new one" {
 
 test "the jack and each side's balls are drawn where they lie, in their own colors" {
   set_time_limit(120s)
-  saved = helpers.lobs(helpers.three_for_the_player[..5])
-  (tab, round) = (open_match(saved: saved), saved.replay().round)
+  saved = three_for_the_player(5)
+  (tab, round) = (open_match(saved), saved.replay().round)
   jack = color_of_ground(tab, round.jack.point(), height: 0.025)
   expect jack.r > 230 and jack.g > 190 and jack.b < 160
   for ball in round.balls {
@@ -106,7 +107,7 @@ test "the jack and each side's balls are drawn where they lie, in their own colo
 
 test "the sound stays off after a reload" {
   set_time_limit(120s)
-  tab = open_match()
+  tab = open_match(older_save())
   expect tab.attribute("Sound", "aria-pressed") == "true"
   tab.click("Sound")
   tab.reload()
@@ -115,7 +116,7 @@ test "the sound stays off after a reload" {
 
 test "the yard and the Throw button fit on the screen together" {
   set_time_limit(120s)
-  tab = open_match()
+  tab = open_match(older_save())
   for (width, height) in [(390, 760), (1366, 650), (820, 1180)] {
     tab.resize(width, height)
     button = tab.bounding_box("Throw")
@@ -126,11 +127,11 @@ test "the yard and the Throw button fit on the screen together" {
 
 test "a whole round can be played from the keyboard, and a reload measures it the same" {
   set_time_limit(5m)
-  tab = open_match(saved: Diary { seed: 7, goal: 1 })
+  tab = open_match(older_save(goal: 1))
   tab.set_reduced_motion(true)
   tab.resize(640, 400)
   for style in ["1", "2", "3", "4"] {
-    helpers.wait_for_turn(tab)
+    wait_for_turn(tab)
     tab.press(style)
     tab.press("space")
   }
@@ -146,16 +147,16 @@ test "a whole round can be played from the keyboard, and a reload measures it th
 test "a match of one round with a missed jack closes with 8 throws" {
   set_time_limit(120s)
   miss = Opening { launch: Aim(:roll, vec2(2.0, 3.0)).launch(), placed: Spot { x: 2384, y: 5874 } }
-  tossed = helpers.lobs(helpers.three_for_the_player, goal: 3)
-  tab = open_match(saved: Diary { ..tossed, tossed_rounds: 0, openings: [miss] })
+  tossed = three_for_the_player(8, goal: 3)
+  tab = open_match(Diary { ..tossed, tossed_rounds: 0, openings: [miss] })
   tab.click("See the yard")
   expect tab.name_of(css("#print")) == "You 3, Margot 0 · 8 throws in 1 round"
 }
 
 test "a tab that another has got ahead of says so, and can carry on from there" {
   set_time_limit(120s)
-  first = open_match()
-  second = open_match(saved: Diary { seed: 8 })
+  first = open_match(older_save())
+  second = open_match(older_save(seed: 8))
   second.click("Throw")
   second.hide()
   expect first.is_disabled("Throw") and first.is_visible("Play has gone on in another tab")
@@ -173,15 +174,15 @@ test "a tab that another has got ahead of says so, and can carry on from there" 
 
 test "random clicks and keys don't break the page" {
   set_time_limit(5m)
-  saved = each(Diary { seed: 7 }, Diary(7), helpers.luciens_miss(), helpers.holding(5))
-  open_match(saved: saved).run_random_steps(40)
+  saved = each(older_save(), new_match(), luciens_miss(), holding(5))
+  open_match(saved).run_random_steps(40)
 }
 
 test "a new match hints at how to aim the jack, and then the first ball" {
   set_time_limit(120s)
   (for_jack, for_ball) =
     ("Drag the ring to where you want the jack.", "Drag the ring up to the jack, then throw.")
-  tab = open_match(saved: Diary(7))
+  tab = open_match(new_match())
   expect tab.texts(css(".hint")) == [for_jack] and tab.texts(css("q")) == ["After you, neighbor."]
   tab.press("z")
   expect tab.count(css(".hint")) == 0 and tab.texts(css(".walk")) == ["Walk back"]
@@ -190,8 +191,8 @@ test "a new match hints at how to aim the jack, and then the first ball" {
 
   tab.press("z")
   tab.press("space")
-  helpers.wait_for_turn(tab)
-  expect helpers.saved_in(tab).replay().jack_stage == :thrown
+  wait_for_turn(tab)
+  expect saved_in(tab).replay().jack_stage == :thrown
   expect tab.texts(css(".hint")) == [for_ball] and tab.texts(css(".walk")) == ["Walk up"]
   tab.press("space")
   expect tab.is_visible("You throw…") and tab.count(css(".hint")) == 0

@@ -1,5 +1,6 @@
 import test_tabs { BrowserTab, css }
-import ./helpers { holding, open_match, reopen, trailing, with_lob }
+import ./helpers { open_match, reopen }
+import ./samples { holding, trailing, with_lob }
 
 with test_tabs
 
@@ -7,7 +8,7 @@ fn remarks(tab: BrowserTab) -> List<Text> { tab.texts(css("q")) }
 
 test "Margot remarks on who threw the last ball, and on who leads" {
   set_time_limit(120s)
-  tab = open_match(saved: holding(5))
+  tab = open_match(holding(5))
   expect remarks(tab) == ["Hm. Damper than it looks."]
   reopen(tab, holding(6))
   expect remarks(tab) == ["Oh, nicely done."]
@@ -19,7 +20,7 @@ test "Margot remarks on who threw the last ball, and on who leads" {
 
 test "Margot remarks on a round that she has lost, and then on the next" {
   set_time_limit(120s)
-  tab = open_match(saved: holding(5))
+  tab = open_match(holding(5))
   tab.click("End the round")
   expect remarks(tab) == ["Yours, fair and square."]
   tab.click("Next round")

@@ -1,8 +1,11 @@
 // Ending a round early, from the offer to the closing screen.
 import json
 import test_tabs { BrowserTab, becomes_true, css, wait }
-import ./helpers { holding, neck_and_neck, open_match, reopen, saved_in, trailing, with_lob }
+import ./helpers { open_match, reopen, saved_in, wait_for_turn }
 import ./rules/diary { Diary }
+import ./samples {
+  hidden_jack, holding, neck_and_neck, older_save, spots, tenth_round, trailing, with_lob,
+}
 
 with test_tabs
 
@@ -16,7 +19,7 @@ fn racks(tab: BrowserTab) -> (Text, Text) {
 
 test "ending a round brings the measure at once, and the kept balls stay until the next" {
   set_time_limit(120s)
-  tab = open_match(saved: holding(5))
+  tab = open_match(holding(5))
   yard = tab.name_of(css(".yard"))
   expect tab.texts(css(".ending p")) == ["You hold 1 point"]
   tab.click("Walk up")
@@ -37,23 +40,23 @@ test "ending a round brings the measure at once, and the kept balls stay until t
 
 test "it isn't offered until the neighbor's last ball has stopped" {
   set_time_limit(120s)
-  tab = open_match(saved: helpers.hidden_jack(4))
+  tab = open_match(hidden_jack(4))
   expect tab.is_visible("Margot throws…") and not is_offered(tab)
-  reopen(tab, helpers.hidden_jack(4))
+  reopen(tab, hidden_jack(4))
   expect tab.is_visible("Margot reads the ground…") and not is_offered(tab)
-  helpers.wait_for_turn(tab)
+  wait_for_turn(tab)
   expect tab.is_enabled(end)
 
-  mine = open_match(saved: helpers.tenth_round(2))
+  mine = open_match(tenth_round(2))
   expect mine.is_enabled("Throw") and not is_offered(mine)
 }
 
 test "Space still throws, and the round can be ended once that ball has stopped" {
   set_time_limit(120s)
-  tab = open_match(saved: holding(5))
+  tab = open_match(holding(5))
   tab.press("space")
   expect tab.is_visible("You throw…") and not is_offered(tab)
-  helpers.wait_for_turn(tab)
+  wait_for_turn(tab)
   tab.click(end)
   expect tab.is_visible("You kept 2 balls.")
 }
@@ -61,7 +64,7 @@ test "Space still throws, and the round can be ended once that ball has stopped"
 test "ending a round can win the match, and the closing screen counts only the thrown balls" {
   set_time_limit(120s)
   (thrown, words) = each((7, "You kept 1 ball."), (8, "Every ball has been thrown."))
-  tab = open_match(saved: holding(thrown, goal: 3))
+  tab = open_match(holding(thrown, goal: 3))
   if thrown == 7 {
     wait(10s)
     expect tab.is_visible("You hold 3 points") and tab.is_enabled("Throw")
@@ -75,7 +78,7 @@ test "ending a round can win the match, and the closing screen counts only the t
 
 test "a player who lies farther has to throw, and can end the round once they've taken the lead" {
   set_time_limit(120s)
-  tab = open_match(saved: trailing())
+  tab = open_match(trailing())
   expect tab.texts(css(".best")) == ["Best 36.2 cm", "Best 21.8 cm"]
   expect tab.is_enabled("Throw") and not is_offered(tab)
   reopen(tab, with_lob(trailing(), 0.0, 5.0))
@@ -90,7 +93,7 @@ test "a player who lies farther has to throw, and can end the round once they've
 
 test "the offer goes when a later ball loses the lead" {
   set_time_limit(120s)
-  tab = open_match(saved: holding(5))
+  tab = open_match(holding(5))
   expect tab.is_enabled(end)
   reopen(tab, with_lob(holding(5), 5.0, 7.3))
   expect saved_in(tab).replay().round.leader() == :neighbor
@@ -99,11 +102,11 @@ test "the offer goes when a later ball loses the lead" {
 
 test "a round can't be ended in a dead heat, and can with the least of leads" {
   set_time_limit(120s)
-  expect helpers.spots(neck_and_neck(true))[..3] == [(2000, 6000), (2107, 6000), (1893, 6000)]
-  tab = open_match(saved: neck_and_neck(true))
+  expect spots(neck_and_neck(true))[..3] == [(2000, 6000), (2107, 6000), (1893, 6000)]
+  tab = open_match(neck_and_neck(true))
   expect tab.is_enabled("Throw") and not is_offered(tab)
 
-  expect helpers.spots(neck_and_neck(false))[..3] == [(2000, 6000), (2107, 6000), (1892, 6000)]
+  expect spots(neck_and_neck(false))[..3] == [(2000, 6000), (2107, 6000), (1892, 6000)]
   reopen(tab, neck_and_neck(false))
   expect tab.texts(css(".ending p")) == ["You hold 1 point"]
   tab.click(end)
@@ -112,7 +115,7 @@ test "a round can't be ended in a dead heat, and can with the least of leads" {
 
 test "a save with a round that the player ended while trailing opens as it was, and plays on" {
   set_time_limit(120s)
-  tab = open_match(saved: Diary { ..trailing(), endings: [5] })
+  tab = open_match(Diary { ..trailing(), endings: [5] })
   expect tab.texts(css(".standing")) == ["Margot scores 1 point You kept 3 balls."]
   expect tab.texts(css(".points")) == ["0", "1"]
   tab.click("Next round")
@@ -131,7 +134,7 @@ fn expect_second_round_to_come_back(tab: BrowserTab) {
   tab.click("Next round")
   wait(2s)
   tab.click("Throw the jack")
-  helpers.wait_for_turn(tab)
+  wait_for_turn(tab)
   tab.click("Throw")
   expect becomes_true(10s, () => tab.is_visible("Margot reads the ground…"))
   played = (tab.name_of(css(".yard")), tab.texts(css(".scoreboard, .history")))
@@ -143,7 +146,7 @@ fn expect_second_round_to_come_back(tab: BrowserTab) {
 
 test "a reload brings back the measure, and a tab that was waiting has to carry on from there" {
   set_time_limit(120s)
-  (tab, other) = (open_match(saved: holding(5)), open_match(saved: holding(5)))
+  (tab, other) = (open_match(holding(5)), open_match(holding(5)))
   expect other.is_enabled(end)
   tab.click(end)
   tab.reload()
@@ -160,7 +163,7 @@ test "a reload brings back the measure, and a tab that was waiting has to carry 
 
 test "a frozen tab, which didn't hear of a later throw, doesn't end the round over it" {
   set_time_limit(120s)
-  tab = open_match(saved: holding(5))
+  tab = open_match(holding(5))
   tab.store(:local, "match", json.encode(holding(6)), is_heard: false)
   tab.click(end)
   expect saved_in(tab) == holding(6) and tab.texts(css(".points")) == ["0", "0"]
@@ -170,9 +173,9 @@ test "a frozen tab, which didn't hear of a later throw, doesn't end the round ov
 
 test "a round of an older save can be ended, and the next jack is the opener's to throw" {
   set_time_limit(120s)
-  older = Diary { seed: 7, throws: holding(5).throws }
-  expect helpers.spots(older)[0] == (2384, 5874)
-  tab = open_match()
+  older = older_save(throws: holding(5).throws)
+  expect spots(older)[0] == (2384, 5874)
+  tab = open_match(older_save())
   tab.store(:local, "match", `{"seed":7,"throws":` + json.encode(older.throws) + "}")
   tab.reload()
   tab.click(end)
@@ -183,7 +186,7 @@ test "a round of an older save can be ended, and the next jack is the opener's t
 
 test "a save with a round that was ended too soon gives way to a new match" {
   set_time_limit(120s)
-  tab = open_match(saved: Diary { ..holding(4), endings: [4] })
+  tab = open_match(Diary { ..holding(4), endings: [4] })
   expect tab.is_enabled("Throw the jack") and tab.texts(css(".points")) == ["0", "0"]
   expect racks(tab) == ("4 balls left", "4 balls left")
 }

@@ -1,8 +1,9 @@
 // Throwing and placing the jack, on the page.
 import json
 import test_tabs { BrowserTab, becomes_true, css, wait }
-import ./helpers { luciens_miss, open_match, saved_in, wait_for_turn }
+import ./helpers { open_match, pixel_of, saved_in, wait_for_turn }
 import ./rules/diary { Diary, Opening }
+import ./samples { luciens_miss, new_match, older_save, spots, three_for_the_player }
 
 with test_tabs
 
@@ -27,7 +28,7 @@ fn expect_no_ball_thrown(tab: BrowserTab) {
 
 test "a new match begins with my jack, and a fair throw of it costs no ball" {
   set_time_limit(120s)
-  tab = open_match()
+  tab = open_match(older_save())
   tab.click("Lob")
   tab.press("w")
   ball_aim = readings(tab)
@@ -53,7 +54,7 @@ test "a new match begins with my jack, and a fair throw of it costs no ball" {
 
 test "I'm warned of a short jack but may throw it, and Odile then places it over 6 m" {
   set_time_limit(120s)
-  tab = open_match(saved: Diary(7, opponent: :odile))
+  tab = open_match(new_match(opponent: :odile))
   aim_at(tab, "0", "2.5")
   expect warnings(tab) == ["Too short"]
   tab.press("space")
@@ -74,8 +75,8 @@ test "I'm warned of a short jack but may throw it, and Odile then places it over
 
 test "after Lucien's miss I can place the jack only on fair ground, and he throws first" {
   set_time_limit(120s)
-  expect helpers.spots(luciens_miss()) == [(2000, 7700)]
-  tab = open_match(saved: luciens_miss())
+  expect spots(luciens_miss()) == [(2000, 7700)]
+  tab = open_match(luciens_miss())
   expect headline(tab) == "Too long" and is_jack_of(tab, "Your")
   expect detail(tab) == "Lucien's jack stopped at 7.20 m, straight. It's yours to place."
   expect tab.texts(css("q")) == ["Who moved the chalk?"] and tab.texts(css(".up h2")) == ["You"]
@@ -91,7 +92,7 @@ test "after Lucien's miss I can place the jack only on fair ground, and he throw
   aim_at(tab, "10", "5")
   expect warnings(tab).is_empty()
   if each(false, true) { tab.press("space") } else { tab.click("Place the jack") }
-  expect helpers.spots(saved_in(tab)) == [(2868, 5424)]
+  expect spots(saved_in(tab)) == [(2868, 5424)]
   expect detail(tab) == "You placed the jack at 5.00 m, 10.0° right."
   expect saved_in(tab).replay().ground == luciens_miss().replay().ground
   expect becomes_true(5s, () => headline(tab) == "Lucien throws…")
@@ -99,7 +100,7 @@ test "after Lucien's miss I can place the jack only on fair ground, and he throw
 
 test "a reload while the jack rolls gives no second throw" {
   set_time_limit(120s)
-  tab = open_match(saved: Diary(7, opponent: :odile))
+  tab = open_match(new_match(opponent: :odile))
   aim_at(tab, "0", "2.5")
   tab.click("Throw the jack")
   thrown = saved_in(tab)
@@ -112,8 +113,8 @@ test "a reload while the jack rolls gives no second throw" {
 
 test "a placing survives a reload, and a second tab that was waiting to place can't" {
   set_time_limit(120s)
-  second = open_match(saved: luciens_miss())
-  first = open_match(saved: luciens_miss())
+  second = open_match(luciens_miss())
+  first = open_match(luciens_miss())
   first.reload()
   expect first.is_enabled("Place the jack") and second.is_enabled("Place the jack")
   aim_at(first, "10", "5")
@@ -127,11 +128,11 @@ test "a placing survives a reload, and a second tab that was waiting to place ca
 
 test "a frozen tab, which didn't hear of a save, neither throws the jack nor places it" {
   set_time_limit(120s)
-  (saved, button) = each((Diary(7), "Throw the jack"), (luciens_miss(), "Place the jack"))
-  tab = open_match(saved: saved)
-  tab.store(:local, "match", json.encode(Diary(8)), is_heard: false)
+  (saved, button) = each((new_match(), "Throw the jack"), (luciens_miss(), "Place the jack"))
+  tab = open_match(saved)
+  tab.store(:local, "match", json.encode(new_match(seed: 8)), is_heard: false)
   tab.click(button)
-  expect saved_in(tab) == Diary(8) and tab.is_visible("Carry on here")
+  expect saved_in(tab) == new_match(seed: 8) and tab.is_visible("Carry on here")
 }
 
 test "a save whose jack was placed unfairly, or after a fair throw, gives way to a new match" {
@@ -141,7 +142,7 @@ test "a save whose jack was placed unfairly, or after a fair throw, gives way to
     Opening { ..broken.openings[0], placed: Spot { x: 499, y: 6000 } },
     Opening { launch: first_jack_aim.launch(), placed: Spot { x: 2868, y: 5424 } },
   )
-  tab = open_match(saved: broken)
+  tab = open_match(broken)
   expect tab.texts(css(".points")) == ["0", "0"]
   tab.click("Throw the jack")
   expect saved_in(tab).throws.is_empty() and saved_in(tab).replay().round_number() == 1
@@ -149,9 +150,9 @@ test "a save whose jack was placed unfairly, or after a fair throw, gives way to
 
 test "each round's jack starts from straight and 5.50 m" {
   set_time_limit(120s)
-  tab = open_match(saved: Diary(7))
+  tab = open_match(new_match())
   aim_at(tab, "-8", "4.5")
-  tab.store(:local, "match", json.encode(helpers.lobs(helpers.three_for_the_player)))
+  tab.store(:local, "match", json.encode(three_for_the_player(8)))
   tab.click("Carry on here")
   tab.click("Next round")
   expect readings(tab) == ["straight", "5.50 m"]
@@ -164,8 +165,8 @@ test "each round's jack starts from straight and 5.50 m" {
 
 test "a touch that aimed the jack, and is interrupted once that's fair, leaves the ball's aim alone" {
   set_time_limit(120s)
-  tab = open_match(saved: luciens_miss())
-  pixel = helpers.pixel_of(tab, vec2(2.0, 5.5))
+  tab = open_match(luciens_miss())
+  pixel = pixel_of(tab, vec2(2.0, 5.5))
   tab.finger_down(css(".yard"), pixel.x, pixel.y)
   expect readings(tab) == ["straight", "5.00 m"]
   tab.press("space")

@@ -1,19 +1,20 @@
 import json
 import test_tabs { BrowserTab, css, wait }
-import ./helpers { holding, open_match, reopen, saved_in }
+import ./helpers { open_match, open_picture, reopen, saved_in, wait_for_turn }
+import ./samples { holding, luciens_miss, older_save }
 
 with test_tabs
 
 test "Space on the Lob button chooses a lob, and wastes no ball" {
   set_time_limit(120s)
-  tab = open_match()
+  tab = open_match(older_save())
   tab.press_in("Lob", "space")
   expect tab.is_enabled("Throw") and tab.texts(css(".reading"))[2] == "58°"
 }
 
 test "Space presses whichever button the keyboard is on, and only Throw throws" {
   set_time_limit(120s)
-  tab = open_match()
+  tab = open_match(older_save())
   labels = tab.texts(css("button:not(.masthead *, .throw)"))
   expect labels.size >= 5
   for label in labels.reversed() {
@@ -28,11 +29,11 @@ test "Space presses whichever button the keyboard is on, and only Throw throws" 
 
 test "Space on Throw throws as the key goes down, and holding it there throws one ball" {
   set_time_limit(120s)
-  tab = open_match(saved: holding(5))
+  tab = open_match(holding(5))
   tab.focus("Throw")
   tab.key_down("space")
   expect tab.is_visible("You throw…")
-  helpers.wait_for_turn(tab)
+  wait_for_turn(tab)
   tab.key_repeat("space")
   tab.key_up("space")
   expect saved_in(tab).throws.size == 6
@@ -40,7 +41,7 @@ test "Space on Throw throws as the key goes down, and holding it there throws on
 
 test "Space on Next round or Carry on here goes on as the key goes down" {
   set_time_limit(120s)
-  tab = open_match(saved: holding(8))
+  tab = open_match(holding(8))
   expect tab.is_focused("Next round")
   tab.key_down("space")
   expect tab.is_visible("Your jack to throw")
@@ -55,7 +56,7 @@ test "Space on Next round or Carry on here goes on as the key goes down" {
 
 test "after a click on one of the throw's buttons, Space throws" {
   set_time_limit(120s)
-  tab = open_match()
+  tab = open_match(older_save())
   tab.click(each("Lob", "Walk up"))
   tab.press("space")
   expect tab.is_visible("You throw…")
@@ -64,7 +65,7 @@ test "after a click on one of the throw's buttons, Space throws" {
 test "End the round can be pressed from the keyboard, and holding the key doesn't skip the measure" {
   set_time_limit(120s)
   key = each("space", "enter")
-  tab = open_match(saved: holding(5))
+  tab = open_match(holding(5))
   expect tab.attribute("End the round", "aria-describedby") == "holding"
   expect tab.texts(css("#holding[role=status]")) == ["You hold 1 point"]
   tab.focus("End the round")
@@ -78,7 +79,7 @@ test "End the round can be pressed from the keyboard, and holding the key doesn'
 
 test "after backing out of a click on End the round, Space throws" {
   set_time_limit(120s)
-  tab = open_match(saved: holding(5))
+  tab = open_match(holding(5))
   tab.point_at("End the round", 10.0, 10.0)
   tab.pointer_down()
   tab.point_at(css(".standing"), 10.0, 10.0)
@@ -91,7 +92,7 @@ fn has_dialog(tab: BrowserTab) -> Bool { tab.count(css("dialog")) > 0 }
 
 test "after a click on Sound, Space throws, and the sound stays off" {
   set_time_limit(120s)
-  tab = open_match(saved: holding(5))
+  tab = open_match(holding(5))
   tab.click("Sound")
   tab.press("left")
   tab.press("space")
@@ -102,7 +103,7 @@ test "after a click on Help or New match, Space throws once the dialog has been 
   set_time_limit(120s)
   (opener, closer) =
     each(("Help", some("Back to the yard")), ("Help", none), ("New match", some("Cancel")))
-  tab = open_match(saved: holding(5))
+  tab = open_match(holding(5))
   tab.click(opener)
   if closer is some(button) { tab.click(button) } else { tab.press("escape") }
   tab.press("space")
@@ -111,7 +112,7 @@ test "after a click on Help or New match, Space throws once the dialog has been 
 
 test "Help gets the focus back from its dialog, if it was pressed by key" {
   set_time_limit(120s)
-  tab = open_match(saved: holding(5))
+  tab = open_match(holding(5))
   for _ in 0..2 { tab.press("tab") }
   tab.press("space")
   tab.press("escape")
@@ -126,7 +127,7 @@ type Touch = click | tap | backed_out
 test "however the pointer has touched a button, and wherever the focus was, Space then throws" {
   set_time_limit(10m)
   touch = each(Touch.all)
-  tab = open_match(saved: holding(5), has_touch: touch == :tap)
+  tab = open_match(holding(5), has_touch: touch == :tap)
   buttons = tab.bounding_boxes(css("button:not(.throw, .ending *)"))
   expect buttons.size >= 8
   for i, button in buttons {
@@ -167,7 +168,7 @@ fn close_dialog(tab: BrowserTab, button: Str, how: Closing) {
 test "however a dialog is closed, nothing is thrown, and the next Space goes by how it was opened" {
   set_time_limit(10m)
   (opener, closer) = each(("Help", "Back to the yard"), ("New match", "Cancel"))
-  tab = open_match(saved: holding(5))
+  tab = open_match(holding(5))
   for how in Closing.all {
     reopen(tab, holding(5))
     tab.press_in(opener, "space")
@@ -185,7 +186,7 @@ test "however a dialog is closed, nothing is thrown, and the next Space goes by 
 test "after Start too, Space goes by how New match was opened" {
   set_time_limit(120s)
   (is_by_key, how) = (each(false, true), each(Closing.click, Closing.space))
-  tab = open_match(saved: holding(5))
+  tab = open_match(holding(5))
   if is_by_key { tab.press_in("New match", "space") } else { tab.click("New match") }
   close_dialog(tab, "Start", how)
   wait(2s)
@@ -196,7 +197,7 @@ test "after Start too, Space goes by how New match was opened" {
 
 test "Space doesn't throw under a dialog, wherever the pointer has left the focus" {
   set_time_limit(120s)
-  tab = open_match(saved: holding(5))
+  tab = open_match(holding(5))
   tab.click(each("Help", "New match"))
   for start in [-20.0, 10.0] {
     tab.point_at(css("dialog"), start, 20.0)
@@ -211,7 +212,7 @@ test "Space doesn't throw under a dialog, wherever the pointer has left the focu
 test "however a dialog has been opened, Space or Enter presses none of its buttons until Tab" {
   set_time_limit(10m)
   (opener, is_by_key) = (each("Help", "New match", "Play again"), each(false, true))
-  tab = if opener == "Play again" { helpers.open_picture() } else { open_match(saved: holding(5)) }
+  tab = if opener == "Play again" { open_picture() } else { open_match(holding(5)) }
   if is_by_key { tab.press_in(opener, "space") } else { tab.click(opener) }
   pressed = css("dialog [aria-pressed=true]")
   (saved, chosen) = (saved_in(tab), tab.texts(pressed))
@@ -224,8 +225,8 @@ test "however a dialog has been opened, Space or Enter presses none of its butto
 test "after a click on Sound, Space also places the jack, and goes on from the measure" {
   set_time_limit(120s)
   (saved, words) =
-    each((helpers.luciens_miss(), "Lucien reads the ground…"), (holding(8), "Your jack to throw"))
-  tab = open_match(saved: saved)
+    each((luciens_miss(), "Lucien reads the ground…"), (holding(8), "Your jack to throw"))
+  tab = open_match(saved)
   tab.click("Sound")
   tab.press("space")
   expect tab.is_visible(words) and tab.attribute("Sound", "aria-pressed") == "false"
@@ -233,7 +234,7 @@ test "after a click on Sound, Space also places the jack, and goes on from the m
 
 test "Sound keeps the focus when it's pressed by key" {
   set_time_limit(120s)
-  tab = open_match(saved: holding(5))
+  tab = open_match(holding(5))
   tab.press_in("Sound", each("space", "enter"))
   tab.press("space")
   expect tab.attribute("Sound", "aria-pressed") == "true" and saved_in(tab) == holding(5)

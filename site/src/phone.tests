@@ -5,9 +5,10 @@ import test_tabs { BrowserTab, css, wait }
 import vectors { vec2 }
 import ./draw/framing
 import ./draw/camera { Camera }
-import ./helpers { open_picture, open_match, tenth_round }
+import ./helpers { open_match, open_picture, wait_for_turn }
 import ./rules/diary { Diary }
 import ./rules/jack
+import ./samples { holding, luciens_miss, new_match, tenth_round, trailing, with_lob }
 
 with test_tabs
 
@@ -34,7 +35,7 @@ const scores = ".tally h2, .points, .rack, .best"
 
 test "all that a throw needs is in view at once" {
   set_time_limit(120s)
-  tab = open_match(saved: tenth_round(2), has_touch: each(false, true))
+  tab = open_match(tenth_round(2), has_touch: each(false, true))
   expect tab.texts(css(".progress"))[0].equals_no_case_ascii("Round 10 · first to 13")
   expect tab.texts(css(".best")) == ["Best 30.0 cm", "Best 30.0 cm by a hair"]
   expect tab.is_enabled("Throw")
@@ -61,8 +62,8 @@ fn expect_fair_ground_in_view(tab: BrowserTab, is_walked_up: Bool) {
 
 test "all that throwing or placing the jack needs is in view, and a warning moves nothing" {
   set_time_limit(120s)
-  saved = each(Diary(7), helpers.luciens_miss())
-  tab = open_match(saved: saved, has_touch: each(false, true))
+  saved = each(new_match(), luciens_miss())
+  tab = open_match(saved, has_touch: each(false, true))
   needed = ".yard, .progress, .whose, {scores}, .standing, .jack-advice, .throw, .dial > *"
   for phone in phones {
     tab.type("Direction", "0")
@@ -80,10 +81,10 @@ test "all that throwing or placing the jack needs is in view, and a warning move
 
 test "the first ball's throw is in view too, with the news of who placed the jack" {
   set_time_limit(120s)
-  tab = open_match(saved: Diary(7), has_touch: each(false, true))
+  tab = open_match(new_match(), has_touch: each(false, true))
   tab.type("Distance", "2.5")
   tab.click("Throw the jack")
-  helpers.wait_for_turn(tab)
+  wait_for_turn(tab)
   for phone in phones {
     expect_in_view(
       tab,
@@ -96,7 +97,7 @@ test "the first ball's throw is in view too, with the news of who placed the jac
 
 test "the longest measure is in view, and doesn't cover the jack" {
   set_time_limit(120s)
-  tab = open_match(saved: tenth_round(8), has_touch: each(false, true))
+  tab = open_match(tenth_round(8), has_touch: each(false, true))
   game = tenth_round(8).replay()
   expect tab.count(css(".measure .hair")) == 4 and tab.is_visible("Next round")
   for phone in phones {
@@ -110,7 +111,7 @@ test "the longest measure is in view, and doesn't cover the jack" {
 
 test "all of New match is in view, with its warning" {
   set_time_limit(120s)
-  tab = open_match(saved: tenth_round(2), has_touch: each(false, true))
+  tab = open_match(tenth_round(2), has_touch: each(false, true))
   tab.click("New match")
   for phone in phones {
     expect_in_view(tab, phone, "dialog :is(h2, button, .warning)", 10)
@@ -132,8 +133,8 @@ test "the closing screen is in view, with no button on the picture, on a phone o
 
 test "End the round is in view with all that a throw needs, and the yard stays put as it goes" {
   set_time_limit(120s)
-  saved = each(helpers.holding(5), helpers.with_lob(helpers.trailing(), 4.5, 7.3))
-  tab = open_match(saved: saved, has_touch: each(false, true))
+  saved = each(holding(5), with_lob(trailing(), 4.5, 7.3))
+  tab = open_match(saved, has_touch: each(false, true))
   needed = ".yard, .whose, {scores}, .standing, .ending > *, .controls button, .dial > *"
   var yards = List<test_tabs.BoundingBox>()
   for phone in phones {
@@ -152,7 +153,7 @@ test "End the round is in view with all that a throw needs, and the yard stays p
 test "a double click or tap on End the round can't land on the measure" {
   set_time_limit(120s)
   has_touch = each(false, true)
-  tab = open_match(saved: helpers.holding(6), has_touch: has_touch)
+  tab = open_match(holding(6), has_touch: has_touch)
   for (width, height) in phones[..] + [(320, 568), (1280, 800)] {
     tab.resize(width, height)
     button = tab.bounding_box("End the round")
@@ -169,7 +170,7 @@ test "a double click or tap on End the round can't land on the measure" {
     expect tab.texts(css(".measure h2")) == ["You score 2 points"]
     expect tab.texts(css(".points")) == ["2", "0"] and tab.is_visible("You kept 2 balls.")
     expect not tab.bounding_box(css(".measure")).overlaps(button)
-    tab.store(:local, "match", json.encode(helpers.holding(6)))
+    tab.store(:local, "match", json.encode(holding(6)))
     tab.click("Carry on here")
   }
 }

@@ -3,9 +3,13 @@ import random
 import test_tabs { BrowserTab, becomes_true, css, open_blank_tab, wait }
 import vectors { vec2 }
 import ./commentary
-import ./helpers { open_match, saved_in }
+import ./helpers { open_match, saved_in, wait_for_turn }
 import ./rules/aim
 import ./rules/jack_plan
+import ./samples {
+  hidden_jack, holding, luciens_miss, new_match, older_save, three_for_the_neighbor,
+  three_for_the_player,
+}
 
 with test_tabs
 
@@ -21,7 +25,7 @@ test "each side throws what it meant to, as well as its own hand can" {
   set_time_limit(5m)
   (who, least, most) =
     each((Neighbor.lucien, 3.4, 7.0), (Neighbor.margot, 1.2, 3.4), (Neighbor.odile, 0.3, 1.2))
-  tab = open_match(saved: Diary { seed: 7, opponent: who })
+  tab = open_match(older_save(opponent: who))
   var ours = List<F64>(), theirs = List<F64>()
   for i in 0..8 {
     before = saved_in(tab).replay()
@@ -45,12 +49,12 @@ test "each side throws what it meant to, as well as its own hand can" {
 test "each side rolls the jack with the shake of its own Roll" {
   set_time_limit(5m)
   (side, least, most) = each((Side.player, 0.3, 1.0), (Side.neighbor, 3.4, 7.0))
-  lost = Diary { ..helpers.three_for_the_neighbor(), opponent: :lucien }
+  lost = Diary { ..three_for_the_neighbor(), opponent: :lucien }
   var before = lost.replay(), shakes = List<F64>()
   before.next_round()
-  tab = open_match()
+  tab = open_match(older_save())
   for _ in 0..4 {
-    tab.store(:local, "match", json.encode(if side == :player { Diary(7) } else { lost }))
+    tab.store(:local, "match", json.encode(if side == :player { new_match() } else { lost }))
     tab.click("Carry on here")
     tab.click(if side == :player { "Throw the jack" } else { "Next round" })
     expect becomes_true(5s, () => not saved_in(tab).openings.is_empty())
@@ -67,7 +71,7 @@ test "each side rolls the jack with the shake of its own Roll" {
 
 test "a neighbor who has scored opens the next round, and the player can't throw first" {
   set_time_limit(120s)
-  tab = open_match(saved: helpers.three_for_the_neighbor())
+  tab = open_match(three_for_the_neighbor())
   expect tab.texts(css(".points")) == ["0", "3"]
   tab.click("Next round")
   wait(2s)
@@ -82,7 +86,7 @@ test "a neighbor who has scored opens the next round, and the player can't throw
 
 test "a new match is played in another yard" {
   set_time_limit(120s)
-  tab = open_match(saved: Diary { seed: 7 })
+  tab = open_match(older_save())
   tab.click("New match")
   tab.click("Start")
   expect saved_in(tab).seed != 7
@@ -90,10 +94,10 @@ test "a new match is played in another yard" {
 
 test "a glance at a tab that was left in mid-throw doesn't wipe out the match that's gone on" {
   set_time_limit(120s)
-  tab = open_match()
+  tab = open_match(older_save())
   tab.click("Throw")
   tab.hide()
-  later = Diary { seed: 7, throws: List.filled(12, saved_in(tab).throws[0]) }
+  later = older_save(throws: List.filled(12, saved_in(tab).throws[0]))
   tab.store(:local, "match", json.encode(later))
   tab.show()
   wait(10s)
@@ -112,8 +116,8 @@ fn expect_to_go_on_from(now: Diary, kept: Diary) {
 
 test "whatever is done in several tabs, no saved throw or ending is ever lost or taken back" {
   set_time_limit(10m)
-  first = each(Diary { seed: 7 }, Diary(7), helpers.luciens_miss(), helpers.holding(5))
-  tabs = [open_match(saved: first), open_match(saved: first), open_match(saved: first)]
+  first = each(older_save(), new_match(), luciens_miss(), holding(5))
+  tabs = [open_match(first), open_match(first), open_match(first)]
   for tab in tabs { tab.resize(480, 320) }
   var rng = random.new(1), kept = saved_in(tabs[0])
   for _ in 0..30 {
@@ -132,13 +136,13 @@ test "whatever is done in several tabs, no saved throw or ending is ever lost or
 
   // Tabs that refused every throw would lose nothing too.
   expect kept.throws.size + kept.openings.size >= first.throws.size + 4
-  if first == helpers.holding(5) { expect not kept.endings.is_empty() }
+  if first == holding(5) { expect not kept.endings.is_empty() }
 }
 
 test "a frozen tab, which didn't hear of a save, still doesn't throw over it" {
   set_time_limit(120s)
-  tab = open_match()
-  later = helpers.lobs(helpers.three_for_the_player[..5])
+  tab = open_match(older_save())
+  later = three_for_the_player(5)
   tab.store(:local, "match", json.encode(later), is_heard: false)
   tab.click("Throw")
   expect saved_in(tab) == later
@@ -148,19 +152,19 @@ test "a frozen tab, which didn't hear of a save, still doesn't throw over it" {
 
 test "a tab that can't save plays on, and isn't taken to be behind its own old save" {
   set_time_limit(120s)
-  tab = open_match()
+  tab = open_match(older_save())
   tab.set_storage_full(true)
   if each(false, true) {
     tab.click("New match")
     tab.click("Start")
     wait(2s)
     tab.click("Throw the jack")
-    helpers.wait_for_turn(tab)
+    wait_for_turn(tab)
   }
 
   tab.click("Throw")
-  helpers.wait_for_turn(tab)
-  expect saved_in(tab) == Diary { seed: 7 }
+  wait_for_turn(tab)
+  expect saved_in(tab) == older_save()
   expect tab.is_visible("Your changes couldn't be saved on this device.")
   tab.set_storage_full(false)
   tab.click("Throw")
@@ -169,12 +173,12 @@ test "a tab that can't save plays on, and isn't taken to be behind its own old s
 
 // The player leads after five throws, and the sixth couldn't be saved. There's room again now.
 fn with_an_unsaved_throw() -> BrowserTab {
-  tab = open_match(saved: helpers.holding(5))
+  tab = open_match(holding(5))
   tab.set_storage_full(true)
   tab.click("Throw")
-  helpers.wait_for_turn(tab)
+  wait_for_turn(tab)
   tab.set_storage_full(false)
-  expect saved_in(tab) == helpers.holding(5) and tab.count(css(".thrown")) == 6
+  expect saved_in(tab) == holding(5) and tab.count(css(".thrown")) == 6
   tab
 }
 
@@ -199,7 +203,7 @@ test "a tab whose save has failed stops when another plays, and carries on from 
   second.click("Next round")
   wait(2s)
   second.click("Throw the jack")
-  helpers.wait_for_turn(second)
+  wait_for_turn(second)
   first.click("Carry on here")
   expect first.name_of(css(".yard")) == second.name_of(css(".yard"))
   expect first.texts(css(".points")) == ["1", "0"]
@@ -233,14 +237,14 @@ fn expect_to_show_whats_saved(tab: BrowserTab) {
 test "whichever move went unsaved, and whether or not the tab hears of it, another's play is kept" {
   set_time_limit(10m)
   (first, move) = each(
-    (Diary(7), "Throw the jack"),
-    (helpers.luciens_miss(), "Place the jack"),
-    (helpers.holding(5), "Throw"),
-    (helpers.holding(5), "End the round"),
-    (helpers.three_for_the_neighbor(), "Next round"),
-    (helpers.holding(5), "New match"),
+    (new_match(), "Throw the jack"),
+    (luciens_miss(), "Place the jack"),
+    (holding(5), "Throw"),
+    (holding(5), "End the round"),
+    (three_for_the_neighbor(), "Next round"),
+    (holding(5), "New match"),
   )
-  tab = open_match(saved: first)
+  tab = open_match(first)
   tab.resize(480, 320)
   tab.set_storage_full(true)
   tab.click(move)
@@ -248,7 +252,7 @@ test "whichever move went unsaved, and whether or not the tab hears of it, anoth
   expect becomes_true(10s, () => tab.is_visible("Your changes couldn't be saved on this device."))
   tab.set_storage_full(false)
 
-  (theirs, is_heard) = (helpers.hidden_jack(5), each(true, false))
+  (theirs, is_heard) = (hidden_jack(5), each(true, false))
   tab.store(:local, "match", json.encode(theirs), is_heard: is_heard)
   if is_heard { expect tab.is_visible("Carry on here") }
   for _ in 0..20 {
@@ -268,7 +272,7 @@ test "whichever move went unsaved, and whether or not the tab hears of it, anoth
 
 test "as storage fills and empties, each save stops the other tab, which carries on from it" {
   set_time_limit(10m)
-  tabs = [open_match(saved: helpers.holding(5)), open_another_tab()]
+  tabs = [open_match(holding(5)), open_another_tab()]
   for tab in tabs { tab.resize(480, 320) }
   var rng = random.new(each(1, 2)), kept = saved_in(tabs[0]), saves = 0, carried_on = 0
   for _ in 0..30 {

@@ -1,15 +1,16 @@
 // What a reload brings back, and what becomes of a save that's old, broken or can't be written.
 import json
 import test_tabs { css, wait }
-import ./helpers { holding, open_match, saved_in }
+import ./helpers { open_match, saved_in }
 import ./rules/diary { Diary }
+import ./samples { holding }
 
 with test_tabs
 
 test "a save that's been cut short gives way to a new match, and stays until the jack is thrown" {
   set_time_limit(120s)
   saved = Diary { ..holding(5, goal: 13), opponent: :odile }
-  (tab, whole) = (open_match(saved: saved), json.encode(saved))
+  (tab, whole) = (open_match(saved), json.encode(saved))
   cut = whole[..whole.size - 20]
   tab.store(:local, "match", cut)
   tab.reload()

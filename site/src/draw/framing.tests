@@ -1,11 +1,11 @@
 import vectors { vec2 }
-import ../rules/diary { Diary }
 import ../rules/flight { Launch, Percent }
 import ../rules/jack { edge }
 import ../rules/yard { Spot }
+import ../samples { older_save }
 
 test "a closer look keeps the jack and a ball in the far half in view" (launch: Launch) {
-  game = Diary { seed: 3, throws: [launch] }.replay()
+  game = older_save(throws: [launch], seed: 3).replay()
   for size in [vec2(940.0, 800.0), vec2(390.0, 420.0)] {
     for body in game.bodies().filter(it => it.place.y > 4.0) {
       for camera in [on_the_head(size, game), on_the_throw(size, game)] {

@@ -1,7 +1,7 @@
 import fnv
 import random
 import vectors { vec2 }
-import ../helpers { holding, neck_and_neck, trailing }
+import ../samples { holding, neck_and_neck, new_match, older_save, roll_of, trailing }
 import ./aim { Aim }
 import ./ground
 import ./round { Round, Side }
@@ -21,7 +21,7 @@ fn expect_to_come_back(diary: Diary, played: Game) {
 }
 
 test "a saved match comes back with the same dents, balls and score" (first: Launch, rest: Launch) {
-  var played = Game(5, 13, tossed_rounds: 2), diary = Diary { seed: 5, goal: 13 }
+  var played = Game(5, 13, tossed_rounds: 2), diary = older_save(seed: 5, goal: 13)
   for i in 0..10 {
     if i == 8 { played.next_round() }
     launch = if i == 0 { first } else { rest.varied(0.3 * F64(i), 1.0) }
@@ -33,7 +33,7 @@ test "a saved match comes back with the same dents, balls and score" (first: Lau
 
 test "throws after the end of a match are left out" {
   throws = List.filled_by(30, i => Launch { direction: F64(i), speed: 5.0, loft: 20, backspin: 0 })
-  played = Diary { seed: 5, goal: 1, throws }.replay()
+  played = older_save(throws: throws, seed: 5, goal: 1).replay()
   expect played.phase() is :won(_) and played.scored_rounds.size == 1
 }
 
@@ -108,13 +108,11 @@ test "every kind of saved throw is still read, and ends when and where it always
 
 const spot = Spot { x: 2868, y: 5424 }
 
-fn roll_of(meters: F64) -> Launch { Aim(:roll, vec2(2.0, 0.5 + meters)).launch() }
-
 test "a save made at any point of a match with thrown jacks comes back as it was played" (
   seed: u32,
 ) {
   set_time_limit(120s)
-  var played = Game(seed, 13), diary = Diary(seed, goal: 13), rng = random.new(seed)
+  var played = Game(seed, 13), diary = new_match(seed: seed, goal: 13), rng = random.new(seed)
   for _ in 0..1 + rng.below(22) {
     played.next_round()
     launch = aim.wobbled(roll_of(2.5 + 5.0 * rng.float()), 7.0, edit rng)
@@ -133,7 +131,7 @@ test "a save made at any point of a match with thrown jacks comes back as it was
 
 fn with_moves(openings: [Opening], balls: Int = 0, goal: Goal = 7) -> Diary {
   throws = List.filled_by(balls, i => roll_of(3.0 + F64(i) / 2.0))
-  Diary { ..Diary(7, goal: goal), openings, throws }
+  Diary { ..new_match(goal: goal), openings, throws }
 }
 
 test "a save that breaks the jack's rules is refused" {
@@ -183,7 +181,7 @@ test "a save with a round that was ended when that wasn't allowed is refused" {
   expect Diary { ..holding(5), endings: [5] }.replay().phase() == :round_over
   won = Diary { ..holding(5, goal: 1), endings: [5] }
   expect won.replay().phase() == :won(:player)
-  older = Diary { seed: 7, throws: holding(5).throws + holding(4).throws, tossed_rounds: 2 }
+  older = Diary { ..older_save(throws: holding(5).throws + holding(4).throws), tossed_rounds: 2 }
   expect older.replay().round_number() == 2
 
   for broken in [
@@ -240,9 +238,9 @@ test "a save that was ended without the lead replays, but no later round can be 
 test "a match with rounds that were ended early comes back as it was played, at every step" {
   set_time_limit(120s)
   (first, kept) = each(
-    (Diary(7, goal: 13), [3, 0, 1]),
-    (Diary { seed: 7, goal: 13 }, [2, 3, 3]),
-    (Diary { ..holding(8, goal: 13), tossed_rounds: none, openings: [] }, [3, 1, 0]),
+    (new_match(goal: 13), [3, 0, 1]),
+    (older_save(goal: 13), [2, 3, 3]),
+    (older_save(throws: holding(8).throws, goal: 13), [3, 1, 0]),
   )
   var diary = copy first, played = first.replay()
   if not diary.throws.is_empty() {

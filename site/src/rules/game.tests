@@ -1,5 +1,5 @@
 import vectors { vec2 }
-import ../helpers { holding }
+import ../samples { holding, roll_of }
 import ./aim { Aim }
 import ./round { played }
 
@@ -150,10 +150,6 @@ test "a jack that's wedged between balls in a hollow comes to rest, after 15 sec
 test "the jack is always tossed to where the player can aim" (seed: u32, round_number: u8) {
   jack = jack_spot(seed, round_number).point()
   expect (Aim(:roll, jack).target() - jack).length() < 0.01
-}
-
-fn roll_of(meters: F64, degrees: F64 = 0.0) -> Launch {
-  Aim(:roll, vec2(2.0, 6.0)).at(degrees, meters).launch()
 }
 
 fn on_level_ground() -> Game { Game { ..Game(7, 7), ground: Ground.level() } }

@@ -1,9 +1,9 @@
 import test_tabs { BrowserTab, css, wait }
 import vectors { vec2 }
 import ../draw/camera { Camera, Pixel }
-import ../rules/diary { Diary }
+import ../helpers { color_of_ground, open_match, pixel_of, wait_for_turn }
 import ../rules/yard { Spot }
-import ../helpers { color_of_ground, open_match, pixel_of }
+import ../samples { holding, jack_at_far_board, lob_by_jack, older_save, three_for_the_player }
 
 with test_tabs
 
@@ -11,7 +11,7 @@ fn readings(tab: BrowserTab) -> List<Text> { tab.texts(css(".reading")) }
 
 test "the sliders, the styles and the keys all shape the one throw" {
   set_time_limit(120s)
-  tab = open_match()
+  tab = open_match(older_save())
   tab.type("Direction", "-4")
   tab.type("Distance", "6")
   tab.click("Lob")
@@ -31,7 +31,7 @@ test "the keys stop at a throw's limits" {
     (["29.9", "7.73", "69", "98"], ["right", "up", "w", "d"], "30.0° right, 7.75 m, 70°, 100%"),
     (["-29.9", "2.52", "6", "2"], ["left", "down", "s", "a"], "30.0° left, 2.50 m, 5°, 0%"),
   )
-  tab = open_match(saved: helpers.holding(5))
+  tab = open_match(holding(5))
   for i, slider in ["Direction", "Distance", "Loft", "Backspin"] { tab.type(slider, start[i]) }
   tab.focus(css(".yard"))
   for key in keys {
@@ -43,7 +43,7 @@ test "the keys stop at a throw's limits" {
 
 test "dragging on the yard moves the ring there, and letting go doesn't throw" {
   set_time_limit(120s)
-  tab = open_match()
+  tab = open_match(older_save())
   (from, to) = (pixel_of(tab, vec2(3.0, 5.0)), pixel_of(tab, vec2(1.16, 3.38)))
   rings_edge = vec2(1.06, 3.38)
   expect color_of_ground(tab, rings_edge).b < 150
@@ -60,7 +60,7 @@ test "dragging on the yard moves the ring there, and letting go doesn't throw" {
 
 test "a second finger is ignored, and an interrupted touch puts the aim back" {
   set_time_limit(120s)
-  tab = open_match()
+  tab = open_match(older_save())
   before = readings(tab)
   (first, second) = (pixel_of(tab, vec2(2.0, 3.5)), pixel_of(tab, vec2(1.0, 6.0)))
   tab.finger_down(css(".yard"), first.x, first.y)
@@ -72,28 +72,28 @@ test "a second finger is ignored, and an interrupted touch puts the aim back" {
 
 test "holding Space throws one ball" {
   set_time_limit(120s)
-  tab = open_match()
+  tab = open_match(older_save())
   tab.key_down("space")
   expect tab.is_disabled("Throw")
-  helpers.wait_for_turn(tab)
+  wait_for_turn(tab)
   tab.key_repeat("space")
   expect tab.is_enabled("Throw")
 }
 
 test "after walking up, the middle of the view is the jack, and can be aimed at" {
   set_time_limit(120s)
-  tab = open_match()
+  tab = open_match(older_save())
   tab.click("Walk up")
   wait(3s)
   box = tab.bounding_box(css(".yard"))
   click_yard(tab, vec2(box.width / 2.0, box.height * 0.45))
-  expect_aim_at(tab, Diary { seed: 7 }.replay().round.jack)
+  expect_aim_at(tab, older_save().replay().round.jack)
 }
 
 test "Walk up goes to the jack after a throw that fell 2 m short" {
   set_time_limit(120s)
-  saved = helpers.lobs([(0.0, -2.0), (0.3, 0.0)])
-  tab = open_match(saved: saved)
+  saved = older_save(throws: [lob_by_jack(0.0, -2.0), lob_by_jack(0.3, 0.0)])
+  tab = open_match(saved)
   tab.click("Walk up")
   wait(3s)
   box = tab.bounding_box(css(".yard"))
@@ -104,8 +104,8 @@ test "Walk up goes to the jack after a throw that fell 2 m short" {
 test "Walk up gives the closest look at the ground by the jack, wherever the balls lie" {
   set_time_limit(120s)
   (ours, theirs) = each((0.4, 0.2), (1.2, 0.3), (1.6, 1.0), (3.0, 2.2))
-  saved = helpers.lobs([(0.0, -ours), (0.0, theirs)])
-  tab = open_match(saved: saved)
+  saved = older_save(throws: [lob_by_jack(0.0, -ours), lob_by_jack(0.0, theirs)])
+  tab = open_match(saved)
   tab.set_reduced_motion(true)
   tab.click("Walk up")
   wait(1s)
@@ -117,8 +117,8 @@ test "Walk up gives the closest look at the ground by the jack, wherever the bal
 
 test "a shot that's pointed at the top of a ball is aimed at that ball, and not behind it" {
   set_time_limit(120s)
-  saved = helpers.lobs(helpers.three_for_the_player[..5])
-  (tab, rival) = (open_match(saved: saved), saved.replay().round.balls[1].spot)
+  saved = three_for_the_player(5)
+  (tab, rival) = (open_match(saved), saved.replay().round.balls[1].spot)
   tab.click("Shoot")
   click_yard(tab, pixel_of(tab, rival.point(), height: 0.12))
   expect_aim_at(tab, rival)
@@ -126,8 +126,8 @@ test "a shot that's pointed at the top of a ball is aimed at that ball, and not 
 
 test "a ball that lies against the far board can be aimed at" {
   set_time_limit(120s)
-  tab = open_match(saved: helpers.jack_at_far_board)
-  rival = helpers.jack_at_far_board.replay().round.balls[4].spot
+  tab = open_match(jack_at_far_board())
+  rival = jack_at_far_board().replay().round.balls[4].spot
   expect rival.y > 7850
   tab.click("Shoot")
   click_yard(tab, pixel_of(tab, rival.point(), height: 0.05))

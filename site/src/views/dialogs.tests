@@ -1,6 +1,6 @@
 import test_tabs { css, wait }
-import ../helpers { lobs, open_match, saved_in, three_for_the_player }
-import ../rules/diary { Diary }
+import ../helpers { open_match, reopen, saved_in }
+import ../samples { holding, new_match, older_save, three_for_the_player }
 
 with test_tabs
 
@@ -8,7 +8,7 @@ const warning = "This gives up the match that you're in, and rakes the yard."
 
 test "a new match warns first, and backing out of it changes nothing" {
   set_time_limit(120s)
-  tab = open_match(saved: lobs(three_for_the_player))
+  tab = open_match(three_for_the_player(8))
   tab.click("New match")
   expect tab.is_visible(warning)
   tab.click(css(".neighbors button", showing: "Odile"))
@@ -20,7 +20,7 @@ test "a new match warns first, and backing out of it changes nothing" {
 
 test "a new match warns only from the jack's throw until the match is won" {
   set_time_limit(120s)
-  tab = open_match(saved: Diary(7, opponent: :odile, goal: 13))
+  tab = open_match(new_match(opponent: :odile, goal: 13))
   tab.click("New match")
   expect tab.is_visible("Start") and tab.count(css(".warning")) == 0
   tab.click("Cancel")
@@ -28,7 +28,7 @@ test "a new match warns only from the jack's throw until the match is won" {
   tab.click("New match")
   expect tab.texts(css(".warning")) == [warning] and saved_in(tab).throws.is_empty()
 
-  helpers.reopen(tab, helpers.holding(8, goal: 3))
+  reopen(tab, holding(8, goal: 3))
   expect tab.is_visible("You win, 3 to 0")
   tab.click("New match")
   expect tab.is_visible("Start") and tab.count(css(".warning")) == 0
@@ -37,7 +37,7 @@ test "a new match warns only from the jack's throw until the match is won" {
 test "a new match drops a throw that's in the air or being lined up, and is saved" {
   set_time_limit(120s)
   is_in_air = each(true, false)
-  tab = open_match()
+  tab = open_match(older_save())
   tab.click("Throw")
   if not is_in_air {
     tab.reload()
@@ -60,11 +60,11 @@ test "a new match drops a throw that's in the air or being lined up, and is save
 
 test "Space leaves the choice alone as New match opens, and throws the jack after Cancel" {
   set_time_limit(120s)
-  tab = open_match(saved: Diary(7))
+  tab = open_match(new_match())
   tab.click("New match")
   tab.press("space")
   expect tab.texts(css(".neighbors [aria-pressed=true] strong")) == ["Margot"]
-  expect saved_in(tab) == Diary(7)
+  expect saved_in(tab) == new_match()
   tab.click("Cancel")
   tab.press("space")
   expect tab.is_visible("Your jack rolls…")
@@ -72,7 +72,7 @@ test "Space leaves the choice alone as New match opens, and throws the jack afte
 
 test "Space doesn't throw from the Help button, or while the help is open" {
   set_time_limit(120s)
-  tab = open_match()
+  tab = open_match(older_save())
   tab.press_in("Help", "space")
   expect tab.count(css("dialog")) == 1
   tab.press("space")
@@ -82,7 +82,7 @@ test "Space doesn't throw from the Help button, or while the help is open" {
 
 test "the help says what by a hair means, how the jack comes into play, and how to end a round" {
   set_time_limit(120s)
-  tab = open_match()
+  tab = open_match(older_save())
   tab.click("Help")
   expect tab.has_text(css("dialog"), "A ball counts “by a hair” when it's closer by so little")
   expect tab.has_text(css("dialog"), "If it misses, the other side places it by hand")

@@ -1,9 +1,10 @@
 import test_tabs { BrowserTab, TestColor, css, wait }
 import vectors { vec2 }
-import ../helpers { color_of_ground, lobs, open_match, three_for_the_player }
+import ../helpers { color_of_ground, open_match, open_picture }
 import ../rules/aim
 import ../rules/diary { Diary }
 import ../rules/yard { Point }
+import ../samples { three_for_the_player, trailing }
 
 with test_tabs
 
@@ -22,7 +23,7 @@ fn upright_color_at(tab: BrowserTab, place: Point) -> TestColor {
 // A match whose last ball has no backspin, so it runs on and leaves its crater empty, and the left
 // and right walls of that crater.
 fn with_an_empty_crater() -> (Diary, Point, Point) {
-  var saved = lobs(three_for_the_player, goal: 3)
+  var saved = three_for_the_player(8, goal: 3)
   last = aim.Aim { ..aim.Aim(:lob, vec2(1.0, 4.5)), backspin: 0 }.launch()
   saved.throws[7] = last
   crater = aim.rehearse(last.ball()).landing
@@ -41,7 +42,7 @@ fn save_picture_of(tab: BrowserTab) -> List<u8> {
 test "a match ends with a picture of its dents, which can be relit and saved" {
   set_time_limit(120s)
   (saved, upper_wall, lower_wall) = with_an_empty_crater()
-  tab = open_match(saved: saved)
+  tab = open_match(saved)
   tab.click("See the yard")
   expect tab.texts(css("h1")) == ["You win, 3 to 0"]
   expect tab.name_of(css("#print")) == "You 3, Margot 0 · 8 throws in 1 round"
@@ -65,7 +66,7 @@ test "a match ends with a picture of its dents, which can be relit and saved" {
 
 test "a saved round that I ended while trailing can have won Margot the match" {
   set_time_limit(120s)
-  tab = open_match(saved: Diary { ..helpers.trailing(), goal: 1, endings: [5] })
+  tab = open_match(Diary { ..trailing(), goal: 1, endings: [5] })
   expect tab.texts(css(".standing")) == ["Margot wins, 1 to 0 You kept 3 balls."]
   expect tab.texts(css("q")) == ["Mine, I think."]
   tab.click("See the yard")
@@ -75,7 +76,7 @@ test "a saved round that I ended while trailing can have won Margot the match" {
 test "an upright phone shows the yard upright, where it can be relit and zoomed" {
   set_time_limit(120s)
   (saved, left_wall, right_wall) = with_an_empty_crater()
-  tab = open_match(saved: saved, has_touch: true)
+  tab = open_match(saved, has_touch: true)
   tab.click("See the yard")
   tab.resize(390, 800)
   wait(1s)
@@ -110,7 +111,7 @@ test "an upright phone shows the yard upright, where it can be relit and zoomed"
 
 test "an upright phone saves the same picture as a desktop does" {
   set_time_limit(120s)
-  tab = helpers.open_picture()
+  tab = open_picture()
   tab.resize(1280, 800)
   at_first = save_picture_of(tab)
   tab.type("Move the sun", "90")

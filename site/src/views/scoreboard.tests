@@ -1,9 +1,12 @@
 import test_tabs { BrowserTab, becomes_true, css, wait }
 import vectors { vec2 }
 import ../draw/framing
-import ../helpers { lobs, open_match, round_the_middle, spots, three_for_the_player }
+import ../helpers { open_match, saved_in, wait_for_turn }
 import ../rules/diary { Diary }
-import ../rules/flight { Launch }
+import ../samples {
+  close_call, jack_in_the_middle, lob, lob_by_jack, neck_and_neck, older_save, spots,
+  three_for_the_player,
+}
 
 with test_tabs
 
@@ -22,7 +25,7 @@ fn racks(tab: BrowserTab) -> (Text, Text) {
 
 test "the closer side throws once the other has run out" {
   set_time_limit(120s)
-  tab = open_match(saved: lobs(three_for_the_player[..5]))
+  tab = open_match(three_for_the_player(5))
   expect tab.texts(css(".standing")) == ["Your throw Margot has no balls left."]
   expect racks(tab) == ("3 balls left", "0 balls left")
   expect tab.count(css(".player .thrown")) == 1 and tab.count(css(".neighbor .thrown")) == 4
@@ -32,7 +35,7 @@ test "the closer side throws once the other has run out" {
 
 test "a round is measured and scored once, and hurrying on wastes no ball" {
   set_time_limit(120s)
-  tab = open_match(saved: lobs(three_for_the_player))
+  tab = open_match(three_for_the_player(8))
   expect tab.texts(css(".measure h2")) == ["You score 3 points"] and tab.is_disabled("Throw")
   expect_centimeters(tab.texts(css(".measure li")), [30.0, 40.0, 50.0, 60.0])
   expect tab.count(css(".measure .player.counts")) == 3 and tab.count(css(".counts")) == 3
@@ -49,8 +52,8 @@ test "a round is measured and scored once, and hurrying on wastes no ball" {
 
 test "the measure's dashed circle passes through the losing side's best ball" {
   set_time_limit(120s)
-  saved = lobs(three_for_the_player)
-  (tab, game) = (open_match(saved: saved), saved.replay())
+  saved = three_for_the_player(8)
+  (tab, game) = (open_match(saved), saved.replay())
   box = tab.bounding_box(css(".yard"))
   camera = framing.on_the_head(vec2(box.width, box.height), game)
   radius = F64(game.round.jack.millimeters_to(game.round.balls[1].spot)) / 1000.0
@@ -64,19 +67,23 @@ test "the measure's dashed circle passes through the losing side's best ball" {
 }
 
 // The first two balls stop exactly as far from the jack as each other, and the rest are farther.
-const dead_heat = [
-  (0.25, 0.02), (-0.26, 0.02), (0.0, 0.9), (0.0, -1.2), (0.5, 0.7), (0.0, 0.5), (0.6, -0.6),
-  (0.0, -0.5),
-]
+fn dead_heat(thrown: Int) -> Diary {
+  throws = [
+    lob_by_jack(0.25, 0.02), lob_by_jack(-0.26, 0.02), lob_by_jack(0.0, 0.9),
+    lob_by_jack(0.0, -1.2), lob_by_jack(0.5, 0.7), lob_by_jack(0.0, 0.5), lob_by_jack(0.6, -0.6),
+    lob_by_jack(0.0, -0.5),
+  ]
+  older_save(throws: throws[..thrown])
+}
 
 test "a real dead heat has the last thrower go again, scores nothing, and keeps the opener" {
   set_time_limit(120s)
-  early = open_match(saved: lobs(dead_heat[..2]))
+  early = open_match(dead_heat(2))
   expect early.texts(css(".tally.up h2")) == ["Margot"]
   expect early.is_visible("It's a dead heat, so the last thrower goes again.")
   early.close()
 
-  tab = open_match(saved: lobs(dead_heat))
+  tab = open_match(dead_heat(8))
   expect tab.texts(css(".measure h2")) == ["Nobody scores"] and tab.count(css(".counts")) == 0
   expect tab.texts(css(".measure .player")) == ["25.4 cm"]
   expect tab.texts(css(".measure .neighbor")) == ["25.4 cm"]
@@ -89,23 +96,16 @@ test "a real dead heat has the last thrower go again, scores nothing, and keeps 
 
 test "the measure shows the opponent's best, and not a ball of the scorer's that ties with it" {
   set_time_limit(120s)
-  tab = open_match(saved: lobs(dead_heat[..7] + [(0.0, -0.18)]))
+  tab = open_match(older_save(throws: dead_heat(7).throws + [lob_by_jack(0.0, -0.18)]))
   expect tab.texts(css(".measure h2")) == ["You score 1 point"]
   expect tab.texts(css(".measure .neighbor")) == ["25.4 cm"]
   expect_centimeters(tab.texts(css(".measure .player")), [18.0])
 }
 
-// The first two balls lie 285.8 and 286.5 mm from the jack, and the rest fall far short.
-fn close_call(thrown: Int) -> Diary {
-  aims = [(7.1, 7.3), (0.9, 7.29)] + [-20.0, -12.0, -4.0, 4.0, 12.0, 20.0].map(it => (it, 5.0))
-  throws = aims.map(((direction, speed)) => Launch { direction, speed, loft: 58, backspin: 65 })
-  Diary { seed: 7, throws: throws[..thrown] }
-}
-
 test "a lead that's too small to print is said to be by a hair, until the round is over" {
   set_time_limit(120s)
   (thrown, headline) = each((2, "Margot"), (5, "Your throw"), (8, "You score 1 point"))
-  tab = open_match(saved: close_call(thrown))
+  tab = open_match(close_call(thrown))
   expect tab.texts(css(".standing h2"))[0].starts_with(headline)
   expect tab.texts(css(".best")) == ["Best 28.6 cm by a hair", "Best 28.6 cm"]
   if thrown == 8 {
@@ -118,50 +118,52 @@ test "a lead that's too small to print is said to be by a hair, until the round 
 test "an older save opens as it did, and goes on with a jack that's mine to throw" {
   set_time_limit(120s)
   expect spots(close_call(2)) == [(2384, 5874), (2668, 5842), (2099, 5845)]
-  tab = open_match(saved: close_call(8))
+  tab = open_match(close_call(8))
   expect tab.texts(css(".measure h2")) == ["You score 1 point"] and tab.count(css(".whose")) == 0
   tab.press("space")
   wait(300ms)
   tab.press("space")
   wait(2s)
   expect tab.texts(css(".progress"))[0].equals_no_case_ascii("Round 2 · first to 7")
-  expect tab.is_visible("Your jack to throw") and helpers.saved_in(tab) == close_call(8)
+  expect tab.is_visible("Your jack to throw") and saved_in(tab) == close_call(8)
 
   tab.press("space")
-  helpers.wait_for_turn(tab)
+  wait_for_turn(tab)
   tab.press("space")
   expect becomes_true(10s, () => tab.is_visible("Margot reads the ground…"))
   played = (tab.name_of(css(".yard")), tab.texts(css(".tally, .history")))
   tab.reload()
   expect (tab.name_of(css(".yard")), tab.texts(css(".tally, .history"))) == played
-  expect helpers.saved_in(tab).replay().scored_rounds == close_call(8).replay().scored_rounds
+  expect saved_in(tab).replay().scored_rounds == close_call(8).replay().scored_rounds
 }
 
 test "neither a dead heat nor a lead that shows is by a hair" {
   set_time_limit(120s)
-  (reply, x, theirs) =
-    each(((-1.097, 7.3786, 65), 1893, "Best 10.7 cm"), ((-1.101, 7.379, 65), 1892, "Best 10.8 cm"))
-  saved = round_the_middle([(0.991, 7.3666, 65), reply])
+  (is_dead_heat, x, theirs) = each((true, 1893, "Best 10.7 cm"), (false, 1892, "Best 10.8 cm"))
+  saved = neck_and_neck(is_dead_heat, thrown: 2)
   expect spots(saved) == [(2000, 6000), (2107, 6000), (x, 6000)]
-  expect open_match(saved: saved).texts(css(".best")) == ["Best 10.7 cm", theirs]
+  expect open_match(saved).texts(css(".best")) == ["Best 10.7 cm", theirs]
 }
 
 test "the neighbor can lead by a hair too, and in meters" {
   set_time_limit(120s)
-  saved = round_the_middle([(12.608, 7.621, 100), (-12.618, 7.6125, 100)])
+  throws = [lob(12.608, 7.621, backspin: 100), lob(-12.618, 7.6125, backspin: 100)]
+  saved = older_save(throws: throws, seed: jack_in_the_middle)
   expect spots(saved) == [(2000, 6000), (3234, 6000), (769, 6000)]
-  expect open_match(saved: saved).texts(css(".best")) == ["Best 1.23 m", "Best 1.23 m by a hair"]
+  expect open_match(saved).texts(css(".best")) == ["Best 1.23 m", "Best 1.23 m by a hair"]
 }
 
 test "a second point by a hair is explained in the measure, and not on the scoreboard" {
   set_time_limit(120s)
-  saved = round_the_middle([
-    (-0.063, 7.6499, 100), (-3.029, 7.5309, 100), (-10.958, 6.7813, 65), (-8.506, 6.3022, 65),
-    (10.846, 6.9312, 100), (2.841, 7.114, 30), (8.471, 6.4227, 100), (-0.284, 6.0283, 65),
-  ])
+  throws = [
+    lob(-0.063, 7.6499, backspin: 100), lob(-3.029, 7.5309, backspin: 100), lob(-10.958, 6.7813),
+    lob(-8.506, 6.3022), lob(10.846, 6.9312, backspin: 100), lob(2.841, 7.114, backspin: 30),
+    lob(8.471, 6.4227, backspin: 100), lob(-0.284, 6.0283),
+  ]
+  saved = older_save(throws: throws, seed: jack_in_the_middle)
   expect spots(saved)[..3] == [(2000, 6000), (2000, 6200), (1700, 6010)]
   expect spots(saved)[6] == (2300, 6000)
-  tab = open_match(saved: saved)
+  tab = open_match(saved)
   expect tab.texts(css(".measure h2")) == ["You score 2 points"]
   expect tab.texts(css(".measure li")) == ["20.0 cm", "30.0 cm by a hair", "30.0 cm"]
   expect tab.texts(css(".best")) == ["Best 20.0 cm", "Best 30.0 cm"]

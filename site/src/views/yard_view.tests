@@ -2,15 +2,15 @@ import math { tau }
 import test_tabs { BrowserTab, css, wait }
 import vectors { vec2 }
 import ../draw/pen { spoke }
-import ../helpers { color_of_ground, hidden_jack, jack_at_far_board, open_match }
-import ../rules/diary { Diary }
+import ../helpers { color_of_ground, open_match, saved_in, wait_for_turn }
 import ../rules/yard { Point }
+import ../samples { hidden_jack, jack_at_far_board, luciens_miss, new_match, spots }
 
 with test_tabs
 
 test "a close look at a jack that lies against the far board still shows the earth" {
   set_time_limit(120s)
-  tab = open_match(saved: jack_at_far_board)
+  tab = open_match(jack_at_far_board())
   tab.click("Walk up")
   wait(4s)
   box = tab.bounding_box(css(".yard"))
@@ -26,8 +26,8 @@ test "a jack that's behind a ball has its whole outline drawn, with the ball sho
   set_time_limit(120s)
   look = each(Look.all)
   saved = hidden_jack(if look == :measuring { 8 } else { 5 })
-  expect helpers.spots(saved)[..2] == [(2000, 6000), (2000, 5893)]
-  tab = open_match(saved: saved)
+  expect spots(saved)[..2] == [(2000, 6000), (2000, 5893)]
+  tab = open_match(saved)
   tab.set_reduced_motion(true)
   if look == :walked_up { tab.click("Walk up") }
   for (width, height) in [(1280, 800), (844, 390)] {
@@ -68,27 +68,27 @@ fn shows_jack_at(tab: BrowserTab, place: Point) -> Bool {
 
 test "the fair ground is chalked until the jack lies on it" {
   set_time_limit(120s)
-  tab = open_match(saved: Diary(7))
+  tab = open_match(new_match())
   expect fair_edges.all(place => is_chalked(tab, place))
   expect is_chalked(tab, vec2(1.9, 6.0)) and not is_chalked(tab, vec2(1.8, 6.0))
   expect not shows_jack_at(tab, yard.circle) and not shows_jack_at(tab, vec2(2.0, 6.0))
   tab.click("Throw the jack")
-  helpers.wait_for_turn(tab)
+  wait_for_turn(tab)
   wait(1s)
   expect not fair_edges.any(place => is_chalked(tab, place))
-  expect shows_jack_at(tab, helpers.saved_in(tab).replay().round.jack.point())
+  expect shows_jack_at(tab, saved_in(tab).replay().round.jack.point())
 }
 
 test "a jack that has missed is drawn where it stopped, with the chalk, and a ring at my mark" {
   set_time_limit(120s)
-  tab = open_match(saved: helpers.luciens_miss())
+  tab = open_match(luciens_miss())
   expect shows_jack_at(tab, vec2(2.0, 7.7)) and fair_edges.all(place => is_chalked(tab, place))
   expect is_chalked(tab, vec2(1.9, 6.0))
 }
 
 test "until the jack is fair, Walk up shows all of the fair ground, which can be aimed at" {
   set_time_limit(120s)
-  tab = open_match(saved: each(Diary(7), helpers.luciens_miss()))
+  tab = open_match(each(new_match(), luciens_miss()))
   tab.set_reduced_motion(true)
   tab.click("Walk up")
   wait(1s)
