@@ -166,7 +166,7 @@ test "a tab that another has got ahead of says so, and can carry on from there" 
 
   first.click("Carry on here")
   wait(2s)
-  saved = json.decode<Diary>(first.stored(:local, "match") else "")
+  saved = saved_in(first)
   expect saved.seed == 8 and saved.throws.size == 2 and first.is_visible("Margot throws…")
   second.show()
   expect second.is_visible("Play has gone on in another tab")

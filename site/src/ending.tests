@@ -1,7 +1,7 @@
 // Ending a round early, from the offer to the closing screen.
 import json
 import test_tabs { BrowserTab, becomes_true, css, wait }
-import ./helpers { open_match, reopen, saved_in, wait_for_turn }
+import ./helpers { open_match, racks, reopen, save_elsewhere, saved_in, wait_for_turn }
 import ./rules/diary { Diary }
 import ./samples {
   hidden_jack, holding, neck_and_neck, older_save, spots, tenth_round, trailing, with_lob,
@@ -12,10 +12,6 @@ with test_tabs
 const end = "End the round"
 
 fn is_offered(tab: BrowserTab) -> Bool { tab.is_visible(end) or tab.texts(css(".ending")) != [""] }
-
-fn racks(tab: BrowserTab) -> (Text, Text) {
-  (tab.name_of(css(".player .rack")), tab.name_of(css(".neighbor .rack")))
-}
 
 test "ending a round brings the measure at once, and the kept balls stay until the next" {
   set_time_limit(120s)
@@ -164,7 +160,7 @@ test "a reload brings back the measure, and a tab that was waiting has to carry 
 test "a frozen tab, which didn't hear of a later throw, doesn't end the round over it" {
   set_time_limit(120s)
   tab = open_match(holding(5))
-  tab.store(:local, "match", json.encode(holding(6)), is_heard: false)
+  save_elsewhere(tab, holding(6), is_heard: false)
   tab.click(end)
   expect saved_in(tab) == holding(6) and tab.texts(css(".points")) == ["0", "0"]
   tab.click("Carry on here")

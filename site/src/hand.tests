@@ -1,7 +1,6 @@
 // Throwing and placing the jack, on the page.
-import json
 import test_tabs { BrowserTab, becomes_true, css, wait }
-import ./helpers { open_match, pixel_of, saved_in, wait_for_turn }
+import ./helpers { open_match, pixel_of, readings, save_elsewhere, saved_in, wait_for_turn }
 import ./rules/diary { Diary, Opening }
 import ./samples { luciens_miss, new_match, older_save, spots, three_for_the_player }
 
@@ -10,7 +9,6 @@ with test_tabs
 fn headline(tab: BrowserTab) -> Text { tab.texts(css(".standing h2"))[0] }
 fn detail(tab: BrowserTab) -> Text { tab.texts(css("[role=status].standing p"))[0] }
 fn warnings(tab: BrowserTab) -> List<Text> { tab.texts(css("[role=status].jack-advice strong")) }
-fn readings(tab: BrowserTab) -> List<Text> { tab.texts(css(".reading")) }
 
 fn is_jack_of(tab: BrowserTab, owner: Str) -> Bool {
   tab.texts(css(".whose")).map(it => it.lower_ascii()) == ["{owner} jack".lower_ascii()]
@@ -130,7 +128,7 @@ test "a frozen tab, which didn't hear of a save, neither throws the jack nor pla
   set_time_limit(120s)
   (saved, button) = each((new_match(), "Throw the jack"), (luciens_miss(), "Place the jack"))
   tab = open_match(saved)
-  tab.store(:local, "match", json.encode(new_match(seed: 8)), is_heard: false)
+  save_elsewhere(tab, new_match(seed: 8), is_heard: false)
   tab.click(button)
   expect saved_in(tab) == new_match(seed: 8) and tab.is_visible("Carry on here")
 }
@@ -152,7 +150,7 @@ test "each round's jack starts from straight and 5.50 m" {
   set_time_limit(120s)
   tab = open_match(new_match())
   aim_at(tab, "-8", "4.5")
-  tab.store(:local, "match", json.encode(three_for_the_player(8)))
+  save_elsewhere(tab, three_for_the_player(8))
   tab.click("Carry on here")
   tab.click("Next round")
   expect readings(tab) == ["straight", "5.50 m"]

@@ -8,19 +8,36 @@ import ./rules/yard { Point }
 import ./samples { three_for_the_player }
 
 // A small window and few frames keep these tests quick.
-pub fn open_match(saved: Diary, has_touch: Bool = false) -> BrowserTab {
+fn blank_tab(has_touch: Bool = false) -> BrowserTab {
   tab = open_blank_tab()
   if has_touch { tab.add_touch_screen() }
-  tab.store(:local, "match", json.encode(saved))
   tab.resize(960, 720)
   tab.set_frame_rate(4)
+  tab
+}
+
+pub fn open_match(saved: Diary, has_touch: Bool = false) -> BrowserTab {
+  tab = blank_tab(has_touch: has_touch)
+  save_elsewhere(tab, saved)
   tab.visit("/")
   wait(2s)
   tab
 }
 
+// This opens whatever is saved, and saves nothing itself.
+pub fn open_another_tab() -> BrowserTab {
+  tab = blank_tab()
+  tab.visit("/")
+  tab
+}
+
+// Saves a match as another tab would. A frozen tab doesn't hear of that.
+pub fn save_elsewhere(tab: BrowserTab, saved: Diary, is_heard: Bool = true) {
+  tab.store(:local, "match", json.encode(saved), is_heard: is_heard)
+}
+
 pub fn reopen(tab: BrowserTab, saved: Diary) {
-  tab.store(:local, "match", json.encode(saved))
+  save_elsewhere(tab, saved)
   tab.reload()
 }
 
@@ -28,6 +45,19 @@ pub fn wait_for_turn(tab: BrowserTab) { expect becomes_true(60s, () => tab.is_en
 
 pub fn saved_in(tab: BrowserTab) -> Diary {
   json.decode<Diary>(tab.stored(:local, "match") else "")
+}
+
+pub fn racks(tab: BrowserTab) -> (Text, Text) {
+  (tab.name_of(css(".player .rack")), tab.name_of(css(".neighbor .rack")))
+}
+
+// What the sliders say.
+pub fn readings(tab: BrowserTab) -> List<Text> { tab.texts(css(".reading")) }
+
+pub fn click_yard(tab: BrowserTab, pixel: Pixel) {
+  tab.point_at(css(".yard"), pixel.x, pixel.y)
+  tab.pointer_down()
+  tab.pointer_up()
 }
 
 // Where a place is on the canvas, while the whole yard is in view.

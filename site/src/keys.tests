@@ -1,6 +1,7 @@
-import json
 import test_tabs { BrowserTab, css, wait }
-import ./helpers { open_match, open_picture, reopen, saved_in, wait_for_turn }
+import ./helpers {
+  open_match, open_picture, readings, reopen, save_elsewhere, saved_in, wait_for_turn,
+}
 import ./samples { holding, luciens_miss, older_save }
 
 with test_tabs
@@ -9,7 +10,7 @@ test "Space on the Lob button chooses a lob, and wastes no ball" {
   set_time_limit(120s)
   tab = open_match(older_save())
   tab.press_in("Lob", "space")
-  expect tab.is_enabled("Throw") and tab.texts(css(".reading"))[2] == "58°"
+  expect tab.is_enabled("Throw") and readings(tab)[2] == "58°"
 }
 
 test "Space presses whichever button the keyboard is on, and only Throw throws" {
@@ -48,7 +49,7 @@ test "Space on Next round or Carry on here goes on as the key goes down" {
   tab.key_up("space")
   wait(2s)
 
-  tab.store(:local, "match", json.encode(holding(5)))
+  save_elsewhere(tab, holding(5))
   expect tab.is_focused("Carry on here")
   tab.key_down("space")
   expect tab.is_enabled("End the round")

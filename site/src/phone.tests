@@ -5,7 +5,7 @@ import test_tabs { BrowserTab, css, wait }
 import vectors { vec2 }
 import ./draw/framing
 import ./draw/camera { Camera }
-import ./helpers { open_match, open_picture, wait_for_turn }
+import ./helpers { open_match, open_picture, save_elsewhere, wait_for_turn }
 import ./rules/diary { Diary }
 import ./rules/jack
 import ./samples { holding, luciens_miss, new_match, tenth_round, trailing, with_lob }
@@ -170,7 +170,7 @@ test "a double click or tap on End the round can't land on the measure" {
     expect tab.texts(css(".measure h2")) == ["You score 2 points"]
     expect tab.texts(css(".points")) == ["2", "0"] and tab.is_visible("You kept 2 balls.")
     expect not tab.bounding_box(css(".measure")).overlaps(button)
-    tab.store(:local, "match", json.encode(holding(6)))
+    save_elsewhere(tab, holding(6))
     tab.click("Carry on here")
   }
 }

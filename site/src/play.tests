@@ -1,9 +1,8 @@
-import json
 import random
 import test_tabs { BrowserTab, becomes_true, css, open_blank_tab, wait }
 import vectors { vec2 }
 import ./commentary
-import ./helpers { open_match, saved_in, wait_for_turn }
+import ./helpers { open_another_tab, open_match, save_elsewhere, saved_in, wait_for_turn }
 import ./rules/aim
 import ./rules/jack_plan
 import ./samples {
@@ -54,7 +53,7 @@ test "each side rolls the jack with the shake of its own Roll" {
   before.next_round()
   tab = open_match(older_save())
   for _ in 0..4 {
-    tab.store(:local, "match", json.encode(if side == :player { new_match() } else { lost }))
+    save_elsewhere(tab, if side == :player { new_match() } else { lost })
     tab.click("Carry on here")
     tab.click(if side == :player { "Throw the jack" } else { "Next round" })
     expect becomes_true(5s, () => not saved_in(tab).openings.is_empty())
@@ -98,7 +97,7 @@ test "a glance at a tab that was left in mid-throw doesn't wipe out the match th
   tab.click("Throw")
   tab.hide()
   later = older_save(throws: List.filled(12, saved_in(tab).throws[0]))
-  tab.store(:local, "match", json.encode(later))
+  save_elsewhere(tab, later)
   tab.show()
   wait(10s)
   expect saved_in(tab).throws.size == 12
@@ -143,7 +142,7 @@ test "a frozen tab, which didn't hear of a save, still doesn't throw over it" {
   set_time_limit(120s)
   tab = open_match(older_save())
   later = three_for_the_player(5)
-  tab.store(:local, "match", json.encode(later), is_heard: false)
+  save_elsewhere(tab, later, is_heard: false)
   tab.click("Throw")
   expect saved_in(tab) == later
   tab.click("Carry on here")
@@ -179,15 +178,6 @@ fn with_an_unsaved_throw() -> BrowserTab {
   wait_for_turn(tab)
   tab.set_storage_full(false)
   expect saved_in(tab) == holding(5) and tab.count(css(".thrown")) == 6
-  tab
-}
-
-// This opens whatever is saved, and saves nothing itself.
-fn open_another_tab() -> BrowserTab {
-  tab = open_blank_tab()
-  tab.resize(960, 720)
-  tab.set_frame_rate(4)
-  tab.visit("/")
   tab
 }
 
@@ -253,7 +243,7 @@ test "whichever move went unsaved, and whether or not the tab hears of it, anoth
   tab.set_storage_full(false)
 
   (theirs, is_heard) = (hidden_jack(5), each(true, false))
-  tab.store(:local, "match", json.encode(theirs), is_heard: is_heard)
+  save_elsewhere(tab, theirs, is_heard: is_heard)
   if is_heard { expect tab.is_visible("Carry on here") }
   for _ in 0..20 {
     if tab.is_visible("Carry on here") { break }

@@ -46,7 +46,7 @@ test "an aim is measured from the circle, and kept within reach" {
   expect (behind.direction, behind.distance) == (30.0, 2.5)
 }
 
-// The jack is tossed into the far half, and can be knocked anywhere in it.
+// A jack that's in play can be knocked anywhere in the far half, fair or not.
 test "every kind of throw can be sent to any place in the far half" (
   style: Style,
   across: Percent,

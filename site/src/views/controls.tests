@@ -1,13 +1,11 @@
 import test_tabs { BrowserTab, css, wait }
 import vectors { vec2 }
 import ../draw/camera { Camera, Pixel }
-import ../helpers { color_of_ground, open_match, pixel_of, wait_for_turn }
+import ../helpers { click_yard, color_of_ground, open_match, pixel_of, readings, wait_for_turn }
 import ../rules/yard { Spot }
 import ../samples { holding, jack_at_far_board, lob_by_jack, older_save, three_for_the_player }
 
 with test_tabs
-
-fn readings(tab: BrowserTab) -> List<Text> { tab.texts(css(".reading")) }
 
 test "the sliders, the styles and the keys all shape the one throw" {
   set_time_limit(120s)
@@ -132,12 +130,6 @@ test "a ball that lies against the far board can be aimed at" {
   tab.click("Shoot")
   click_yard(tab, pixel_of(tab, rival.point(), height: 0.05))
   expect_aim_at(tab, rival)
-}
-
-fn click_yard(tab: BrowserTab, pixel: Pixel) {
-  tab.point_at(css(".yard"), pixel.x, pixel.y)
-  tab.pointer_down()
-  tab.pointer_up()
 }
 
 fn expect_aim_at(tab: BrowserTab, spot: Spot) {

@@ -1,7 +1,7 @@
 import test_tabs { BrowserTab, becomes_true, css, wait }
 import vectors { vec2 }
 import ../draw/framing
-import ../helpers { open_match, saved_in, wait_for_turn }
+import ../helpers { open_match, racks, saved_in, wait_for_turn }
 import ../rules/diary { Diary }
 import ../samples {
   close_call, jack_in_the_middle, lob, lob_by_jack, neck_and_neck, older_save, spots,
@@ -17,10 +17,6 @@ fn expect_centimeters(texts: [Text], expected: [F64]) {
     shown = text.replace("Best ", "").strip_suffix(" cm")?.to_float() else panic("not a length")
     expect shown.is_near(expected[i], 3.0)
   }
-}
-
-fn racks(tab: BrowserTab) -> (Text, Text) {
-  (tab.name_of(css(".player .rack")), tab.name_of(css(".neighbor .rack")))
 }
 
 test "the closer side throws once the other has run out" {

@@ -2,7 +2,7 @@ import math { tau }
 import test_tabs { BrowserTab, css, wait }
 import vectors { vec2 }
 import ../draw/pen { spoke }
-import ../helpers { color_of_ground, open_match, saved_in, wait_for_turn }
+import ../helpers { click_yard, color_of_ground, open_match, readings, saved_in, wait_for_turn }
 import ../rules/yard { Point }
 import ../samples { hidden_jack, jack_at_far_board, luciens_miss, new_match, spots }
 
@@ -98,9 +98,6 @@ test "until the jack is fair, Walk up shows all of the fair ground, which can be
     expect tab.color_at(css(".yard"), pixel.x, pixel.y).b > 160
   }
 
-  pixel = camera.project(vec2(0.6, 5.3))
-  tab.point_at(css(".yard"), pixel.x, pixel.y)
-  tab.pointer_down()
-  tab.pointer_up()
-  expect tab.texts(css(".reading")) == ["16.3° left", "5.00 m"]
+  click_yard(tab, camera.project(vec2(0.6, 5.3)))
+  expect readings(tab) == ["16.3° left", "5.00 m"]
 }
