@@ -7,6 +7,7 @@ import { createServer } from "node:http";
 import { tmpdir } from "node:os";
 import { extname, join } from "node:path";
 import { setTimeout as sleep } from "node:timers/promises";
+import * as inPage from "./in_page.mjs";
 
 const types = { ".html": "text/html", ".js": "text/javascript", ".css": "text/css" };
 
@@ -15,7 +16,7 @@ const keyTexts = { Enter: "\r", Space: " " };
 
 const lobs = [[4, 7.1], [-4, 7.3], [12, 7.3], [-12, 6], [20, 6], [6, 7.4], [2, 7.4], [0, 5]];
 
-// The same save as `holding` in helpers.tests.
+// The same save as `holding` in samples.tests, which a script can't import.
 export function holding(thrown, goal = 7) {
   return {
     seed: 7,
@@ -70,9 +71,10 @@ class Tab {
     return this.browser(method, params, this.session);
   }
 
-  // Runs a function in the page.
+  // Runs a function in the page, along with those of in_page.mjs.
   async run(action, ...values) {
-    const expression = `(${action})(...${JSON.stringify(values)})`;
+    const helpers = Object.values(inPage).join("\n");
+    const expression = `(() => { ${helpers}; return (${action})(...${JSON.stringify(values)}); })()`;
     const { result, exceptionDetails } =
       await this.send("Runtime.evaluate", { expression, awaitPromise: true, returnByValue: true });
     if (exceptionDetails) throw new Error(result.description);
@@ -116,31 +118,26 @@ class Tab {
     await this.load();
   }
 
-  click(label) {
-    return this.run((name) => {
-      [...document.querySelectorAll("button")]
-        .find((button) => (button.ariaLabel ?? button.textContent.trim()) === name)
-        .click();
-    }, label);
+  // This only runs the button's handler. The browser sees no input, and moves no focus.
+  fakeClick(name) {
+    return this.run((wanted) => buttonNamed(wanted).click(), name);
   }
 
   // The middle of the button that has this name, or of the element that has this id.
   middleOf(name) {
     return this.run((wanted) => {
-      const nameOf = (it) => it.ariaLabel ?? (it.querySelector("strong") ?? it).textContent.trim();
-      const target = document.getElementById(wanted) ??
-        [...document.querySelectorAll("button")].find((button) => nameOf(button) === wanted);
+      const target = document.getElementById(wanted) ?? buttonNamed(wanted);
       const { x, y, width, height } = target.getBoundingClientRect();
       return { x: x + width / 2, y: y + height / 2 };
     }, name);
   }
 
-  // Unlike `click`, these send real input, which the browser goes by in ringing the focus.
+  // Unlike `fakeClick`, these send real input, which the browser goes by in ringing the focus.
   pointAt(place) {
     return this.send("Input.dispatchMouseEvent", { type: "mouseMoved", ...place });
   }
 
-  async clickWithMouse(name) {
+  async realClick(name) {
     const place = await this.middleOf(name);
     await this.pointAt(place);
     for (const type of ["mousePressed", "mouseReleased"]) {

@@ -30,8 +30,7 @@ async function restartGraphics(tab) {
 // Does something after the canvas has been lost, and before it's back.
 function whileLost(tab, label) {
   return tab.run((name) => {
-    document.querySelector("canvas").oncontextlost = () =>
-      [...document.querySelectorAll("button")].find((it) => it.textContent.trim() === name).click();
+    document.querySelector("canvas").oncontextlost = () => buttonNamed(name).click();
   }, label);
 }
 
@@ -98,9 +97,9 @@ test("in the middle of a throw, the yard comes back, and gets all of that throw'
 test("the closing picture comes back with the sun where it was, and saves as it would have", () =>
   withTab(onGpu, async (tab) => {
     await tab.open(holding(8, 3));
-    await tab.click("See the yard");
+    await tab.fakeClick("See the yard");
     await slide(tab, "[type=range]", 90);
-    const save = () => download(tab, () => tab.click("Save the picture"));
+    const save = () => download(tab, () => tab.fakeClick("Save the picture"));
     const [before, saved] = [await tab.picture("#print"), await save()];
 
     await restartGraphics(tab);
@@ -115,7 +114,7 @@ test("the closing picture comes back with the sun where it was, and saves as it 
 test("a screen that's opened while the graphics are down is whole too", () =>
   withTab(onGpu, async (tab) => {
     await tab.open(holding(8, 3));
-    await tab.click("See the yard");
+    await tab.fakeClick("See the yard");
     const usual = await tab.picture("#print");
 
     await tab.load();

@@ -8,9 +8,7 @@ import { holding, withTab } from "./chromium.mjs";
 // that between its middle and the page, as WCAG counts them.
 async function looks(tab, selector) {
   return tab.run(async (png, wanted) => {
-    const picture = await createImageBitmap(new Blob([Uint8Array.fromBase64(png)]));
-    const pen = new OffscreenCanvas(picture.width, picture.height).getContext("2d");
-    pen.drawImage(picture, 0, 0);
+    const pen = await decoded(png);
     const linear = (byte) => (byte < 11 ? byte / 3294.6 : ((byte / 255 + 0.055) / 1.055) ** 2.4);
     const lightsIn = (x, y, width, height) => {
       const { data } = pen.getImageData(x, y, width, height);
@@ -19,7 +17,7 @@ async function looks(tab, selector) {
       );
     };
     const contrast = (lights) => Math.max(...lights) / Math.min(...lights);
-    const page = lightsIn(picture.width - 1, 0, 1, 1);
+    const page = lightsIn(pen.canvas.width - 1, 0, 1, 1);
     const isOnScreen = (element) => {
       const { top, bottom, width } = element.getBoundingClientRect();
       const frame = element.closest("dialog")?.getBoundingClientRect();
@@ -74,11 +72,11 @@ for (const theme of ["light", "dark"]) {
 
     const sound = "[aria-label=Sound]", on = await tab.picture(sound);
     assert.ok((await looks(tab, `${sound} svg`))[0].contrast > 4.5);
-    await tab.click("Sound");
+    await tab.fakeClick("Sound");
     assert.ok((await looks(tab, `${sound} svg`))[0].contrast > 4.5);
     assert.ok((await tab.picture(sound)) !== on);
 
-    await tab.click("End the round");
+    await tab.fakeClick("End the round");
     assert.deepEqual(await words(tab, ".measure li"), ["You 36.2 cm", "Margot 74.1 cm"]);
     assert.deepEqual(await words(tab, ".history li"), ["You +1"]);
   }));
@@ -92,12 +90,12 @@ for (const theme of ["light", "dark"]) {
       }
 
       for (const [opener, closer] of [["Help", "Back to the yard"], ["New match", "Cancel"]]) {
-        await tab.click(opener);
+        await tab.fakeClick(opener);
         await expectAllToShow(tab, "dialog");
-        await tab.click(closer);
+        await tab.fakeClick(closer);
       }
 
-      await tab.click("See the yard");
+      await tab.fakeClick("See the yard");
       await expectAllToShow(tab, ".finale");
     }
   }));

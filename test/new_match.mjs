@@ -15,9 +15,7 @@ const against = (name, goal = 7) => ({ seed: 7, tossed_rounds: 0, opponent: name
 async function edges(tab) {
   await tab.until(() => document.querySelector("dialog[open]") !== null);
   const found = await tab.run(async (png) => {
-    const picture = await createImageBitmap(new Blob([Uint8Array.fromBase64(png)]));
-    const pen = new OffscreenCanvas(picture.width, picture.height).getContext("2d");
-    pen.drawImage(picture, 0, 0);
+    const pen = await decoded(png);
     const frame = document.querySelector("dialog").getBoundingClientRect();
     return [...document.querySelectorAll("dialog button")].map((button) => {
       const { left, width, bottom } = button.getBoundingClientRect();
@@ -54,7 +52,7 @@ async function expectMatch(tab, name, goal) {
 function focused(tab) {
   return tab.run(() => {
     const button = document.querySelector("button:focus");
-    return (button?.querySelector("strong") ?? button)?.textContent.trim();
+    return button && nameOf(button);
   });
 }
 
@@ -68,7 +66,7 @@ async function pressByKey(tab, name) {
 }
 
 const presses = {
-  click: (tab, name) => tab.clickWithMouse(name),
+  click: (tab, name) => tab.realClick(name),
   tap: (tab, name) => tab.tap(name),
   key: pressByKey,
 };
@@ -95,12 +93,12 @@ test("a click or tap on New match rings only Margot, and Start gives her", () =>
 test("against Odile only she has a ring, until Lucien is clicked", () =>
   withTab([], async (tab) => {
     await tab.open(against("Odile", 13));
-    await tab.clickWithMouse("Sound");
-    await tab.clickWithMouse("New match");
+    await tab.realClick("Sound");
+    await tab.realClick("New match");
     await expectOnly(tab, "Odile");
-    await tab.clickWithMouse("Lucien");
+    await tab.realClick("Lucien");
     await expectOnly(tab, "Lucien");
-    await tab.clickWithMouse("Start");
+    await tab.realClick("Start");
     await expectMatch(tab, "Lucien", 13);
   }));
 
@@ -108,9 +106,9 @@ test("a key that was used before the click rings nobody else", () =>
   withTab([], async (tab) => {
     for (const [clicked, key] of [["yard", "ArrowLeft"], ["Help", "Escape"]]) {
       await tab.open(against("Margot"));
-      await tab.clickWithMouse(clicked);
+      await tab.realClick(clicked);
       await tab.press(key);
-      await tab.clickWithMouse("New match");
+      await tab.realClick("New match");
       await expectOnly(tab, "Margot");
     }
   }));
@@ -130,7 +128,7 @@ for (const [theme, media] of Object.entries(themes)) {
     withTab([], async (tab) => {
       await tab.setMedia(media);
       await tab.open(against("Margot"));
-      await tab.clickWithMouse("New match");
+      await tab.realClick("New match");
       await expectOnly(tab, "Margot");
 
       await tab.load();
