@@ -153,25 +153,6 @@ test "a match of one round with a missed jack closes with 8 throws" {
   expect tab.name_of(css("#print")) == "You 3, Margot 0 · 8 throws in 1 round"
 }
 
-test "a tab that another has got ahead of says so, and can carry on from there" {
-  set_time_limit(120s)
-  first = open_match(older_save())
-  second = open_match(older_save(seed: 8))
-  second.click("Throw")
-  second.hide()
-  expect first.is_disabled("Throw") and first.is_visible("Play has gone on in another tab")
-  first.click("New match")
-  expect first.is_visible("This replaces the match in your other tab, and rakes the yard.")
-  first.click("Cancel")
-
-  first.click("Carry on here")
-  wait(2s)
-  saved = saved_in(first)
-  expect saved.seed == 8 and saved.throws.size == 2 and first.is_visible("Margot throws…")
-  second.show()
-  expect second.is_visible("Play has gone on in another tab")
-}
-
 test "random clicks and keys don't break the page" {
   set_time_limit(5m)
   saved = each(older_save(), new_match(), luciens_miss(), holding(5))

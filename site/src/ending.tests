@@ -1,7 +1,10 @@
 // Ending a round early, from the offer to the closing screen.
 import json
-import test_tabs { BrowserTab, becomes_true, css, wait }
-import ./helpers { open_match, racks, reopen, save_elsewhere, saved_in, wait_for_turn }
+import test_tabs { becomes_true, css, wait }
+import ./helpers {
+  expect_second_round_to_come_back, is_ending_offered, open_match, racks, reopen, saved_in,
+  wait_for_turn,
+}
 import ./rules/diary { Diary }
 import ./samples {
   hidden_jack, holding, neck_and_neck, older_save, spots, tenth_round, trailing, with_lob,
@@ -10,8 +13,6 @@ import ./samples {
 with test_tabs
 
 const end = "End the round"
-
-fn is_offered(tab: BrowserTab) -> Bool { tab.is_visible(end) or tab.texts(css(".ending")) != [""] }
 
 test "ending a round brings the measure at once, and the kept balls stay until the next" {
   set_time_limit(120s)
@@ -23,35 +24,37 @@ test "ending a round brings the measure at once, and the kept balls stay until t
   expect tab.texts(css(".measure h2")) == ["You score 1 point"]
   expect tab.texts(css(".measure .player")) == ["36.2 cm"]
   expect tab.texts(css(".measure .neighbor")) == ["74.1 cm"]
-  expect tab.texts(css(".standing p")) == ["You kept 3 balls."] and not is_offered(tab)
+  expect tab.texts(css(".standing p")) == ["You kept 3 balls."] and not is_ending_offered(tab)
   expect racks(tab) == ("3 balls left", "0 balls left") and tab.count(css(".player .thrown")) == 1
   expect tab.texts(css(".points")) == ["1", "0"] and tab.name_of(css(".yard")) == yard
 
   tab.click("Next round")
   wait(2s)
   expect tab.texts(css(".progress"))[0].equals_no_case_ascii("Round 2 · first to 7")
-  expect tab.is_visible("Your jack to throw") and tab.is_visible("Walk up") and not is_offered(tab)
+  expect tab.is_visible("Your jack to throw")
+    and tab.is_visible("Walk up")
+    and not is_ending_offered(tab)
   expect racks(tab) == ("4 balls left", "4 balls left") and tab.texts(css(".points")) == ["1", "0"]
 }
 
 test "it isn't offered until the neighbor's last ball has stopped" {
   set_time_limit(120s)
   tab = open_match(hidden_jack(4))
-  expect tab.is_visible("Margot throws…") and not is_offered(tab)
+  expect tab.is_visible("Margot throws…") and not is_ending_offered(tab)
   reopen(tab, hidden_jack(4))
-  expect tab.is_visible("Margot reads the ground…") and not is_offered(tab)
+  expect tab.is_visible("Margot reads the ground…") and not is_ending_offered(tab)
   wait_for_turn(tab)
   expect tab.is_enabled(end)
 
   mine = open_match(tenth_round(2))
-  expect mine.is_enabled("Throw") and not is_offered(mine)
+  expect mine.is_enabled("Throw") and not is_ending_offered(mine)
 }
 
 test "Space still throws, and the round can be ended once that ball has stopped" {
   set_time_limit(120s)
   tab = open_match(holding(5))
   tab.press("space")
-  expect tab.is_visible("You throw…") and not is_offered(tab)
+  expect tab.is_visible("You throw…") and not is_ending_offered(tab)
   wait_for_turn(tab)
   tab.click(end)
   expect tab.is_visible("You kept 2 balls.")
@@ -67,7 +70,7 @@ test "ending a round can win the match, and the closing screen counts only the t
     tab.click(end)
   }
 
-  expect tab.texts(css(".standing")) == ["You win, 3 to 0 {words}"] and not is_offered(tab)
+  expect tab.texts(css(".standing")) == ["You win, 3 to 0 {words}"] and not is_ending_offered(tab)
   tab.click("See the yard")
   expect tab.name_of(css("#print")) == "You 3, Margot 0 · {thrown} throws in 1 round"
 }
@@ -76,9 +79,9 @@ test "a player who lies farther has to throw, and can end the round once they've
   set_time_limit(120s)
   tab = open_match(trailing())
   expect tab.texts(css(".best")) == ["Best 36.2 cm", "Best 21.8 cm"]
-  expect tab.is_enabled("Throw") and not is_offered(tab)
+  expect tab.is_enabled("Throw") and not is_ending_offered(tab)
   reopen(tab, with_lob(trailing(), 0.0, 5.0))
-  expect tab.is_enabled("Throw") and not is_offered(tab)
+  expect tab.is_enabled("Throw") and not is_ending_offered(tab)
 
   reopen(tab, with_lob(trailing(), 4.5, 7.3))
   expect tab.texts(css(".best")) == ["Best 61.2 cm", "Best 77.8 cm"]
@@ -93,14 +96,14 @@ test "the offer goes when a later ball loses the lead" {
   expect tab.is_enabled(end)
   reopen(tab, with_lob(holding(5), 5.0, 7.3))
   expect saved_in(tab).replay().round.leader() == :neighbor
-  expect tab.is_enabled("Throw") and not is_offered(tab)
+  expect tab.is_enabled("Throw") and not is_ending_offered(tab)
 }
 
 test "a round can't be ended in a dead heat, and can with the least of leads" {
   set_time_limit(120s)
   expect spots(neck_and_neck(true))[..3] == [(2000, 6000), (2107, 6000), (1893, 6000)]
   tab = open_match(neck_and_neck(true))
-  expect tab.is_enabled("Throw") and not is_offered(tab)
+  expect tab.is_enabled("Throw") and not is_ending_offered(tab)
 
   expect spots(neck_and_neck(false))[..3] == [(2000, 6000), (2107, 6000), (1892, 6000)]
   reopen(tab, neck_and_neck(false))
@@ -122,49 +125,6 @@ test "a save with a round that the player ended while trailing opens as it was, 
   tab.reload()
   expect (tab.name_of(css(".yard")), tab.texts(css(".scoreboard, .history"))) == played
   expect tab.texts(css(".history .neighbor")) == ["+1"] and saved_in(tab).openings.size == 2
-}
-
-// Throws the jack and a ball in the second round, and checks that a reload changes nothing.
-fn expect_second_round_to_come_back(tab: BrowserTab) {
-  first = saved_in(tab).replay().scored_rounds
-  tab.click("Next round")
-  wait(2s)
-  tab.click("Throw the jack")
-  wait_for_turn(tab)
-  tab.click("Throw")
-  expect becomes_true(10s, () => tab.is_visible("Margot reads the ground…"))
-  played = (tab.name_of(css(".yard")), tab.texts(css(".scoreboard, .history")))
-  tab.reload()
-  expect (tab.name_of(css(".yard")), tab.texts(css(".scoreboard, .history"))) == played
-  expect tab.texts(css(".history li")) == ["+1"] and racks(tab) == ("3 balls left", "4 balls left")
-  expect saved_in(tab).replay().scored_rounds == first and first[0].balls.size == 5
-}
-
-test "a reload brings back the measure, and a tab that was waiting has to carry on from there" {
-  set_time_limit(120s)
-  (tab, other) = (open_match(holding(5)), open_match(holding(5)))
-  expect other.is_enabled(end)
-  tab.click(end)
-  tab.reload()
-  wait(2s)
-  expect tab.texts(css(".measure h2")) == ["You score 1 point"] and tab.is_disabled("Throw")
-  expect tab.texts(css(".points")) == ["1", "0"] and tab.is_visible("You kept 3 balls.")
-
-  expect other.is_disabled("Throw") and not is_offered(other)
-  other.click("Carry on here")
-  expect other.texts(css(".points")) == ["1", "0"] and other.is_visible("You kept 3 balls.")
-  other.close()
-  expect_second_round_to_come_back(tab)
-}
-
-test "a frozen tab, which didn't hear of a later throw, doesn't end the round over it" {
-  set_time_limit(120s)
-  tab = open_match(holding(5))
-  save_elsewhere(tab, holding(6), is_heard: false)
-  tab.click(end)
-  expect saved_in(tab) == holding(6) and tab.texts(css(".points")) == ["0", "0"]
-  tab.click("Carry on here")
-  expect tab.is_visible("You hold 2 points")
 }
 
 test "a round of an older save can be ended, and the next jack is the opener's to throw" {

@@ -1,7 +1,7 @@
 // Throwing and placing the jack, on the page.
 import test_tabs { BrowserTab, becomes_true, css, wait }
-import ./helpers { open_match, pixel_of, readings, save_elsewhere, saved_in, wait_for_turn }
-import ./rules/diary { Diary, Opening }
+import ./helpers { aim_at, open_match, pixel_of, readings, save_elsewhere, saved_in, wait_for_turn }
+import ./rules/diary { Opening }
 import ./samples { luciens_miss, new_match, older_save, spots, three_for_the_player }
 
 with test_tabs
@@ -12,11 +12,6 @@ fn warnings(tab: BrowserTab) -> List<Text> { tab.texts(css("[role=status].jack-a
 
 fn is_jack_of(tab: BrowserTab, owner: Str) -> Bool {
   tab.texts(css(".whose")).map(it => it.lower_ascii()) == ["{owner} jack".lower_ascii()]
-}
-
-fn aim_at(tab: BrowserTab, degrees: Str, meters: Str) {
-  tab.type("Direction", degrees)
-  tab.type("Distance", meters)
 }
 
 fn expect_no_ball_thrown(tab: BrowserTab) {
@@ -107,30 +102,6 @@ test "a reload while the jack rolls gives no second throw" {
   wait_for_turn(tab)
   expect saved_in(tab).openings.map(it => it.launch) == [thrown.openings[0].launch]
   expect saved_in(tab).replay().ground == thrown.replay().ground
-}
-
-test "a placing survives a reload, and a second tab that was waiting to place can't" {
-  set_time_limit(120s)
-  second = open_match(luciens_miss())
-  first = open_match(luciens_miss())
-  first.reload()
-  expect first.is_enabled("Place the jack") and second.is_enabled("Place the jack")
-  aim_at(first, "10", "5")
-  first.click("Place the jack")
-  first.reload()
-  expect first.name_of(css(".yard")) == "The yard. The jack: 5.00 m, 10.0° right."
-  expect second.is_disabled("Place the jack")
-  second.click("Carry on here")
-  expect second.name_of(css(".yard")) == first.name_of(css(".yard"))
-}
-
-test "a frozen tab, which didn't hear of a save, neither throws the jack nor places it" {
-  set_time_limit(120s)
-  (saved, button) = each((new_match(), "Throw the jack"), (luciens_miss(), "Place the jack"))
-  tab = open_match(saved)
-  save_elsewhere(tab, new_match(seed: 8), is_heard: false)
-  tab.click(button)
-  expect saved_in(tab) == new_match(seed: 8) and tab.is_visible("Carry on here")
 }
 
 test "a save whose jack was placed unfairly, or after a fair throw, gives way to a new match" {

@@ -47,12 +47,21 @@ pub fn saved_in(tab: BrowserTab) -> Diary {
   json.decode<Diary>(tab.stored(:local, "match") else "")
 }
 
+pub fn is_ending_offered(tab: BrowserTab) -> Bool {
+  tab.is_visible("End the round") or tab.texts(css(".ending")) != [""]
+}
+
 pub fn racks(tab: BrowserTab) -> (Text, Text) {
   (tab.name_of(css(".player .rack")), tab.name_of(css(".neighbor .rack")))
 }
 
 // What the sliders say.
 pub fn readings(tab: BrowserTab) -> List<Text> { tab.texts(css(".reading")) }
+
+pub fn aim_at(tab: BrowserTab, degrees: Str, meters: Str) {
+  tab.type("Direction", degrees)
+  tab.type("Distance", meters)
+}
 
 pub fn click_yard(tab: BrowserTab, pixel: Pixel) {
   tab.point_at(css(".yard"), pixel.x, pixel.y)
@@ -76,4 +85,32 @@ pub fn open_picture(has_touch: Bool = false) -> BrowserTab {
   tab = open_match(three_for_the_player(8, goal: 3), has_touch: has_touch)
   tab.click("See the yard")
   tab
+}
+
+// Nothing that was saved has been lost or taken back.
+pub fn expect_to_go_on_from(now: Diary, kept: Diary) {
+  expect now.seed == kept.seed and now.throws.size >= kept.throws.size
+  expect now.throws[..kept.throws.size] == kept.throws
+  expect now.endings[..kept.endings.size] == kept.endings
+  for i, earlier in kept.openings {
+    expect now.openings[i].launch == earlier.launch
+    expect earlier.placed is none or now.openings[i] == earlier
+  }
+}
+
+// After a first round that was ended at five throws, this throws the jack and a ball, and checks
+// that a reload changes nothing.
+pub fn expect_second_round_to_come_back(tab: BrowserTab) {
+  first = saved_in(tab).replay().scored_rounds
+  tab.click("Next round")
+  wait(2s)
+  tab.click("Throw the jack")
+  wait_for_turn(tab)
+  tab.click("Throw")
+  expect becomes_true(10s, () => tab.is_visible("Margot reads the ground…"))
+  played = (tab.name_of(css(".yard")), tab.texts(css(".scoreboard, .history")))
+  tab.reload()
+  expect (tab.name_of(css(".yard")), tab.texts(css(".scoreboard, .history"))) == played
+  expect tab.texts(css(".history li")) == ["+1"] and racks(tab) == ("3 balls left", "4 balls left")
+  expect saved_in(tab).replay().scored_rounds == first and first[0].balls.size == 5
 }

@@ -6,7 +6,7 @@ import vectors { vec2 }
 import ./draw/framing
 import ./draw/camera { Camera }
 import ./helpers { open_match, open_picture, save_elsewhere, wait_for_turn }
-import ./rules/diary { Diary }
+import ./rules/diary
 import ./rules/jack
 import ./samples { holding, luciens_miss, new_match, tenth_round, trailing, with_lob }
 

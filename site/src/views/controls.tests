@@ -1,6 +1,6 @@
 import test_tabs { BrowserTab, css, wait }
 import vectors { vec2 }
-import ../draw/camera { Camera, Pixel }
+import ../draw/camera { Camera }
 import ../helpers { click_yard, color_of_ground, open_match, pixel_of, readings, wait_for_turn }
 import ../rules/yard { Spot }
 import ../samples { holding, jack_at_far_board, lob_by_jack, older_save, three_for_the_player }

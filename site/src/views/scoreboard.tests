@@ -1,4 +1,4 @@
-import test_tabs { BrowserTab, becomes_true, css, wait }
+import test_tabs { becomes_true, css, wait }
 import vectors { vec2 }
 import ../draw/framing
 import ../helpers { open_match, racks, saved_in, wait_for_turn }
