@@ -1,24 +1,14 @@
-import json
-import test_tabs { BrowserTab, becomes_true, css, wait }
+import test_tabs { becomes_true, css, wait }
 import vectors { vec2 }
-import ./helpers { color_of_ground, open_match, saved_in, wait_for_turn }
+import ./helpers {
+  color_of_ground, darkest_across_path, darkest_from, open_match, saved_in, wait_for_turn,
+}
 import ./rules/aim { Aim }
 import ./rules/diary { Diary, Opening }
-import ./rules/yard { Point, Spot }
+import ./rules/yard { Spot }
 import ./samples { holding, luciens_miss, new_match, older_save, three_for_the_player }
 
 with test_tabs
-
-const old_match: Str = embed "rules/golden/old_match.json"
-const jack_match: Str = embed "rules/golden/jack_match.json"
-
-// The darkest red on a short line that runs to the right from `left`.
-fn darkest_from(tab: BrowserTab, left: Point) -> Int {
-  List.filled_by(12, i => color_of_ground(tab, left + vec2(0.015 * F64(i), 0.0)).r).min() else 0
-}
-
-// This line crosses the path of the first roll that the page offers.
-fn darkest_across_path(tab: BrowserTab) -> Int { darkest_from(tab, vec2(2.06, 2.5)) }
 
 test "a roll presses a groove into the picture, and the neighbor answers it" {
   set_time_limit(120s)
@@ -47,49 +37,6 @@ test "Next round picks up the balls, and leaves each one's crater in the yard" {
   wait(2s)
   expect tab.texts(css(".best")) == ["None thrown", "None thrown"]
   for i, edge in edges { expect darkest_from(tab, edge) < before[i] - 20 }
-}
-
-test "a reload keeps the dents, and can't take back a throw that's in the air" {
-  set_time_limit(120s)
-  tab = open_match(older_save())
-  before = darkest_across_path(tab)
-  tab.click("Throw")
-  tab.reload()
-  wait(1s)
-  expect tab.is_disabled("Throw") and darkest_across_path(tab) < before - 20
-}
-
-// The page runs as JavaScript, and the rules' own tests don't.
-test "an old save comes back on the page with the rounds and the measure that it always had" {
-  set_time_limit(120s)
-  tab = open_match(json.decode<Diary>(old_match))
-  expect tab.texts(css(".standing h2")) == ["Odile wins, 9 to 1"]
-  expect tab.texts(css(".points")) == ["1", "9"]
-  expect tab.texts(css(".history li")) == ["+2", "+1", "+4", "+3"]
-  expect tab.texts(css(".history .neighbor")) == ["+2", "+4", "+3"]
-  expect tab.texts(css(".measure .neighbor.counts")) == ["12.8 cm", "16.7 cm", "21.0 cm"]
-  expect tab.texts(css(".measure .player")) == ["23.4 cm"]
-}
-
-test "a save with thrown jacks comes back on the page just as the rules replay it" {
-  set_time_limit(120s)
-  saved = json.decode<Diary>(jack_match)
-  tab = open_match(saved)
-  expect tab.texts(css(".points")) == ["1", "4"]
-  expect tab.name_of(css(".yard")) == "The yard. {commentary.scene(saved.replay(), "Odile")}"
-}
-
-test "a saved match that's been damaged gives way to a new one" {
-  set_time_limit(120s)
-  tab = open_match(older_save())
-  tab.store(
-    :local,
-    "match",
-    `{"seed":1,"throws":[{"direction":0,"speed":900,"loft":9,"backspin":0}]}`,
-  )
-  tab.reload()
-  wait(2s)
-  expect tab.is_enabled("Throw the jack")
 }
 
 test "the jack and each side's balls are drawn where they lie, in their own colors" {

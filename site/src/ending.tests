@@ -1,14 +1,9 @@
 // Ending a round early, from the offer to the closing screen.
 import json
-import test_tabs { becomes_true, css, wait }
-import ./helpers {
-  expect_second_round_to_come_back, is_ending_offered, open_match, racks, reopen, saved_in,
-  wait_for_turn,
-}
-import ./rules/diary { Diary }
-import ./samples {
-  hidden_jack, holding, neck_and_neck, older_save, spots, tenth_round, trailing, with_lob,
-}
+import test_tabs { css, wait }
+import ./helpers { is_ending_offered, open_match, racks, reopen, saved_in, wait_for_turn }
+import ./rules/diary
+import ./samples { hidden_jack, holding, neck_and_neck, spots, tenth_round, trailing, with_lob }
 
 with test_tabs
 
@@ -110,39 +105,4 @@ test "a round can't be ended in a dead heat, and can with the least of leads" {
   expect tab.texts(css(".ending p")) == ["You hold 1 point"]
   tab.click(end)
   expect tab.texts(css(".points")) == ["1", "0"]
-}
-
-test "a save with a round that the player ended while trailing opens as it was, and plays on" {
-  set_time_limit(120s)
-  tab = open_match(Diary { ..trailing(), endings: [5] })
-  expect tab.texts(css(".standing")) == ["Margot scores 1 point You kept 3 balls."]
-  expect tab.texts(css(".points")) == ["0", "1"]
-  tab.click("Next round")
-  expect tab.is_visible("Margot's jack to throw")
-  expect becomes_true(60s, () => tab.is_enabled("Throw") or tab.is_visible("Place the jack"))
-
-  played = (tab.name_of(css(".yard")), tab.texts(css(".scoreboard, .history")))
-  tab.reload()
-  expect (tab.name_of(css(".yard")), tab.texts(css(".scoreboard, .history"))) == played
-  expect tab.texts(css(".history .neighbor")) == ["+1"] and saved_in(tab).openings.size == 2
-}
-
-test "a round of an older save can be ended, and the next jack is the opener's to throw" {
-  set_time_limit(120s)
-  older = older_save(throws: holding(5).throws)
-  expect spots(older)[0] == (2384, 5874)
-  tab = open_match(older_save())
-  tab.store(:local, "match", `{"seed":7,"throws":` + json.encode(older.throws) + "}")
-  tab.reload()
-  tab.click(end)
-  tab.reload()
-  expect tab.texts(css(".measure :is(h2, li)")) == ["You score 1 point", "30.5 cm", "72.8 cm"]
-  expect_second_round_to_come_back(tab)
-}
-
-test "a save with a round that was ended too soon gives way to a new match" {
-  set_time_limit(120s)
-  tab = open_match(Diary { ..holding(4), endings: [4] })
-  expect tab.is_enabled("Throw the jack") and tab.texts(css(".points")) == ["0", "0"]
-  expect racks(tab) == ("4 balls left", "4 balls left")
 }

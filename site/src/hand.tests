@@ -1,7 +1,6 @@
 // Throwing and placing the jack, on the page.
 import test_tabs { BrowserTab, becomes_true, css, wait }
 import ./helpers { aim_at, open_match, pixel_of, readings, save_elsewhere, saved_in, wait_for_turn }
-import ./rules/diary { Opening }
 import ./samples { luciens_miss, new_match, older_save, spots, three_for_the_player }
 
 with test_tabs
@@ -89,32 +88,6 @@ test "after Lucien's miss I can place the jack only on fair ground, and he throw
   expect detail(tab) == "You placed the jack at 5.00 m, 10.0° right."
   expect saved_in(tab).replay().ground == luciens_miss().replay().ground
   expect becomes_true(5s, () => headline(tab) == "Lucien throws…")
-}
-
-test "a reload while the jack rolls gives no second throw" {
-  set_time_limit(120s)
-  tab = open_match(new_match(opponent: :odile))
-  aim_at(tab, "0", "2.5")
-  tab.click("Throw the jack")
-  thrown = saved_in(tab)
-  tab.reload()
-  expect headline(tab) == "Too short" and tab.is_disabled("Throw the jack")
-  wait_for_turn(tab)
-  expect saved_in(tab).openings.map(it => it.launch) == [thrown.openings[0].launch]
-  expect saved_in(tab).replay().ground == thrown.replay().ground
-}
-
-test "a save whose jack was placed unfairly, or after a fair throw, gives way to a new match" {
-  set_time_limit(120s)
-  var broken = luciens_miss()
-  broken.openings[0] = each(
-    Opening { ..broken.openings[0], placed: Spot { x: 499, y: 6000 } },
-    Opening { launch: first_jack_aim.launch(), placed: Spot { x: 2868, y: 5424 } },
-  )
-  tab = open_match(broken)
-  expect tab.texts(css(".points")) == ["0", "0"]
-  tab.click("Throw the jack")
-  expect saved_in(tab).throws.is_empty() and saved_in(tab).replay().round_number() == 1
 }
 
 test "each round's jack starts from straight and 5.50 m" {

@@ -114,3 +114,11 @@ pub fn expect_second_round_to_come_back(tab: BrowserTab) {
   expect tab.texts(css(".history li")) == ["+1"] and racks(tab) == ("3 balls left", "4 balls left")
   expect saved_in(tab).replay().scored_rounds == first and first[0].balls.size == 5
 }
+
+// The darkest red on a short line that runs to the right from `left`.
+pub fn darkest_from(tab: BrowserTab, left: Point) -> Int {
+  List.filled_by(12, i => color_of_ground(tab, left + vec2(0.015 * F64(i), 0.0)).r).min() else 0
+}
+
+// This line crosses the path of the first roll that the page offers.
+pub fn darkest_across_path(tab: BrowserTab) -> Int { darkest_from(tab, vec2(2.06, 2.5)) }

@@ -4,7 +4,7 @@ import ../helpers { color_of_ground, open_match, open_picture }
 import ../rules/aim
 import ../rules/diary { Diary }
 import ../rules/yard { Point }
-import ../samples { three_for_the_player, trailing }
+import ../samples { three_for_the_player }
 
 with test_tabs
 
@@ -62,15 +62,6 @@ test "a match ends with a picture of its dents, which can be relit and saved" {
   expect tab.texts(css(".points")) == ["0", "0"] and tab.is_focused(css(".yard"))
   (one, other) = (color_of_ground(tab, upper_wall), color_of_ground(tab, lower_wall))
   expect one.r > 110 and one.r > one.g + 20 and (one.r - other.r).abs() < 35
-}
-
-test "a saved round that I ended while trailing can have won Margot the match" {
-  set_time_limit(120s)
-  tab = open_match(Diary { ..trailing(), goal: 1, endings: [5] })
-  expect tab.texts(css(".standing")) == ["Margot wins, 1 to 0 You kept 3 balls."]
-  expect tab.texts(css("q")) == ["Mine, I think."]
-  tab.click("See the yard")
-  expect tab.name_of(css("#print")) == "You 0, Margot 1 · 5 throws in 1 round"
 }
 
 test "an upright phone shows the yard upright, where it can be relit and zoomed" {

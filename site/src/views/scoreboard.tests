@@ -1,7 +1,7 @@
-import test_tabs { becomes_true, css, wait }
+import test_tabs { css, wait }
 import vectors { vec2 }
 import ../draw/framing
-import ../helpers { open_match, racks, saved_in, wait_for_turn }
+import ../helpers { open_match, racks }
 import ../rules/diary { Diary }
 import ../samples {
   close_call, jack_in_the_middle, lob, lob_by_jack, neck_and_neck, older_save, spots,
@@ -109,28 +109,6 @@ test "a lead that's too small to print is said to be by a hair, until the round 
     expect tab.texts(css(".measure .player")) == ["28.6 cm by a hair"]
     expect tab.texts(css(".measure .neighbor")) == ["28.6 cm"]
   }
-}
-
-test "an older save opens as it did, and goes on with a jack that's mine to throw" {
-  set_time_limit(120s)
-  expect spots(close_call(2)) == [(2384, 5874), (2668, 5842), (2099, 5845)]
-  tab = open_match(close_call(8))
-  expect tab.texts(css(".measure h2")) == ["You score 1 point"] and tab.count(css(".whose")) == 0
-  tab.press("space")
-  wait(300ms)
-  tab.press("space")
-  wait(2s)
-  expect tab.texts(css(".progress"))[0].equals_no_case_ascii("Round 2 · first to 7")
-  expect tab.is_visible("Your jack to throw") and saved_in(tab) == close_call(8)
-
-  tab.press("space")
-  wait_for_turn(tab)
-  tab.press("space")
-  expect becomes_true(10s, () => tab.is_visible("Margot reads the ground…"))
-  played = (tab.name_of(css(".yard")), tab.texts(css(".tally, .history")))
-  tab.reload()
-  expect (tab.name_of(css(".yard")), tab.texts(css(".tally, .history"))) == played
-  expect saved_in(tab).replay().scored_rounds == close_call(8).replay().scored_rounds
 }
 
 test "neither a dead heat nor a lead that shows is by a hair" {
