@@ -45,7 +45,7 @@ test "it isn't offered until the neighbor's last ball has stopped" {
   expect mine.is_enabled("Throw") and not is_ending_offered(mine)
 }
 
-test "Space still throws, and the round can be ended once that ball has stopped" {
+test "the player may throw on, and end the round once that ball has stopped" {
   set_time_limit(120s)
   tab = open_match(holding(5))
   tab.press("space")

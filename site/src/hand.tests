@@ -1,6 +1,6 @@
 // Throwing and placing the jack, on the page.
 import test_tabs { BrowserTab, becomes_true, css, wait }
-import ./helpers { aim_at, open_match, pixel_of, readings, save_elsewhere, saved_in, wait_for_turn }
+import ./helpers { aim_at, open_match, readings, save_elsewhere, saved_in, wait_for_turn }
 import ./samples { luciens_miss, new_match, older_save, spots, three_for_the_player }
 
 with test_tabs
@@ -103,15 +103,4 @@ test "each round's jack starts from straight and 5.50 m" {
   tab.click("New match")
   tab.click("Start")
   expect readings(tab) == ["straight", "5.50 m"]
-}
-
-test "a touch that aimed the jack, and is interrupted once that's fair, leaves the ball's aim alone" {
-  set_time_limit(120s)
-  tab = open_match(luciens_miss())
-  pixel = pixel_of(tab, vec2(2.0, 5.5))
-  tab.finger_down(css(".yard"), pixel.x, pixel.y)
-  expect readings(tab) == ["straight", "5.00 m"]
-  tab.press("space")
-  tab.cancel_touch()
-  expect readings(tab) == ["4.3° right", "4.01 m", "12°", "0%"]
 }

@@ -69,6 +69,11 @@ pub fn click_yard(tab: BrowserTab, pixel: Pixel) {
   tab.pointer_up()
 }
 
+// The middle of each of the fair ground's four sides, clear of the guide.
+pub const fair_edges: List<Point> = [
+  vec2(0.5, 6.0), vec2(3.5, 6.0), vec2(2.695, 4.439), vec2(2.61, 7.473),
+]
+
 // Where a place is on the canvas, while the whole yard is in view.
 pub fn pixel_of(tab: BrowserTab, place: Point, height: F64 = 0.0) -> Pixel {
   box = tab.bounding_box(css(".yard"))

@@ -1,8 +1,9 @@
+// Which control gets Space, and where the focus goes.
 import test_tabs { BrowserTab, css, wait }
 import ./helpers {
   open_match, open_picture, readings, reopen, save_elsewhere, saved_in, wait_for_turn,
 }
-import ./samples { holding, luciens_miss, older_save }
+import ./samples { holding, luciens_miss, new_match, older_save }
 
 with test_tabs
 
@@ -26,6 +27,16 @@ test "Space presses whichever button the keyboard is on, and only Throw throws" 
 
   tab.press_in("Throw", "space")
   expect tab.is_visible("You throw…")
+}
+
+test "holding Space throws one ball" {
+  set_time_limit(120s)
+  tab = open_match(older_save())
+  tab.key_down("space")
+  expect tab.is_disabled("Throw")
+  wait_for_turn(tab)
+  tab.key_repeat("space")
+  expect tab.is_enabled("Throw")
 }
 
 test "Space on Throw throws as the key goes down, and holding it there throws one ball" {
@@ -194,6 +205,28 @@ test "after Start too, Space goes by how New match was opened" {
   expect saved_in(tab).openings.is_empty() and tab.is_focused("New match") == is_by_key
   tab.press("space")
   expect has_dialog(tab) == is_by_key and tab.is_visible("Your jack rolls…") != is_by_key
+}
+
+test "Space doesn't throw from the Help button, or while the help is open" {
+  set_time_limit(120s)
+  tab = open_match(older_save())
+  tab.press_in("Help", "space")
+  expect tab.count(css("dialog")) == 1
+  tab.press("space")
+  tab.press("escape")
+  expect tab.is_enabled("Throw") and tab.count(css("dialog")) == 0
+}
+
+test "Space leaves the choice alone as New match opens, and throws the jack after Cancel" {
+  set_time_limit(120s)
+  tab = open_match(new_match())
+  tab.click("New match")
+  tab.press("space")
+  expect tab.texts(css(".neighbors [aria-pressed=true] strong")) == ["Margot"]
+  expect saved_in(tab) == new_match()
+  tab.click("Cancel")
+  tab.press("space")
+  expect tab.is_visible("Your jack rolls…")
 }
 
 test "Space doesn't throw under a dialog, wherever the pointer has left the focus" {

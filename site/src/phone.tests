@@ -1,6 +1,5 @@
 // That each screen fits a phone, whichever way it's held. A touch screen has larger controls, so
-// every test tries one, and a window of the same size.
-import json
+// a phone is tried with one, and as a window of the same size.
 import test_tabs { BrowserTab, css, wait }
 import vectors { vec2 }
 import ./draw/framing
@@ -8,7 +7,7 @@ import ./draw/camera { Camera }
 import ./helpers { open_match, open_picture, save_elsewhere, wait_for_turn }
 import ./rules/diary
 import ./rules/jack
-import ./samples { holding, luciens_miss, new_match, tenth_round, trailing, with_lob }
+import ./samples { holding, luciens_miss, new_match, older_save, tenth_round, trailing, with_lob }
 
 with test_tabs
 
@@ -172,5 +171,16 @@ test "a double click or tap on End the round can't land on the measure" {
     expect not tab.bounding_box(css(".measure")).overlaps(button)
     save_elsewhere(tab, holding(6))
     tab.click("Carry on here")
+  }
+}
+
+test "the yard and the Throw button fit together in other windows too" {
+  set_time_limit(120s)
+  tab = open_match(older_save())
+  for (width, height) in [(390, 760), (1366, 650), (820, 1180)] {
+    tab.resize(width, height)
+    button = tab.bounding_box("Throw")
+    expect button.y + button.height <= F64(height) and not tab.overflows_horizontally(css("html"))
+    expect tab.bounding_box(css(".yard")).height > 300.0
   }
 }

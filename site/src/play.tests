@@ -77,11 +77,3 @@ test "a neighbor who has scored opens the next round, and the player can't throw
   expect becomes_true(10s, () => tab.is_visible("Margot throws…"))
   expect saved_in(tab).throws.size == 9 and saved_in(tab).openings.size == 1
 }
-
-test "a new match is played in another yard" {
-  set_time_limit(120s)
-  tab = open_match(older_save())
-  tab.click("New match")
-  tab.click("Start")
-  expect saved_in(tab).seed != 7
-}

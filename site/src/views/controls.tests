@@ -1,9 +1,14 @@
+// Lining up a throw, by the sliders, the keys and the pointer, and after walking up.
 import test_tabs { BrowserTab, css, wait }
 import vectors { vec2 }
 import ../draw/camera { Camera }
-import ../helpers { click_yard, color_of_ground, open_match, pixel_of, readings, wait_for_turn }
+import ../draw/framing
+import ../helpers { click_yard, color_of_ground, fair_edges, open_match, pixel_of, readings }
 import ../rules/yard { Spot }
-import ../samples { holding, jack_at_far_board, lob_by_jack, older_save, three_for_the_player }
+import ../samples {
+  holding, jack_at_far_board, lob_by_jack, luciens_miss, new_match, older_save,
+  three_for_the_player,
+}
 
 with test_tabs
 
@@ -68,14 +73,15 @@ test "a second finger is ignored, and an interrupted touch puts the aim back" {
   expect readings(tab) == before
 }
 
-test "holding Space throws one ball" {
+test "a touch that aimed the jack, and is interrupted once that's fair, leaves the ball's aim alone" {
   set_time_limit(120s)
-  tab = open_match(older_save())
-  tab.key_down("space")
-  expect tab.is_disabled("Throw")
-  wait_for_turn(tab)
-  tab.key_repeat("space")
-  expect tab.is_enabled("Throw")
+  tab = open_match(luciens_miss())
+  pixel = pixel_of(tab, vec2(2.0, 5.5))
+  tab.finger_down(css(".yard"), pixel.x, pixel.y)
+  expect readings(tab) == ["straight", "5.00 m"]
+  tab.press("space")
+  tab.cancel_touch()
+  expect readings(tab) == ["4.3° right", "4.01 m", "12°", "0%"]
 }
 
 test "after walking up, the middle of the view is the jack, and can be aimed at" {
@@ -111,6 +117,22 @@ test "Walk up gives the closest look at the ground by the jack, wherever the bal
   beside = jack + vec2(-0.9, 0.5)
   click_yard(tab, Camera.close(vec2(box.width, box.height), jack).project(beside))
   expect_aim_at(tab, Spot.nearest(beside))
+}
+
+test "until the jack is fair, Walk up shows all of the fair ground, which can be aimed at" {
+  set_time_limit(120s)
+  tab = open_match(each(new_match(), luciens_miss()))
+  tab.set_reduced_motion(true)
+  tab.click("Walk up")
+  wait(1s)
+  box = tab.bounding_box(css(".yard"))
+  camera = framing.on_the_fair_ground(vec2(box.width, box.height))
+  for pixel in fair_edges.map(place => camera.project(place)) {
+    expect tab.color_at(css(".yard"), pixel.x, pixel.y).b > 160
+  }
+
+  click_yard(tab, camera.project(vec2(0.6, 5.3)))
+  expect readings(tab) == ["16.3° left", "5.00 m"]
 }
 
 test "a shot that's pointed at the top of a ball is aimed at that ball, and not behind it" {

@@ -58,26 +58,12 @@ test "a new match drops a throw that's in the air or being lined up, and is save
   expect tab.texts(css(".progress"))[0].equals_no_case_ascii("Round 1 · first to 3")
 }
 
-test "Space leaves the choice alone as New match opens, and throws the jack after Cancel" {
-  set_time_limit(120s)
-  tab = open_match(new_match())
-  tab.click("New match")
-  tab.press("space")
-  expect tab.texts(css(".neighbors [aria-pressed=true] strong")) == ["Margot"]
-  expect saved_in(tab) == new_match()
-  tab.click("Cancel")
-  tab.press("space")
-  expect tab.is_visible("Your jack rolls…")
-}
-
-test "Space doesn't throw from the Help button, or while the help is open" {
+test "a new match is played in another yard" {
   set_time_limit(120s)
   tab = open_match(older_save())
-  tab.press_in("Help", "space")
-  expect tab.count(css("dialog")) == 1
-  tab.press("space")
-  tab.press("escape")
-  expect tab.is_enabled("Throw") and tab.count(css("dialog")) == 0
+  tab.click("New match")
+  tab.click("Start")
+  expect saved_in(tab).seed != 7
 }
 
 test "the help says what by a hair means, how the jack comes into play, and how to end a round" {

@@ -1,9 +1,9 @@
 import test_tabs { BrowserTab, TestColor, css, wait }
 import vectors { vec2 }
 import ../helpers { color_of_ground, open_match, open_picture }
-import ../rules/aim
-import ../rules/diary { Diary }
-import ../rules/yard { Point }
+import ../rules/aim { Aim }
+import ../rules/diary { Diary, Opening }
+import ../rules/yard { Point, Spot }
 import ../samples { three_for_the_player }
 
 with test_tabs
@@ -24,7 +24,7 @@ fn upright_color_at(tab: BrowserTab, place: Point) -> TestColor {
 // and right walls of that crater.
 fn with_an_empty_crater() -> (Diary, Point, Point) {
   var saved = three_for_the_player(8, goal: 3)
-  last = aim.Aim { ..aim.Aim(:lob, vec2(1.0, 4.5)), backspin: 0 }.launch()
+  last = Aim { ..Aim(:lob, vec2(1.0, 4.5)), backspin: 0 }.launch()
   saved.throws[7] = last
   crater = aim.rehearse(last.ball()).landing
   (saved, crater - vec2(0.06, 0.0), crater + vec2(0.06, 0.0))
@@ -62,6 +62,15 @@ test "a match ends with a picture of its dents, which can be relit and saved" {
   expect tab.texts(css(".points")) == ["0", "0"] and tab.is_focused(css(".yard"))
   (one, other) = (color_of_ground(tab, upper_wall), color_of_ground(tab, lower_wall))
   expect one.r > 110 and one.r > one.g + 20 and (one.r - other.r).abs() < 35
+}
+
+test "a match of one round with a missed jack closes with 8 throws" {
+  set_time_limit(120s)
+  miss = Opening { launch: Aim(:roll, vec2(2.0, 3.0)).launch(), placed: Spot { x: 2384, y: 5874 } }
+  tossed = three_for_the_player(8, goal: 3)
+  tab = open_match(Diary { ..tossed, tossed_rounds: 0, openings: [miss] })
+  tab.click("See the yard")
+  expect tab.name_of(css("#print")) == "You 3, Margot 0 · 8 throws in 1 round"
 }
 
 test "an upright phone shows the yard upright, where it can be relit and zoomed" {

@@ -2,11 +2,58 @@ import math { tau }
 import test_tabs { BrowserTab, css, wait }
 import vectors { vec2 }
 import ../draw/pen { spoke }
-import ../helpers { click_yard, color_of_ground, open_match, readings, saved_in, wait_for_turn }
+import ../helpers {
+  color_of_ground, darkest_across_path, darkest_from, fair_edges, open_match, saved_in,
+  wait_for_turn,
+}
 import ../rules/yard { Point }
-import ../samples { hidden_jack, jack_at_far_board, luciens_miss, new_match, spots }
+import ../samples {
+  hidden_jack, jack_at_far_board, luciens_miss, new_match, older_save, spots, three_for_the_player,
+}
 
 with test_tabs
+
+test "a roll presses a groove into the picture, and the neighbor answers it" {
+  set_time_limit(120s)
+  tab = open_match(older_save())
+  before = darkest_across_path(tab)
+  untouched = color_of_ground(tab, vec2(1.0, 2.5))
+  tab.click("Throw")
+  expect tab.is_disabled("Throw")
+  wait_for_turn(tab)
+  wait(4s)
+  expect darkest_across_path(tab) < before - 20
+  expect color_of_ground(tab, vec2(1.0, 2.5)) == untouched
+}
+
+test "Next round picks up the balls, and leaves each one's crater in the yard" {
+  set_time_limit(120s)
+  saved = three_for_the_player(8)
+  edges = saved.replay().round.balls.map(ball => ball.spot.point() - vec2(0.15, 0.0))
+  fresh = open_match(older_save())
+  before = edges.map(edge => darkest_from(fresh, edge))
+  fresh.close()
+
+  tab = open_match(saved)
+  tab.set_reduced_motion(true)
+  tab.click("Next round")
+  wait(2s)
+  expect tab.texts(css(".best")) == ["None thrown", "None thrown"]
+  for i, edge in edges { expect darkest_from(tab, edge) < before[i] - 20 }
+}
+
+test "the jack and each side's balls are drawn where they lie, in their own colors" {
+  set_time_limit(120s)
+  saved = three_for_the_player(5)
+  (tab, round) = (open_match(saved), saved.replay().round)
+  jack = color_of_ground(tab, round.jack.point(), height: 0.025)
+  expect jack.r > 230 and jack.g > 190 and jack.b < 160
+  for ball in round.balls {
+    blues =
+      [0.03, 0.055, 0.08].map(height => color_of_ground(tab, ball.spot.point(), height: height).b)
+    expect (blues.sum() > 500) == (ball.side == :player)
+  }
+}
 
 test "a close look at a jack that lies against the far board still shows the earth" {
   set_time_limit(120s)
@@ -54,11 +101,6 @@ test "a jack that's behind a ball has its whole outline drawn, with the ball sho
   }
 }
 
-// The middle of each of the fair ground's four sides, clear of the guide.
-const fair_edges: List<Point> = [
-  vec2(0.5, 6.0), vec2(3.5, 6.0), vec2(2.695, 4.439), vec2(2.61, 7.473),
-]
-
 fn is_chalked(tab: BrowserTab, place: Point) -> Bool { color_of_ground(tab, place).b > 160 }
 
 fn shows_jack_at(tab: BrowserTab, place: Point) -> Bool {
@@ -84,20 +126,4 @@ test "a jack that has missed is drawn where it stopped, with the chalk, and a ri
   tab = open_match(luciens_miss())
   expect shows_jack_at(tab, vec2(2.0, 7.7)) and fair_edges.all(place => is_chalked(tab, place))
   expect is_chalked(tab, vec2(1.9, 6.0))
-}
-
-test "until the jack is fair, Walk up shows all of the fair ground, which can be aimed at" {
-  set_time_limit(120s)
-  tab = open_match(each(new_match(), luciens_miss()))
-  tab.set_reduced_motion(true)
-  tab.click("Walk up")
-  wait(1s)
-  box = tab.bounding_box(css(".yard"))
-  camera = framing.on_the_fair_ground(vec2(box.width, box.height))
-  for pixel in fair_edges.map(place => camera.project(place)) {
-    expect tab.color_at(css(".yard"), pixel.x, pixel.y).b > 160
-  }
-
-  click_yard(tab, camera.project(vec2(0.6, 5.3)))
-  expect readings(tab) == ["16.3° left", "5.00 m"]
 }
