@@ -3,9 +3,10 @@ import test_tabs { BrowserTab, css, wait }
 import vectors { vec2 }
 import ../draw/pen { spoke }
 import ../helpers {
-  color_of_ground, darkest_across_path, darkest_from, fair_edges, open_match, saved_in,
+  color_of_ground, darkest_across_path, darkest_from, fair_edges, open_match, reopen, saved_in,
   wait_for_turn,
 }
+import ../rules/neighbor { Neighbor }
 import ../rules/yard { Point }
 import ../samples {
   hidden_jack, jack_at_far_board, luciens_miss, new_match, older_save, spots, three_for_the_player,
@@ -126,4 +127,24 @@ test "a jack that has missed is drawn where it stopped, with the chalk, and a ri
   tab = open_match(luciens_miss())
   expect shows_jack_at(tab, vec2(2.0, 7.7)) and fair_edges.all(place => is_chalked(tab, place))
   expect is_chalked(tab, vec2(1.9, 6.0))
+}
+
+test "a new match wipes the old yard's dents, and the throw that the neighbor was lining up" {
+  set_time_limit(120s)
+  saved = three_for_the_player(1)
+  played = saved.replay()
+  (crater, planned) = (played.round.balls[0].spot.point(), Neighbor.margot.plan_for(played).launch)
+  tab = open_match(new_match())
+  tab.set_reduced_motion(true)
+  reopen(tab, saved)
+  wait(1s)
+  dented = darkest_from(tab, crater - vec2(0.15, 0.0))
+  expect is_chalked(tab, aim.rehearse(planned.ball()).stop - vec2(0.1, 0.0))
+
+  // A plan that was left over would be drawn for the jack, until the player's turn begins.
+  tab.click("New match")
+  tab.click("Start")
+  wait(500ms)
+  expect not is_chalked(tab, aim.rehearse(planned.jack()).stop - vec2(0.1, 0.0))
+  expect darkest_from(tab, crater - vec2(0.15, 0.0)) > dented + 20
 }
