@@ -42,6 +42,10 @@ claim never uses hand.end_round except [Ending]
 claim never uses play.end_round except [hand.end_round]
 claim never uses Round.end_early except [Game.end_round]
 
+// Only a move or a new match is saved, and a newer save is only loaded to go on from it.
+claim never uses save.write except [play.make, play.start]
+claim never uses save.load_again except [play.catch_up]
+
 // A replay can end a round for a player who holds no point, so only opening a match may run one.
 claim never uses Diary.replay except [save.resume, save.begin]
 
