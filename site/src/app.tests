@@ -1,9 +1,32 @@
 // The page as a whole.
 import test_tabs { becomes_true, css }
-import ./helpers { open_match, saved_in, wait_for_turn }
+import ./helpers { open_another_tab, open_match, racks, readings, saved_in, wait_for_turn }
 import ./samples { holding, luciens_miss, new_match, older_save }
 
 with test_tabs
+
+test "the first round in README.md goes as it says" {
+  set_time_limit(5m)
+  tab = open_another_tab()
+  tab.set_reduced_motion(true)
+  tab.resize(640, 400)
+  expect tab.is_visible("Your jack to throw") and tab.texts(css(".tally h2")) == ["You", "Margot"]
+  expect readings(tab) == ["straight", "5.50 m"]
+  tab.click("Throw the jack")
+  wait_for_turn(tab)
+  tab.click("Lob")
+  tab.type("Distance", "5.5")
+  for _ in 0..4 {
+    wait_for_turn(tab)
+    expect tab.is_visible("Your throw")
+    tab.click("Throw")
+  }
+
+  expect becomes_true(60s, () => tab.is_visible("Next round"))
+  expect tab.count(css(".measure li")) >= 2 and saved_in(tab).throws.size == 8
+  tab.click("Next round")
+  expect racks(tab) == ("4 balls left", "4 balls left")
+}
 
 test "a whole round can be played from the keyboard, and a reload measures it the same" {
   set_time_limit(5m)
